@@ -1,5 +1,8 @@
 // A short way to write track in tests.
+import ./game { Game }
+import ./gorge { Gorge }
 import ./track { Heading, Move, Piece, Square, Turn }
+import ./train { Train }
 
 // Reads moves such as "sLr". The letters are left, straight and right, and a capital climbs.
 pub fn moves(letters: Str) -> List<Move> {
@@ -21,4 +24,24 @@ pub fn line(x: Int, y: Int, enters: Heading, letters: Str, base: Int = 0) -> Lis
   var pieces: List<Piece> = [Piece { square: Square { x, y }, enters, base, move: move(letters) }]
   for next in moves(letters[1..]) { pieces.push(pieces[pieces.size - 1].then(next)) }
   pieces
+}
+
+// A flat basin, with the station two levels up at (2, 5).
+pub const basin = "22222\n00000\n00000\n00000\n00000\n00000"
+
+// A game in which Red is to move.
+pub fn position(red: [Piece], blue: [Piece], map: Str = basin) -> Game {
+  mover = Train.standing_on(red) else panic("Red can't stand there")
+  waiter = Train.standing_on(blue) else panic("Blue can't stand there")
+  Game.between(Gorge(map), :red, mover, waiter) else panic("the trains don't fit")
+}
+
+// The game after both sides have made these moves in turn.
+pub fn played(start: Game, letters: Str) -> Game {
+  var game = start
+  for next in moves(letters) {
+    if not game.play(next) { panic("a move was refused") }
+  }
+
+  game
 }
