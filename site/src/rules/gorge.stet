@@ -5,25 +5,25 @@ import ./track { Piece, Square, steps_per_level }
 // would get in its way.
 pub const tallest_trestle = 3 * steps_per_level
 
-// `ground` has each square's height, a row at a time from the mouth of the gorge.
-pub type Gorge { pub readonly width: Size, pub readonly length: Size, ground: List<Size> }
+// `rows` has each square's height, starting from the mouth of the gorge.
+pub type Gorge { pub readonly width: Size, pub readonly length: Size, rows: List<List<Size>> }
+  claim @width >= 1 and @length >= 1 and @rows.size == @length
+  claim every row in @rows { row.size == @width }
 
 // Why the gorge itself has no place for a piece.
 pub type Obstacle = wall | rock | too_tall | above_summit
 
 // Reads a map that has the summit on its first row, and a digit for each square's level.
 pub fn Gorge.new(map: Str) -> Gorge {
-  rows = map.lines()
-  var ground = List<Size>()
-  for row in reverse rows {
-    if row.size != rows[0].size { panic("a map's rows have to be the same length") }
-    for digit in row.bytes {
-      level = digit.to_digit(10) else panic("a map may only have digits")
-      ground.push(Int(level) * steps_per_level)
-    }
-  }
+  rows = map.lines().reversed().map(line => line.bytes.map(digit_height))
+  width = rows[0].size
+  if width == 0 or rows.any(row => row.size != width) { panic("a map has to be a rectangle") }
+  Gorge { width, length: rows.size, rows }
+}
 
-  Gorge { width: rows[0].size, length: rows.size, ground }
+fn digit_height(digit: u8) -> Size {
+  level = digit.to_digit(10) else panic("a map may only have digits")
+  Int(level) * steps_per_level
 }
 
 pub fn Gorge.has(self, square: Square) -> Bool {
@@ -31,13 +31,13 @@ pub fn Gorge.has(self, square: Square) -> Bool {
 }
 
 pub fn Gorge.squares(self) -> List<Square> {
-  List.filled_by(@ground.size, i => Square { x: i % @width, y: i / @width })
+  List.filled_by(@width * @length, i => Square { x: i % @width, y: i / @width })
 }
 
 pub fn Gorge.height(self, square: Square) -> Size {
   require @has(square)
 
-  @ground[square.y * @width + square.x]
+  @rows[square.y][square.x]
 }
 
 // The station is in the middle of the last row.

@@ -1,0 +1,87 @@
+// Whether a route is usable: that is, whether every car that blocks it now will have gone by the
+// time the engine gets there.
+//
+// No train can pass its turn, so each move frees exactly one piece at its tail. That makes these
+// times exact. What can't be known is where the rival will lay its new track.
+import ../rules/game { Game, Side, is_legal }
+import ../rules/gorge { holds }
+import ../rules/track { Move, Piece, are_clear, follows }
+
+// A route is the pieces that a side would lay, one on each of its turns.
+pub spec fn is_usable(game: Game, side: Side, route: [Piece]) -> Bool {
+  every step in 0..route.size { is_free_on_arrival(game, side, route[..step], route[step]) }
+}
+
+pub spec fn is_free_on_arrival(game: Game, side: Side, earlier: [Piece], piece: Piece) -> Bool {
+  own = game.train(side)
+  rival = game.train(side.other())
+  own_line = own.pieces + earlier
+
+  // These count the pieces that each tail will have left.
+  own_left = earlier.size + 1
+  rival_left = if side == game.turn { earlier.size } else { earlier.size + 1 }
+
+  follows(own_line[own_line.size - 1], piece)
+    and holds(game.gorge, piece)
+    and (every i in own_left..own_line.size { are_clear(own_line[i], piece) })
+    and (every i in rival_left..rival.cars { are_clear(rival.pieces[i], piece) })
+}
+
+// Whether `side` could lay `piece`, after it has laid the `earlier` ones.
+pub fn can_extend(game: Game, side: Side, earlier: [Piece], piece: Piece) -> Bool {
+  claim result == is_free_on_arrival(game, side, earlier, piece)
+
+  own = game.train(side)
+  if not follows(earlier.last() else own.engine(), piece) { return false }
+  if game.gorge.obstacle(piece) is not none { return false }
+
+  own_moves = earlier.size + 1
+  rival_moves = if side == game.turn { own_moves - 1 } else { own_moves }
+  if own.moves_to_clear(piece) > own_moves { return false }
+  if game.train(side.other()).moves_to_clear(piece) > rival_moves { return false }
+
+  // By then the train will be standing on the end of this very route.
+  for i in max(0, own_moves - own.cars)..earlier.size {
+    if not are_clear(earlier[i], piece) { return false }
+  }
+
+  true
+}
+
+// These two tie the forecast to the game itself, so it can't be out by a move. The first says that
+// a usable route can be started, and that the rest of it is still usable afterward.
+pub proof fn can_be_started(game: Game, route: [Piece]) {
+  require route.size > 0 and is_usable(game, game.turn, route)
+  claim is_legal(game, route[0].move)
+  claim if game.after(route[0].move) is some(next) { is_usable(next, game.turn, route[1..]) }
+
+  prove is_free_on_arrival(game, game.turn, route[..0], route[0])
+
+  if game.after(route[0].move) is some(next) {
+    rest = route[1..]
+    prove next.waiter.pieces == game.mover.pieces[1..] + [route[0]]
+    prove every step in 0..rest.size {
+      is_free_on_arrival(next, game.turn, rest[..step], rest[step])
+    } by {
+      prove is_free_on_arrival(game, game.turn, route[..step + 1], route[step + 1])
+      prove holds(next.gorge, rest[step])
+      prove next.waiter.pieces + rest[..step] == (game.mover.pieces + route[..step + 1])[1..]
+    }
+  }
+}
+
+// The second says that the rival can only spoil a route by laying a new piece in its way.
+pub proof fn outlasts_the_reply(game: Game, route: [Piece], reply: Move) {
+  require is_usable(game, game.turn.other(), route)
+  require every piece in route { are_clear(game.mover.engine().then(reply), piece) }
+  claim if game.after(reply) is some(next) { is_usable(next, next.turn, route) }
+
+  if game.after(reply) is some(next) {
+    prove every step in 0..route.size {
+      is_free_on_arrival(next, next.turn, route[..step], route[step])
+    } by {
+      prove is_free_on_arrival(game, next.turn, route[..step], route[step])
+      prove holds(next.gorge, route[step])
+    }
+  }
+}
