@@ -1,0 +1,38 @@
+import ../rules/atlas { Course }
+import ../rules/helpers { line, position }
+
+fn red_route(game: Game) -> List<Piece>? { find_route(game, :red, Distances(game.gorge)) }
+
+test "distance counts the heading, the height and the level pieces between climbs" {
+  distances = Distances(position(line(0, 0, :north, "s"), line(4, 0, :north, "s")).gorge)
+  expect distances.from(line(2, 4, :north, "s", base: 4)[0]) == 1
+  expect distances.from(line(2, 4, :south, "s", base: 4)[0]) == 5
+  expect distances.from(line(2, 3, :north, "s")[0]) == 8
+  expect distances.from(line(2, 4, :north, "s")[0]) == unreachable
+}
+
+// The only way to the station is the cutting at (1, 2), and there's no room to wait for it.
+const cutting = "000\n909\n000\n909\n909"
+
+test "a cutting is used if the rival's tail will just have left it" {
+  game = position(line(1, 0, :north, "s"), line(1, 2, :north, "ss"), map: cutting)
+  expect red_route(game) is some(route) and route.size == 4
+}
+
+test "a cutting isn't used if the tail will be one move late" {
+  game = position(line(1, 0, :north, "s"), line(0, 2, :east, "sls"), map: cutting)
+  expect red_route(game) is none
+}
+
+test "with room to turn, a route loops until the cutting is clear" {
+  yard = "00000\n99099\n00000\n00000\n00000"
+  game = position(line(2, 0, :north, "s"), line(0, 2, :east, "ssls"), map: yard)
+  expect red_route(game)?.size == 6
+}
+
+test "each course has a route, of the same length from either side" {
+  course = each(Course.larch, Course.raven, Course.corkscrew)
+  distances = Distances(course.start(:red).gorge)
+  sizes = Side.all.map(side => find_route(course.start(side), side, distances)?.size)
+  expect sizes[0] is not none and sizes[0] == sizes[1]
+}
