@@ -5,51 +5,52 @@ import ./track { Move, Piece, Square, Turn }
 import ./train { Train }
 
 const larch_map = """
-  76667
-  43334
-  33333
-  33333
-  43334
-  00000
-  00000
-  00000
-  00000
-  00000
+  7666667
+  6333336
+  3333333
+  3333333
+  4333334
+  0000000
+  0000000
+  0000000
+  0000000
+  0000000
   """
 
 const raven_map = """
-  98889
-  66666
-  55555
-  55555
-  65556
-  33333
-  33333
-  33333
-  43434
-  00100
-  00000
-  00000
-  00000
-  00000
+  9888889
+  8555558
+  5555555
+  5555555
+  6555556
+  5333335
+  3333333
+  3333333
+  3333333
+  0002000
+  0001000
+  0000000
+  0000000
+  0000000
   """
 
 const corkscrew_map = """
-  89998
-  66666
-  66666
-  66666
-  76767
-  33333
-  33533
-  33333
-  33433
-  00000
-  00000
-  00000
-  00000
-  00000
-  00000
+  8999998
+  6666666
+  6666666
+  6666666
+  7667667
+  3333333
+  3333333
+  3335333
+  3333333
+  4333334
+  0000000
+  0003000
+  0000000
+  0000000
+  0000000
+  0000000
   """
 
 pub table Course | title: Str      | cars: Int | map: Str {

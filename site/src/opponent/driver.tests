@@ -1,0 +1,50 @@
+import random
+import ../rules/atlas { Course }
+import ../rules/game { Outcome }
+import ../rules/helpers { line, move, position }
+
+fn choice(driver: Driver, game: Game, seed: Int) -> Move? {
+  var rng = random.new(seed)
+  driver.choose(game, Distances(game.gorge), edit rng)
+}
+
+fn race(course: Course, red: Driver, blue: Driver, seed: Int) -> Outcome {
+  var game = course.start(:red), rng = random.new(seed)
+  distances = Distances(game.gorge)
+  for _ in 0..300 {
+    if game.outcome() is some(outcome) { return outcome }
+    driver = if game.turn == :red { red } else { blue }
+    chosen = driver.choose(game, distances, edit rng) else panic("the driver gave up")
+    expect game.refusal(chosen) is none
+    _ = game.play(chosen)
+  }
+
+  panic("the race never ended")
+}
+
+test "every driver finishes every course by legal moves" {
+  driver = each(Driver.local, Driver.mail, Driver.express)
+  _ = race(each(Course.larch, Course.raven, Course.corkscrew), driver, :local, 1)
+}
+
+test "the Express usually beats the Local, even when it moves second" {
+  winners = List.filled_by(6, seed => race(:larch, :local, :express, seed).winner)
+  expect winners.count(side => side == :blue) >= 4
+}
+
+// From (1, 4), Red has to turn toward (2, 4) or go on to (1, 5), and has to climb at once.
+test "a driver that doesn't dawdle climbs when that's quickest" {
+  game = position(line(1, 3, :north, "s", base: 3), line(4, 0, :north, "s"))
+  expect choice(each(Driver.mail, Driver.express), game, each(0..5))?.grade == :climb
+}
+
+// Blue has to lay its next piece at (2, 2), so Red would be stranded if it pointed there.
+test "no driver points its engine at the square that its rival is about to take" {
+  game = position(line(0, 2, :east, "s"), line(2, 0, :north, "ss"))
+  chosen = choice(each(Driver.local, Driver.mail, Driver.express), game, each(0..5))
+  expect chosen is some(Move { turn: :left | :right, .. })
+}
+
+test "a stranded driver has no move" {
+  expect choice(:mail, position(line(0, 0, :west, "s"), line(4, 0, :north, "s")), 1) is none
+}
