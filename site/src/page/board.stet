@@ -1,0 +1,41 @@
+// The canvas, and the gestures that turn it.
+import browser
+import extra/gestures
+import ../rules/atlas { Course }
+import ../rules/gorge { Gorge }
+import ../scene/land { draw_land }
+import ../scene/sketch { Sketch }
+import ../scene/space { point }
+import ../scene/viewpoint { Viewpoint }
+import ./painter { paint }
+
+var viewpoint = Viewpoint {}
+var pointers = gestures.Pointers.new()
+
+fn animate(canvas: HTMLCanvasElement) {
+  gorge = Gorge(Course.raven.map)
+  loop {
+    _ = await Window.next_frame()
+    (width, height) = (F64(canvas.client_width), F64(canvas.client_height))
+    var sketch = Sketch(@viewpoint.camera(gorge, point(3.0, 3.0, 0.0), width, height))
+    draw_land(edit sketch, gorge)
+    paint(canvas, sketch)
+  }
+}
+
+pub view Board() {
+  <canvas
+    role="img"
+    aria-label="The gorge"
+    on.mount={await animate(element)}
+    on.pointerdown={@pointers.press(event)}
+    on.pointermove={
+      if @pointers.move(event) is some(motion) {
+        @viewpoint.follow(motion.dx, motion.dy, motion.scale)
+      }
+    }
+    on.pointerup={@pointers.lift(event)}
+    on.pointercancel={@pointers.cancel(event)}
+    on.wheel.prevent={@viewpoint.follow(0.0, 0.0, gestures.wheel(event, always_zooms: true).scale)}
+  ></canvas>
+}
