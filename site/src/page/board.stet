@@ -2,8 +2,9 @@
 import browser
 import extra/gestures
 import ../rules/atlas { Course }
-import ../rules/gorge { Gorge }
+import ../rules/game { Side }
 import ../scene/land { draw_land }
+import ../scene/run { Run, draw_run }
 import ../scene/sketch { Sketch }
 import ../scene/space { point }
 import ../scene/viewpoint { Viewpoint }
@@ -13,12 +14,19 @@ var viewpoint = Viewpoint {}
 var pointers = gestures.Pointers.new()
 
 fn animate(canvas: HTMLCanvasElement) {
-  gorge = Gorge(Course.raven.map)
+  game = Course.larch.start(:red)
+  gorge = game.gorge
   loop {
-    _ = await Window.next_frame()
+    now = await Window.next_frame()
     (width, height) = (F64(canvas.client_width), F64(canvas.client_height))
     var sketch = Sketch(@viewpoint.camera(gorge, point(3.0, 3.0, 0.0), width, height))
     draw_land(edit sketch, gorge)
+    for side in Side.all {
+      train = game.train(side)
+      run = Run { side, cars: train.cars, line: train.pieces, engine_at: F64(train.cars - 1) }
+      draw_run(edit sketch, gorge, run, now / 1000.0)
+    }
+
     paint(canvas, sketch)
   }
 }
