@@ -3,9 +3,8 @@ import browser
 import extra/gestures
 import ../rules/atlas { Course }
 import ../rules/game { Side }
-import ../scene/land { draw_land }
-import ../scene/run { Run, draw_run }
-import ../scene/sketch { Sketch }
+import ../scene/run { Run }
+import ../scene/scene { Scene }
 import ../scene/space { point }
 import ../scene/viewpoint { Viewpoint }
 import ./painter { paint }
@@ -19,15 +18,13 @@ fn animate(canvas: HTMLCanvasElement) {
   loop {
     now = await Window.next_frame()
     (width, height) = (F64(canvas.client_width), F64(canvas.client_height))
-    var sketch = Sketch(@viewpoint.camera(gorge, point(3.0, 3.0, 0.0), width, height))
-    draw_land(edit sketch, gorge)
-    for side in Side.all {
+    runs = Side.all.map(side => {
       train = game.train(side)
-      run = Run { side, cars: train.cars, line: train.pieces, engine_at: F64(train.cars - 1) }
-      draw_run(edit sketch, gorge, run, now / 1000.0)
-    }
+      Run { side, cars: train.cars, line: train.pieces, engine_at: F64(train.cars - 1) }
+    })
 
-    paint(canvas, sketch)
+    scene = Scene { gorge, runs, seconds: now / 1000.0 }
+    paint(canvas, scene.sketch(@viewpoint.camera(gorge, point(3.0, 3.0, 0.0), width, height)))
   }
 }
 

@@ -1,15 +1,17 @@
 // The floor of the gorge and the walls round it, with a band of rock for each level.
 import ../rules/gorge { Gorge }
 import ../rules/track { Heading, Square, steps_per_level }
-import ./color { Color, cream, hex }
+import ./color { Color, cream, hex, ink }
 import ./sketch { Sketch }
 import ./space { Point, blend, noise, point, step_height }
 
 // The walls are this many squares thick. They're only scenery, and lie outside the board.
-pub const wall_thickness = 2
+const wall_thickness = 2
 
 // The level of the model's underside.
 const underside = -1
+
+pub const snow_line = 7
 
 const strata = [hex(0xc98a5e), hex(0xe3b483), hex(0xd39a6a), hex(0xecc99b)]
 const bedrock = hex(0x8a6450)
@@ -18,7 +20,7 @@ const upland = hex(0xd5d596)
 const forest_floor = hex(0x5f8f58)
 pub const snow = hex(0xf6f8fb)
 
-pub data Column { square: Square, level: Int, is_wall: Bool }
+pub data Column { square: Square, level: Int, is_wall: Bool, is_sunk: Bool }
 
 pub fn columns(gorge: Gorge, toward_eye: Point) -> List<Column> {
   var found = List<Column>()
@@ -27,7 +29,8 @@ pub fn columns(gorge: Gorge, toward_eye: Point) -> List<Column> {
       square = Square { x, y }
       level = level_at(gorge, square, toward_eye)
       if level > underside {
-        found.push(Column { square, level, is_wall: not gorge.has(square) })
+        is_sunk = sinking(gorge, square, toward_eye) > 0.5
+        found.push(Column { square, level, is_wall: not gorge.has(square), is_sunk })
       }
     }
   }
@@ -35,20 +38,29 @@ pub fn columns(gorge: Gorge, toward_eye: Point) -> List<Column> {
   found
 }
 
-// A wall sinks as it comes round toward the eye, so that it never hides the race.
 fn level_at(gorge: Gorge, square: Square, toward_eye: Point) -> Int {
-  inside = Square { x: square.x.clamp(0, gorge.width - 1), y: square.y.clamp(0, gorge.length - 1) }
-  (dx, dy) = (square.x - inside.x, square.y - inside.y)
-  depth = max(dx.abs(), dy)
+  inside = nearest_inside(gorge, square)
+  depth = max((square.x - inside.x).abs(), square.y - inside.y)
   floor = gorge.height(inside) / steps_per_level
-  if dy < 0 or depth > wall_thickness { return underside }
+  if square.y < 0 or depth > wall_thickness { return underside }
   if depth == 0 { return floor }
 
   slope = blend(2.0, F64(gorge.summit() / steps_per_level), F64(inside.y) / F64(gorge.length))
   full = max(slope, F64(floor)) + F64(depth) * (0.6 + noise(square.x, square.y, 1) * 0.5)
-  facing = max(F64(dx.clamp(-1, 1)) * toward_eye.x, F64(min(dy, 1)) * toward_eye.y)
-  sunk = ((facing - 0.08) * 6.0).clamp(0.0, 1.0)
-  blend(full, F64(if depth == 1 { floor } else { underside }), sunk).round().to_int_clamped()
+  stump = F64(if depth == 1 { floor } else { underside })
+  blend(full, stump, sinking(gorge, square, toward_eye)).round().to_int_clamped()
+}
+
+// A wall sinks as it comes round toward the eye, so that it doesn't hide the race.
+fn sinking(gorge: Gorge, square: Square, toward_eye: Point) -> F64 {
+  inside = nearest_inside(gorge, square)
+  (dx, dy) = ((square.x - inside.x).clamp(-1, 1), (square.y - inside.y).clamp(-1, 1))
+  facing = max(F64(dx) * toward_eye.x, F64(dy) * toward_eye.y)
+  ((facing - 0.08) * 6.0).clamp(0.0, 1.0)
+}
+
+fn nearest_inside(gorge: Gorge, square: Square) -> Square {
+  Square { x: square.x.clamp(0, gorge.width - 1), y: square.y.clamp(0, gorge.length - 1) }
 }
 
 // A square's corners are numbered counterclockwise from the southwest. Each is nudged a little at
@@ -67,12 +79,17 @@ pub fn draw_land(edit sketch: Sketch, gorge: Gorge) {
   toward_eye = sketch.camera.toward_eye
   for column in columns(gorge, toward_eye) {
     sketch.move_to(column.square, -1.0)
+    top = List.filled_by(4, i => corner(column.square, i, column.level))
+    var rims = List<List<Point>>()
     for side, heading in [Heading.south, Heading.east, Heading.north, Heading.west] {
       neighbor = level_at(gorge, column.square.toward(heading), toward_eye)
       for level in neighbor..column.level { draw_band(edit sketch, column.square, side, level) }
+      if neighbor < column.level { rims.push([top[side], top[(side + 1) % 4]]) }
     }
 
-    sketch.patch(List.filled_by(4, i => corner(column.square, i, column.level)), turf(column))
+    // Without a rim, a drop that faces away from the eye couldn't be seen.
+    sketch.patch(top, turf(column))
+    if not rims.is_empty() { sketch.lines(rims, 0.035, turf(column).mixed(ink, 0.25)) }
   }
 }
 
@@ -90,7 +107,7 @@ fn draw_band(edit sketch: Sketch, square: Square, side: Int, level: Int) {
 fn turf(column: Column) -> Color {
   altitude = F64(column.level) / 9.0
   if column.is_wall {
-    return if column.level >= 7 { snow } else { forest_floor.mixed(upland, altitude * 0.4) }
+    return if column.level >= snow_line { snow } else { forest_floor.mixed(upland, altitude * 0.4) }
   }
 
   grass = meadow.mixed(upland, altitude)

@@ -1,0 +1,23 @@
+// Everything that's on the canvas at one moment.
+import ../rules/game { Side }
+import ../rules/gorge { Gorge }
+import ./camera { Camera }
+import ./cars { livery }
+import ./color { brass }
+import ./land { draw_land }
+import ./river { draw_river }
+import ./run { Run, draw_run }
+import ./scenery { draw_station, draw_wilds }
+import ./sketch { Sketch }
+
+pub data Scene { gorge: Frozen<Gorge>, runs: List<Run>, seconds: F64, winner: Side? = none }
+
+pub fn Scene.sketch(self, camera: Camera) -> Sketch {
+  var sketch = Sketch(camera)
+  draw_land(edit sketch, @gorge)
+  draw_wilds(edit sketch, @gorge)
+  draw_river(edit sketch, @gorge, @seconds)
+  draw_station(edit sketch, @gorge, @winner.map(livery) else brass, @seconds)
+  for run in @runs { draw_run(edit sketch, @gorge, run, @seconds) }
+  sketch
+}
