@@ -1,0 +1,42 @@
+import ../rules/atlas { Course }
+import ../rules/helpers { line, move, position }
+
+fn with_red_at(x: Int, y: Int, letters: Str) -> Game {
+  position(line(x, y, :north, letters), line(4, 0, :north, "s"))
+}
+
+test "a piece that points at the wall or a cliff is a dead end" {
+  game = with_red_at(0, 3, "s")
+  expect signal(game, move("l")) == :dead_end(:terrain(:wall))
+  expect signal(game, move("S")) == :dead_end(:terrain(:rock))
+  expect signal(game, move("r")).is_open()
+}
+
+test "a piece may point at a tail that's about to leave" {
+  red = line(0, 1, :east, "s")
+  expect signal(position(red, line(2, 1, :north, "ss")), move("s")) == :clear
+  expect signal(position(red, line(2, 0, :north, "sss")), move("s"))
+    == :dead_end(:blocked(:blue, 1))
+}
+
+test "a blind alley gets a caution" {
+  alley = "22222\n09000\n09000\n00000\n00000\n00000"
+  game = position(line(0, 1, :north, "s"), line(4, 2, :north, "s"), map: alley)
+  expect signal(game, move("s")) == :caution
+  expect signal(game, move("r")) == :clear
+}
+
+test "the last move may point at the wall behind the station" {
+  game = position(line(2, 4, :north, "s", base: 4), line(0, 0, :north, "s"))
+  expect signal(game, move("s")) == :clear
+}
+
+test "signals leave a legal move open until the race is over" (course: Course, picks: List<u8>) {
+  var game = course.start(:red)
+  for pick in picks {
+    if game.outcome() is not none { break }
+    open = game.legal_moves().filter(it => signal(game, it).is_open())
+    expect not open.is_empty()
+    _ = game.play(open[Int(pick) % open.size])
+  }
+}

@@ -1,0 +1,78 @@
+// The sentences that the page shows about a race.
+import ../rules/game { Game, Refusal, Side }
+import ../rules/track { Move, Piece }
+import ./race { Race }
+import ./signals { Signal }
+
+pub fn levels(steps: Int) -> Text {
+  if steps == 1 { "½" } else if steps % 2 == 1 { "{steps / 2}½" } else { "{steps / 2}" }
+}
+
+pub fn move_name(move: Move) -> Text {
+  if move.grade == :climb { "Climb {move.turn.name}" } else { "Level {move.turn.name}" }
+}
+
+pub fn player_name(race: Race, side: Side) -> Text {
+  driver = race.setup.driver else return side.label
+  if side == :red { "You" } else { "The {driver.title}" }
+}
+
+pub fn headline(race: Race) -> Text {
+  side = race.game.outcome()?.winner else race.game.turn
+  is_you = side == :red and race.setup.driver is not none
+  name = player_name(race, side)
+  if race.is_over() {
+    return if is_you { "You win!" } else { "{name} wins" }
+  }
+
+  if is_you { "Your move" } else { "{name}’s move" }
+}
+
+// What to say while no move is being pointed at.
+pub fn situation(race: Race) -> Text {
+  game = race.game
+  match game.outcome()?.ending {
+    some(:arrived) =>
+      "{game.turn.other().label} reached the summit in {(race.moves.size + 1) / 2} moves."
+    some(:stranded) => "{game.turn.label} is stranded, with nowhere to lay track."
+    none if race.awaits_page() => "It’s working out when each tail will clear."
+    none if game.legal_moves().any(move => move.grade == :climb) =>
+      "Lay a piece of track. This one may climb."
+    none if game.mover.engine().move.grade == :climb =>
+      "You’ve just climbed, so this piece has to be level."
+    none => "There’s no room to climb here, so this piece has to be level."
+  }
+}
+
+pub fn advice(game: Game, move: Move, signal: Signal) -> Text {
+  laid = game.mover.engine().then(move)
+  match signal {
+    :clear if laid.square == game.gorge.station() => "{move_name(move)}, into the station!"
+    :clear if move.grade == :climb => "{move_name(move)}, to level {levels(laid.top())}."
+    :clear => "{move_name(move)}, staying at level {levels(laid.top())}."
+    :caution => "Careful: that way, you could soon be stranded."
+    :refused(refusal) => "Not allowed: {reason(game, laid, refusal)}."
+    :dead_end(refusal) => "Dead end: {reason(game, laid.then(move), refusal)}."
+  }
+}
+
+fn reason(game: Game, piece: Piece, refusal: Refusal) -> Text {
+  match refusal {
+    :too_steep => "a climb has to follow a level piece"
+    :terrain(:wall) => "that leads off the board"
+    :terrain(:too_tall) => "a trestle can’t be more than 3 levels tall"
+    :terrain(:above_summit) => "you’re already as high as the station"
+    :terrain(:rock) => "the rock there is at level {levels(game.gorge.height(piece.square))}, and you’d be at {levels(piece.base)}"
+    :blocked(side, moves) if side == game.turn =>
+      "you’d meet your own train, {(moves - 1).with_noun("move", "moves")} too soon"
+    :blocked(side, moves) =>
+      "you’d meet {side.label}’s train, {moves.with_noun("move", "moves")} too soon"
+  }
+}
+
+// How a side stands, given the length of the route that was found for it.
+pub fn prospects(game: Game, side: Side, moves_to_go: Int?) -> Text {
+  if game.outcome()?.ending == :stranded and side == game.turn { return "Stranded" }
+  moves = moves_to_go else return "No route in sight"
+  if moves == 0 { "At the station" } else { "{moves.with_noun("move", "moves")} to go" }
+}
