@@ -1,8 +1,16 @@
 @import "stet/look";
 
-@palette { color: #2f5d50; gray: warm }
+@palette { color: #2f6f62; gray: warm }
 
-main { display: grid; height: 100dvh; }
+:root {
+  --ink: #27303a;
+  --brass: #f2b93b;
+  --paper: #faf2df;
+  --radius: 10px;
+  --font-heading: "Iowan Old Style", "Palatino Linotype", Georgia, serif;
+}
+
+main { display: grid; grid-template: 100% / 1fr 356px; height: 100dvh; }
 
 .stage {
   position: relative;
@@ -12,3 +20,27 @@ main { display: grid; height: 100dvh; }
 }
 
 canvas { position: absolute; width: 100%; height: 100%; touch-action: none; cursor: grab; }
+
+.panel {
+  display: flex;
+  flex-direction: column;
+  gap: 18px;
+  padding: 22px 20px;
+  overflow-y: auto;
+  border-left: 4px double var(--primary);
+  background: var(--paper);
+  color: var(--ink);
+}
+
+h1 { margin: 0; color: var(--primary); font-size: 1.7rem; }
+
+@media (max-width: 760px) and (orientation: portrait) {
+  main { grid-template: minmax(36dvh, 1fr) auto / 100%; }
+  .panel { gap: 8px; padding: 10px 12px; border: 0; border-top: 4px double var(--primary); }
+  h1 { font-size: 1.15rem; }
+}
+
+@media (max-height: 560px) {
+  .panel { gap: 8px; padding: 10px 12px; }
+  h1 { font-size: 1.15rem; }
+}

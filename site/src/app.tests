@@ -1,9 +1,50 @@
-import test_tabs { css, open_tab, wait }
+import test_tabs { css, wait }
+import ./page/helpers { headline, heights, message, open_page, prospects }
 
-test "the gorge is painted in the middle of the canvas" with test_tabs {
-  tab = open_tab("/")
-  tab.resize(1000, 700)
-  wait(100ms)
-  expect tab.color_at(css("canvas"), 500.0, 350.0).a == 255
+with test_tabs
+
+test "the gorge is painted in the middle of the canvas" {
+  tab = open_page()
+  wait(1s)
+  expect tab.color_at(css("canvas"), 350.0, 350.0).a == 255
   expect tab.color_at(css("canvas"), 2.0, 2.0).a == 0
+}
+
+test "a climb gains half a level, and the page replies" {
+  tab = open_page()
+  expect heights(tab) == ["Level 0 of 6", "Level 0 of 6"]
+  tab.click("Climb right")
+  expect heights(tab) == ["Level ½ of 6", "Level 0 of 6"]
+  expect headline(tab) == "The Local’s move"
+  wait(1s)
+  expect headline(tab) == "Your move"
+  expect message(tab) == "You’ve just climbed, so this piece has to be level."
+}
+
+// Twelve climbs take 23 moves, and the station's piece makes 24. It's an odd number of squares from
+// either engine, so it takes one more.
+test "each side is told how many moves it has to go" {
+  tab = open_page()
+  expect prospects(tab) == ["25 moves to go", "25 moves to go"]
+  tab.press("e")
+  expect prospects(tab) == ["24 moves to go", "25 moves to go"]
+}
+
+test "a move that's closed says why, and doesn't use up the turn" {
+  tab = open_page()
+  tab.press("w")
+  wait(1s)
+  tab.press("e")
+  expect message(tab) == "Not allowed: a climb has to follow a level piece."
+  tab.press("s")
+  expect message(tab) == "Dead end: the rock there is at level 3, and you’d be at ½."
+  expect headline(tab) == "Your move"
+}
+
+test "nobody can move for the page while it thinks" {
+  tab = open_page()
+  tab.press("d")
+  tab.press("w")
+  expect headline(tab) == "The Local’s move"
+  expect heights(tab) == ["Level 0 of 6", "Level 0 of 6"]
 }

@@ -1,28 +1,25 @@
 // The canvas, and the gestures that turn it.
 import browser
 import extra/gestures
-import ../rules/atlas { Course }
 import ../rules/game { Side }
-import ../scene/run { Run }
 import ../scene/scene { Scene }
 import ../scene/space { point }
 import ../scene/viewpoint { Viewpoint }
 import ./painter { paint }
+import ./state
 
 var viewpoint = Viewpoint {}
 var pointers = gestures.Pointers.new()
 
 fn animate(canvas: HTMLCanvasElement) {
-  game = Course.larch.start(:red)
-  gorge = game.gorge
+  var last_frame = await Window.next_frame()
   loop {
     now = await Window.next_frame()
+    state.advance_playhead((now - last_frame) / 1000.0)
+    last_frame = now
+    gorge = state.race.game.gorge
     (width, height) = (F64(canvas.client_width), F64(canvas.client_height))
-    runs = Side.all.map(side => {
-      train = game.train(side)
-      Run { side, cars: train.cars, line: train.pieces, engine_at: F64(train.cars - 1) }
-    })
-
+    runs = Side.all.map(side => state.playhead.run(state.race, side))
     scene = Scene { gorge, runs, seconds: now / 1000.0 }
     paint(canvas, scene.sketch(@viewpoint.camera(gorge, point(3.0, 3.0, 0.0), width, height)))
   }

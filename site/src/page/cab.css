@@ -1,0 +1,32 @@
+.standings { display: grid; grid-template-columns: 1fr 1fr; gap: 8px; }
+
+.standing {
+  display: grid;
+  gap: 3px;
+  padding: 9px 12px;
+  border-radius: 10px;
+  background: color-mix(in srgb, var(--livery) 9%, white);
+  color: var(--livery);
+  font-size: 0.85rem;
+  transition: background 0.2s, color 0.2s;
+}
+
+.standing.red { --livery: #bd3223; }
+.standing.blue { --livery: #2260b3; }
+.standing.lit { background: var(--livery); color: white; }
+.standing strong { font-size: 1rem; }
+
+.gauge { border-radius: 3px; background: color-mix(in srgb, currentColor 25%, transparent); }
+.gauge div { height: 5px; border-radius: 3px; background: currentColor; transition: width 0.3s; }
+
+.report h2 { margin: 0 0 4px; font-size: 1.35rem; }
+
+/* There's always room for two lines, so that the buttons don't jump under the pointer. */
+.report p { margin: 0; min-height: 2lh; font-size: 0.92rem; line-height: 1.35; }
+
+@media (max-width: 760px) and (orientation: portrait) {
+  .standing { gap: 1px; padding: 5px 10px; font-size: 0.78rem; line-height: 1.25; }
+  .standing strong { font-size: 0.88rem; }
+  .gauge { display: none; }
+  .report h2 { margin: 0; font-size: 1.1rem; }
+}

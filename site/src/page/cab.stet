@@ -1,0 +1,35 @@
+// The panel beside a race: how the two sides stand, and the controls.
+import ../play/wording { advice, headline, levels, player_name, prospects, situation }
+import ../rules/game { Side }
+import ./pad { Pad }
+import ./state
+
+live message = if state.considered is some(move) and state.signal_for(move) is some(signal) {
+  advice(state.race.game, move, signal)
+} else {
+  situation(state.race)
+}
+
+pub view Cab() {
+  <div class="standings">
+    for side in Side.all { <Standing side={side}/> }
+  </div>
+  <div class="report" role="status">
+    <h2>{headline(state.race)}</h2>
+    <p>{@message}</p>
+  </div>
+  <Pad/>
+}
+
+view Standing(side: Side) {
+  live height = state.race.game.train(side).engine().top()
+  live summit = state.race.game.gorge.summit()
+  live is_lit = side == (state.race.game.outcome()?.winner else state.race.game.turn)
+
+  <div class="standing {side.name}" class.lit={@is_lit}>
+    <strong>{player_name(state.race, side)}</strong>
+    <span class="height">"Level {levels(@height)} of {levels(@summit)}"</span>
+    <div class="gauge"><div style.width="{100 * @height / @summit}%"></div></div>
+    <span class="prospects">{prospects(state.race.game, side, state.route_of(side)?.size)}</span>
+  </div>
+}

@@ -1,0 +1,44 @@
+// The six buttons that lay a piece of track.
+import icons { Icon }
+import ../play/wording { move_name }
+import ../rules/track { Move, all_moves }
+import ./state
+
+// These keys are in the same order as the moves, and have the same layout as the buttons.
+pub const move_keys = ["q", "w", "e", "a", "s", "d"]
+
+pub view Pad() {
+  <div class="pad" role="group" aria-label="Lay a piece">
+    for i, move in all_moves key i {
+      <MoveButton move={move} shortcut={move_keys[i]}/>
+    }
+  </div>
+}
+
+// A move that's closed can still be pressed, to find out why.
+view MoveButton(move: Move, shortcut: Str) {
+  live signal = state.signal_for(move)
+  live is_open = @signal?.is_open() else false
+
+  <button
+    class="plain {move.grade.name}"
+    class.caution={@signal is some(:caution)}
+    aria-label={move_name(move)}
+    aria-disabled={not @is_open}
+    on.click={state.lay(move)}
+    on.pointerenter={state.consider(move)}
+    on.pointerleave={if not event.touch { state.consider(none) }}
+    on.focus={state.consider(move)}
+    on.blur={state.consider(none)}
+  >
+    <span class="arrow">
+      match move.turn {
+        :left => <Icon name={icons.corner_up_left}/>
+        :straight => <Icon name={icons.arrow_up}/>
+        :right => <Icon name={icons.corner_up_right}/>
+      }
+    </span>
+    <span>{move_name(move)}</span>
+    <kbd>{shortcut}</kbd>
+  </button>
+}

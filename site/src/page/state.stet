@@ -1,0 +1,57 @@
+// The race that's being played, and everything that can happen to it.
+import random
+import ../opponent/distances { Distances }
+import ../opponent/routes { find_route }
+import ../play/playhead { Playhead }
+import ../play/race { Race, Setup }
+import ../play/signals { Signal, signal }
+import ../rules/game { Side }
+import ../rules/gorge { Gorge }
+import ../rules/track { Move, Piece, all_moves }
+
+// The page waits this long before it replies, so that the two moves can be told apart.
+const thinking_time = 500ms
+
+pub var race = Race(Setup { course: :larch, driver: :local, first: :red })
+pub var playhead = Playhead {}
+
+// The move that's being pointed at, or that was just refused.
+pub var considered: Move? = none
+
+live course = @race.setup.course
+live distances = Distances(Gorge(@course.map))
+live routes = Side.all.map(side => find_route(@race.game, side, @distances))
+
+// This is empty unless it's a person's turn.
+pub live choices: List<(Move, Signal)> = if @race.awaits_person() {
+  all_moves.map(move => (move, signal(@race.game, move)))
+} else {
+  []
+}
+
+pub fn route_of(side: Side) -> List<Piece>? { @routes[Int(side)] }
+
+pub fn signal_for(move: Move) -> Signal? { @choices.first_where(choice => choice.0 == move)?.1 }
+
+pub fn consider(move: Move?) { @considered = move }
+
+pub fn lay(move: Move) {
+  shown = signal_for(move) else return
+  if shown.is_open() { play(move) } else { @considered = move }
+}
+
+fn play(move: Move) {
+  if not @race.play(move) { panic("only legal moves are offered") }
+  @considered = none
+}
+
+pub fn advance_playhead(seconds: F64) { @playhead.advance(@race, seconds) }
+
+task reply {
+  run while @race.awaits_page()
+
+  await sleep(thinking_time)
+  driver = @race.setup.driver else return
+  var rng = random.new(Random.below(1_000_000))
+  if driver.choose(@race.game, @distances, edit rng) is some(move) { play(move) }
+}

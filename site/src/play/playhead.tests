@@ -1,0 +1,23 @@
+import ../rules/helpers { moves }
+import ../rules/track { Move }
+import ./race { Setup }
+
+test "the side that went first is shown moving first" {
+  setup = Setup { course: :larch, driver: none, first: :blue }
+  race = Race.replayed(setup, moves("lr")) else panic("both moves are legal")
+  (time, expected) = each((0.5, [7.0, 7.5]), (1.0, [7.0, 8.0]), (1.5, [7.5, 8.0]))
+  expect Side.all.map(side => (Playhead { time }).run(race, side).engine_at) == expected
+}
+
+test "the trains come to rest where the game has them" (
+  setup: Setup,
+  tries: List<Move>,
+  is_rolling: Bool,
+) {
+  var race = Race(setup), playhead = Playhead { is_rolling }
+  for move in tries { _ = race.play(move) }
+  playhead.advance(race, 1000.0)
+  for side in Side.all {
+    expect playhead.run(race, side).engine().square() == race.game.train(side).engine().square
+  }
+}
