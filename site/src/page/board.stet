@@ -2,27 +2,49 @@
 import browser
 import extra/gestures
 import ../rules/game { Side }
+import ../scene/camera { Camera }
 import ../scene/scene { Scene }
-import ../scene/space { point }
-import ../scene/viewpoint { Viewpoint }
+import ../scene/space { middle_of }
+import ./lookout
 import ./painter { paint }
 import ./state
 
-var viewpoint = Viewpoint {}
+// While only the smoke and the water are moving, this many pictures a second are enough.
+const idle_rate = 20.0
+
 var pointers = gestures.Pointers.new()
 
 fn animate(canvas: HTMLCanvasElement) {
-  var last_frame = await Window.next_frame()
+  var last_frame: F64? = none
+  var painted: (Scene, Camera)? = none
   loop {
-    now = await Window.next_frame()
-    state.advance_playhead((now - last_frame) / 1000.0)
+    now = await Window.next_frame() / 1000.0
+    seconds = now - (last_frame else now)
     last_frame = now
-    gorge = state.race.game.gorge
-    (width, height) = (F64(canvas.client_width), F64(canvas.client_height))
-    runs = Side.all.map(side => state.playhead.run(state.race, side))
-    scene = Scene { gorge, runs, seconds: now / 1000.0 }
-    paint(canvas, scene.sketch(@viewpoint.camera(gorge, point(3.0, 3.0, 0.0), width, height)))
+
+    // For someone who asks for less motion, the camera cuts to its place and the scenery is still.
+    is_calm = Window.matches_media("(prefers-reduced-motion: reduce)")
+    state.advance_playhead(seconds)
+    lookout.glide(
+      middle_of(state.followed.ahead(), state.followed.top()),
+      if is_calm { 10.0 } else { seconds },
+    )
+
+    scene = current_scene(if is_calm { 0.0 } else { (now * idle_rate).floor() / idle_rate })
+    camera = lookout.camera(scene.gorge, F64(canvas.client_width), F64(canvas.client_height))
+    if painted == (scene, camera) { continue }
+    paint(canvas, scene.sketch(camera))
+    painted = (scene, camera)
   }
+}
+
+fn current_scene(seconds: F64) -> Scene {
+  runs = Side.all.map(side => state.playhead.run(state.race, side))
+  Scene { gorge: state.race.game.gorge, runs, seconds }
+}
+
+fn move_pointer(event: PointerEvent) {
+  if @pointers.move(event) is some(motion) { lookout.follow(motion.dx, motion.dy, motion.scale) }
 }
 
 pub view Board() {
@@ -31,13 +53,9 @@ pub view Board() {
     aria-label="The gorge"
     on.mount={await animate(element)}
     on.pointerdown={@pointers.press(event)}
-    on.pointermove={
-      if @pointers.move(event) is some(motion) {
-        @viewpoint.follow(motion.dx, motion.dy, motion.scale)
-      }
-    }
+    on.pointermove={move_pointer(event)}
     on.pointerup={@pointers.lift(event)}
     on.pointercancel={@pointers.cancel(event)}
-    on.wheel.prevent={@viewpoint.follow(0.0, 0.0, gestures.wheel(event, always_zooms: true).scale)}
+    on.wheel.prevent={lookout.follow(0.0, 0.0, gestures.wheel(event, always_zooms: true).scale)}
   ></canvas>
 }

@@ -2,10 +2,13 @@
 import icons { Icon }
 import ../play/wording { move_name }
 import ../rules/track { Move, all_moves }
+import ./lookout
 import ./state
 
 // These keys are in the same order as the moves, and have the same layout as the buttons.
 pub const move_keys = ["q", "w", "e", "a", "s", "d"]
+
+live bearing = lookout.goal.bearing(state.followed.leaves())
 
 pub view Pad() {
   <div class="pad" role="group" aria-label="Lay a piece">
@@ -31,7 +34,8 @@ view MoveButton(move: Move, shortcut: Str) {
     on.focus={state.consider(move)}
     on.blur={state.consider(none)}
   >
-    <span class="arrow">
+    // Left and right are the driver's, so the arrow is turned the way that the engine faces.
+    <span class="arrow" style.rotate="{@bearing}deg">
       match move.turn {
         :left => <Icon name={icons.corner_up_left}/>
         :straight => <Icon name={icons.arrow_up}/>

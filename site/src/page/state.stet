@@ -22,6 +22,10 @@ live course = @race.setup.course
 live distances = Distances(Gorge(@course.map))
 live routes = Side.all.map(side => find_route(@race.game, side, @distances))
 
+// The piece under the engine that a person will move next, or else under the one that ended the
+// race.
+pub live followed = @race.game.train(@race.side_to_watch()).engine()
+
 // This is empty unless it's a person's turn.
 pub live choices: List<(Move, Signal)> = if @race.awaits_person() {
   all_moves.map(move => (move, signal(@race.game, move)))

@@ -34,6 +34,14 @@ pub fn Race.is_person(self, side: Side) -> Bool { side == :red or @setup.driver 
 pub fn Race.awaits_person(self) -> Bool { not @is_over() and @is_person(@game.turn) }
 pub fn Race.awaits_page(self) -> Bool { not @is_over() and not @is_person(@game.turn) }
 
+pub fn Race.side_to_watch(self) -> Side {
+  if @game.outcome()?.ending == :arrived or @awaits_page() {
+    @game.turn.other()
+  } else {
+    @game.turn
+  }
+}
+
 fn Race.side_of_move(self, number: Int) -> Side {
   if number % 2 == 0 { @setup.first } else { @setup.first.other() }
 }

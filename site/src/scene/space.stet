@@ -34,6 +34,11 @@ pub fn Point.square(self) -> Square {
 
 pub fn blend(from: F64, to: F64, share: F64) -> F64 { from + (to - from) * share }
 
+// This is like `blend`, but repeating it does arrive, so that the picture can come to rest.
+pub fn settle(from: F64, to: F64, share: F64) -> F64 {
+  if (to - from).abs() < 0.002 { to } else { blend(from, to, share) }
+}
+
 // A number from 0 to 1 that looks random, but is the same in every frame.
 pub fn noise(x: Int, y: Int, salt: Int) -> F64 {
   wave = F64(x * 127 + y * 311 + salt * 74).sin() * 43758.5453

@@ -16,3 +16,22 @@ test "zoomed out, every square is on the canvas however it's turned" (
     expect 0.0 < pixel.x < width and 0.0 < pixel.y < height
   }
 }
+
+test "the subject is on the canvas, with room round it once zoomed in" (
+  course: Course,
+  dx: i16,
+  zoom: u8,
+) {
+  gorge = Gorge(course.map)
+  var viewpoint = Viewpoint { zoom: F64(zoom) / 128.0 }
+  viewpoint.follow(F64(dx), 0.0, 1.0)
+  for square in gorge.squares() {
+    subject = middle_of(square, gorge.height(square))
+    pixel = viewpoint.camera(gorge, subject, 360.0, 400.0).project(subject)
+    room = 60.0 * min(viewpoint.zoom, 1.0)
+    expect room < pixel.x < 360.0 - room and room < pixel.y < 400.0 - room
+  }
+}
+
+expect (Viewpoint { yaw: 0.0 }).bearing(:east) == 90
+expect (Viewpoint { yaw: 0.0 }).bearing(:north) == 0
