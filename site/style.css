@@ -20,6 +20,7 @@ main { display: grid; grid-template: 100% / 1fr 356px; height: 100dvh; }
 }
 
 canvas { position: absolute; width: 100%; height: 100%; touch-action: none; cursor: grab; }
+canvas.pointing { cursor: pointer; }
 
 .corner { position: absolute; inset: 12px auto auto 12px; display: flex; gap: 6px; }
 .corner button { border: 0; border-radius: 50%; background: #fffdf6d9; color: var(--ink); }

@@ -1,5 +1,5 @@
 import test_tabs { css, wait }
-import ./page/helpers { headline, heights, message, open_page, prospects }
+import ./page/steps { headline, heights, message, open_page, prospects }
 
 with test_tabs
 

@@ -1,12 +1,14 @@
 // The canvas, and the gestures that turn it.
 import browser
 import extra/gestures
-import ../rules/game { Side }
-import ../scene/camera { Camera }
+import ../rules/track { Move }
+import ../scene/camera { Camera, Pixel }
+import ../scene/markers { marker_at }
 import ../scene/scene { Scene }
 import ../scene/space { middle_of }
 import ./lookout
 import ./painter { paint }
+import ./staging
 import ./state
 
 // While only the smoke and the water are moving, this many pictures a second are enough.
@@ -30,7 +32,7 @@ fn animate(canvas: HTMLCanvasElement) {
       if is_calm { 10.0 } else { seconds },
     )
 
-    scene = current_scene(if is_calm { 0.0 } else { (now * idle_rate).floor() / idle_rate })
+    scene = staging.scene(if is_calm { 0.0 } else { (now * idle_rate).floor() / idle_rate })
     camera = lookout.camera(scene.gorge, F64(canvas.client_width), F64(canvas.client_height))
     if painted == (scene, camera) { continue }
     paint(canvas, scene.sketch(camera))
@@ -38,23 +40,31 @@ fn animate(canvas: HTMLCanvasElement) {
   }
 }
 
-fn current_scene(seconds: F64) -> Scene {
-  runs = Side.all.map(side => state.playhead.run(state.race, side))
-  Scene { gorge: state.race.game.gorge, runs, seconds }
+fn move_under(event: PointerEvent) -> Move? {
+  camera = lookout.camera(state.race.game.gorge, event.width, event.height)
+  marker_at(camera, staging.offers, Pixel { x: event.x, y: event.y })
 }
 
 fn move_pointer(event: PointerEvent) {
   if @pointers.move(event) is some(motion) { lookout.follow(motion.dx, motion.dy, motion.scale) }
+  if @pointers.count() == 0 { state.consider(move_under(event)) }
+}
+
+fn lift_pointer(event: PointerEvent) {
+  is_tap = @pointers.lift(event)
+  if is_tap and event.button == 0 and move_under(event) is some(move) { state.lay(move) }
 }
 
 pub view Board() {
   <canvas
     role="img"
     aria-label="The gorge"
+    class.pointing={state.considered is not none}
     on.mount={await animate(element)}
     on.pointerdown={@pointers.press(event)}
     on.pointermove={move_pointer(event)}
-    on.pointerup={@pointers.lift(event)}
+    on.pointerup={lift_pointer(event)}
+    on.pointerleave={state.consider(none)}
     on.pointercancel={@pointers.cancel(event)}
     on.wheel.prevent={lookout.follow(0.0, 0.0, gestures.wheel(event, always_zooms: true).scale)}
   ></canvas>

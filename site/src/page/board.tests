@@ -1,5 +1,8 @@
 import test_tabs { BrowserTab, css, wait }
-import ./helpers { open_page }
+import ../rules/helpers { line }
+import ../scene/markers { marker_place }
+import ../scene/space { point }
+import ./steps { color_on, headline, heights, message, open_page, see_whole_gorge }
 
 with test_tabs
 
@@ -35,4 +38,40 @@ test "the whole gorge leaves sky along the top, and the close view doesn't" {
   tab.click("See the whole gorge")
   wait(2s)
   expect tab.color_at(css("canvas"), 350.0, 3.0).a == 0
+}
+
+fn point_at_climb_right(tab: BrowserTab) -> Pixel {
+  marker = marker_place(see_whole_gorge(tab), line(1, 3, :north, "R")[0])
+  tab.point_at(css("canvas"), marker.x, marker.y)
+  marker
+}
+
+test "a marker describes its move when it's pointed at, and makes it when it's clicked" {
+  tab = open_page()
+  _ = point_at_climb_right(tab)
+  expect message(tab) == "Climb right, to level ½."
+  tab.pointer_down()
+  tab.pointer_up()
+  expect heights(tab)[0] == "Level ½ of 6"
+}
+
+test "a drag that starts and ends on a marker lays nothing" {
+  tab = open_page()
+  marker = point_at_climb_right(tab)
+  tab.pointer_down()
+  tab.point_at(css("canvas"), marker.x + 60.0, marker.y)
+  tab.point_at(css("canvas"), marker.x, marker.y)
+  tab.pointer_up()
+  expect headline(tab) == "Your move" and heights(tab)[0] == "Level 0 of 6"
+}
+
+test "each train is painted in its own color, and a move takes its tail off the last square" {
+  tab = open_page()
+  camera = see_whole_gorge(tab)
+  tails = [point(0.0, 4.0, 0.3), point(6.0, 4.0, 0.3)]
+  expect tails.map(roof => color_on(tab, camera.project(roof))) == ["red", "blue"]
+  tab.press("d")
+  wait(3s)
+  expect tails.map(roof => color_on(tab, camera.project(roof))) == ["other", "other"]
+  expect color_on(tab, camera.project(point(0.0, 3.0, 0.3))) == "red"
 }

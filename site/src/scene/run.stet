@@ -50,5 +50,5 @@ fn place_car(edit sketch: Sketch, line: [Piece], position: F64) -> Pose {
   sketch.move_to(nearer.square, along(nearer, 0.5).z + 0.3)
 
   (back, front) = (along_line(line, position - 0.25), along_line(line, position + 0.25))
-  Pose(back.toward(front, 0.5), front.minus(back).times(2.0))
+  Pose(back.toward(front, 0.5), front.minus(back).times(2.0), girth: 0.87)
 }

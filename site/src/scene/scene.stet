@@ -5,12 +5,19 @@ import ./camera { Camera }
 import ./cars { livery }
 import ./color { brass }
 import ./land { draw_land }
+import ./markers { Offer, draw_offers }
 import ./river { draw_river }
 import ./run { Run, draw_run }
 import ./scenery { draw_station, draw_wilds }
 import ./sketch { Sketch }
 
-pub data Scene { gorge: Frozen<Gorge>, runs: List<Run>, seconds: F64, winner: Side? = none }
+pub data Scene {
+  gorge: Frozen<Gorge>,
+  runs: List<Run>,
+  seconds: F64,
+  winner: Side? = none,
+  offers: List<Offer> = [],
+}
 
 pub fn Scene.sketch(self, camera: Camera) -> Sketch {
   var sketch = Sketch(camera)
@@ -19,5 +26,6 @@ pub fn Scene.sketch(self, camera: Camera) -> Sketch {
   draw_river(edit sketch, @gorge, @seconds)
   draw_station(edit sketch, @gorge, @winner.map(livery) else brass, @seconds)
   for run in @runs { draw_run(edit sketch, @gorge, run, @seconds) }
+  draw_offers(edit sketch, @gorge, @offers)
   sketch
 }

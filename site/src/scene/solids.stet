@@ -4,15 +4,16 @@ import ./color { Color }
 import ./sketch { Sketch }
 import ./space { Point, point }
 
-// Where something stands, and which way it faces. A shorter `forward` makes it shorter.
-pub data Pose { origin: Point, forward: Point, left: Point }
+// Where something stands, and which way it faces. A shorter `forward` makes it shorter, and `girth`
+// scales its width and height.
+pub data Pose { origin: Point, forward: Point, left: Point, girth: F64 }
 
-pub fn Pose.new(origin: Point, forward: Point) -> Pose {
-  Pose { origin, forward, left: point(-forward.y, forward.x, 0.0).unit() }
+pub fn Pose.new(origin: Point, forward: Point, girth: F64 = 1.0) -> Pose {
+  Pose { origin, forward, left: point(-forward.y, forward.x, 0.0).unit(), girth }
 }
 
 pub fn Pose.at(self, ahead: F64, left: F64, up: F64) -> Point {
-  @origin.plus(@forward.times(ahead)).plus(@left.times(left)).raised(up)
+  @origin.plus(@forward.times(ahead)).plus(@left.times(left * @girth)).raised(up * @girth)
 }
 
 // This is 1 if the eye sees the left side, and -1 if it sees the right.

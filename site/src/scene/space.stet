@@ -1,7 +1,7 @@
 // Points in the model. A square is one unit across, y runs up the gorge, and z is the height.
 import ../rules/track { Square }
 
-pub const step_height = 0.28
+pub const step_height = 0.31
 
 pub data Point { x: F64, y: F64, z: F64 }
 

@@ -8,7 +8,7 @@ import ./space { Point, blend, point, settle, step_height }
 const closest_zoom = 2.0
 
 // At a zoom of 0 the whole gorge fits the canvas, and at 1 the squares are a good size for playing.
-pub data Viewpoint { yaw: F64 = 0.5, tilt: F64 = 0.62, zoom: F64 = 0.0 }
+pub data Viewpoint { yaw: F64 = 0.5, tilt: F64 = 0.66, zoom: F64 = 0.0 }
 
 // Follows a drag of so many pixels, and a pinch that scales by `spread`.
 pub fn Viewpoint.follow(edit self, dx: F64, dy: F64, spread: F64) {

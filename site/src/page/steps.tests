@@ -1,0 +1,33 @@
+// Steps and questions that the page's tests share.
+import test_tabs { BrowserTab, css, open_blank_tab, wait }
+import ../rules/atlas { Course }
+import ../rules/gorge { Gorge }
+import ../scene/camera { Camera, Pixel }
+import ../scene/space { point }
+import ../scene/viewpoint { Viewpoint }
+
+// Frames are slow to paint without a GPU, so tests have few of them.
+pub fn open_page() -> BrowserTab {
+  tab = open_blank_tab()
+  tab.set_frame_rate(3)
+  tab.resize(1056, 700)
+  tab.visit("/")
+  tab
+}
+
+pub fn heights(tab: BrowserTab) -> List<Text> { tab.texts(css(".standing .height")) }
+pub fn prospects(tab: BrowserTab) -> List<Text> { tab.texts(css(".standing .prospects")) }
+pub fn headline(tab: BrowserTab) -> Text { tab.texts(css(".report h2")).join("") }
+pub fn message(tab: BrowserTab) -> Text { tab.texts(css(".report p")).join("") }
+
+// Zooms out, and returns the camera that the page should then have for Larch Gully.
+pub fn see_whole_gorge(tab: BrowserTab) -> Camera {
+  tab.click("See the whole gorge")
+  wait(2s)
+  (Viewpoint {}).camera(Gorge(Course.larch.map), point(0.0, 0.0, 0.0), 700.0, 700.0)
+}
+
+pub fn color_on(tab: BrowserTab, pixel: Pixel) -> Text {
+  color = tab.color_at(css("canvas"), pixel.x, pixel.y)
+  if color.r > 2 * color.g { "red" } else if color.b > 3 * color.r { "blue" } else { "other" }
+}
