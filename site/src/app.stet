@@ -2,7 +2,9 @@ import widgets/tooltips { Tooltips }
 import ./page/board { Board }
 import ./page/cab { Cab }
 import ./page/commands
+import ./page/lobby { Lobby }
 import ./page/lookout { ViewButtons }
+import ./page/state
 
 view Page() {
   <main class="light" on.keydown={commands.press(event)}>
@@ -12,7 +14,7 @@ view Page() {
     </div>
     <div class="panel">
       <header><h1>"Over Your Own Tail"</h1></header>
-      <Cab/>
+      if state.is_in_lobby { <Lobby/> } else { <Cab/> }
     </div>
     <Tooltips/>
   </main>

@@ -1,17 +1,17 @@
 import test_tabs { css, wait }
-import ./page/steps { headline, heights, message, open_page, prospects }
+import ./page/steps { headline, heights, message, start_race, prospects }
 
 with test_tabs
 
 test "the gorge is painted in the middle of the canvas" {
-  tab = open_page()
+  tab = start_race()
   wait(1s)
   expect tab.color_at(css("canvas"), 350.0, 350.0).a == 255
   expect tab.color_at(css("canvas"), 2.0, 2.0).a == 0
 }
 
 test "a climb gains half a level, and the page replies" {
-  tab = open_page()
+  tab = start_race()
   expect heights(tab) == ["Level 0 of 6", "Level 0 of 6"]
   tab.click("Climb right")
   expect heights(tab) == ["Level ½ of 6", "Level 0 of 6"]
@@ -24,14 +24,14 @@ test "a climb gains half a level, and the page replies" {
 // Twelve climbs take 23 moves, and the station's piece makes 24. It's an odd number of squares from
 // either engine, so it takes one more.
 test "each side is told how many moves it has to go" {
-  tab = open_page()
+  tab = start_race()
   expect prospects(tab) == ["25 moves to go", "25 moves to go"]
   tab.press("e")
   expect prospects(tab) == ["24 moves to go", "25 moves to go"]
 }
 
 test "a move that's closed says why, and doesn't use up the turn" {
-  tab = open_page()
+  tab = start_race()
   tab.press("w")
   wait(1s)
   tab.press("e")
@@ -42,7 +42,7 @@ test "a move that's closed says why, and doesn't use up the turn" {
 }
 
 test "nobody can move for the page while it thinks" {
-  tab = open_page()
+  tab = start_race()
   tab.press("d")
   tab.press("w")
   expect headline(tab) == "The Local’s move"

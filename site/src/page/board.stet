@@ -5,7 +5,7 @@ import ../rules/track { Move }
 import ../scene/camera { Camera, Pixel }
 import ../scene/markers { marker_at }
 import ../scene/scene { Scene }
-import ../scene/space { middle_of }
+import ./demo
 import ./lookout
 import ./painter { paint }
 import ./staging
@@ -26,11 +26,12 @@ fn animate(canvas: HTMLCanvasElement) {
 
     // For someone who asks for less motion, the camera cuts to its place and the scenery is still.
     is_calm = Window.matches_media("(prefers-reduced-motion: reduce)")
+    if state.is_in_lobby {
+      demo.advance(if is_calm { 0.0 } else { seconds })
+    }
+
     state.advance_playhead(seconds)
-    lookout.glide(
-      middle_of(state.followed.ahead(), state.followed.top()),
-      if is_calm { 10.0 } else { seconds },
-    )
+    lookout.glide(staging.subject(), if is_calm { 10.0 } else { seconds })
 
     scene = staging.scene(if is_calm { 0.0 } else { (now * idle_rate).floor() / idle_rate })
     camera = lookout.camera(scene.gorge, F64(canvas.client_width), F64(canvas.client_height))

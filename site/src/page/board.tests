@@ -2,7 +2,7 @@ import test_tabs { BrowserTab, css, wait }
 import ../rules/helpers { line }
 import ../scene/markers { marker_place }
 import ../scene/space { point }
-import ./steps { color_on, headline, heights, message, open_page, see_whole_gorge }
+import ./steps { color_on, headline, heights, message, start_race, see_whole_gorge }
 
 with test_tabs
 
@@ -11,7 +11,7 @@ fn arrow_style(tab: BrowserTab) -> Text? {
 }
 
 test "turning the board turns the buttons' arrows with it" {
-  tab = open_page()
+  tab = start_race()
   before = arrow_style(tab)
   tab.click("Turn the board left")
   expect arrow_style(tab) != before
@@ -20,7 +20,7 @@ test "turning the board turns the buttons' arrows with it" {
 }
 
 test "a drag turns the board, and stops when the button is let go" {
-  tab = open_page()
+  tab = start_race()
   before = arrow_style(tab)
   tab.point_at(css("canvas"), 500.0, 100.0)
   tab.pointer_down()
@@ -32,7 +32,7 @@ test "a drag turns the board, and stops when the button is let go" {
 }
 
 test "the whole gorge leaves sky along the top, and the close view doesn't" {
-  tab = open_page()
+  tab = start_race()
   wait(2s)
   expect tab.color_at(css("canvas"), 350.0, 3.0).a == 255
   tab.click("See the whole gorge")
@@ -47,7 +47,7 @@ fn point_at_climb_right(tab: BrowserTab) -> Pixel {
 }
 
 test "a marker describes its move when it's pointed at, and makes it when it's clicked" {
-  tab = open_page()
+  tab = start_race()
   _ = point_at_climb_right(tab)
   expect message(tab) == "Climb right, to level ½."
   tab.pointer_down()
@@ -56,7 +56,7 @@ test "a marker describes its move when it's pointed at, and makes it when it's c
 }
 
 test "a drag that starts and ends on a marker lays nothing" {
-  tab = open_page()
+  tab = start_race()
   marker = point_at_climb_right(tab)
   tab.pointer_down()
   tab.point_at(css("canvas"), marker.x + 60.0, marker.y)
@@ -66,7 +66,7 @@ test "a drag that starts and ends on a marker lays nothing" {
 }
 
 test "each train is painted in its own color, and a move takes its tail off the last square" {
-  tab = open_page()
+  tab = start_race()
   camera = see_whole_gorge(tab)
   tails = [point(0.0, 4.0, 0.3), point(6.0, 4.0, 0.3)]
   expect tails.map(roof => color_on(tab, camera.project(roof))) == ["red", "blue"]

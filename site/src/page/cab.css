@@ -24,6 +24,8 @@
 /* There's always room for two lines, so that the buttons don't jump under the pointer. */
 .report p { margin: 0; min-height: 2lh; font-size: 0.92rem; line-height: 1.35; }
 
+.tools { display: grid; grid-template-columns: 1fr 1fr; gap: 8px; }
+
 @media (max-width: 760px) and (orientation: portrait) {
   .standing { gap: 1px; padding: 5px 10px; font-size: 0.78rem; line-height: 1.25; }
   .standing strong { font-size: 0.88rem; }

@@ -1,4 +1,5 @@
 // The panel beside a race: how the two sides stand, and the controls.
+import icons { Icon }
 import ../play/wording { advice, headline, levels, player_name, prospects, situation }
 import ../rules/game { Side }
 import ./pad { Pad }
@@ -19,6 +20,9 @@ pub view Cab() {
     <p>{@message}</p>
   </div>
   <Pad/>
+  <div class="tools">
+    <button on.click={state.go_to_lobby()}><Icon name={icons.flag}/>"New race"</button>
+  </div>
 }
 
 view Standing(side: Side) {

@@ -5,12 +5,21 @@ import ../rules/gorge { Gorge }
 import ../scene/camera { Camera }
 import ../scene/space { Point, point, settle }
 import ../scene/viewpoint { Viewpoint }
+import ./state
 
-pub var goal = Viewpoint { zoom: 1.0 }
+pub var goal = Viewpoint {}
 var current = Viewpoint {}
 var subject = point(3.0, 3.0, 0.0)
 
 live is_close = @goal.zoom > 0.5
+live is_under_way = not state.is_in_lobby and not state.race.is_over()
+
+// The camera moves in for a race, and draws back when it's over.
+task frame_the_race {
+  restart on @is_under_way
+
+  zoom(@is_under_way)
+}
 
 pub fn camera(gorge: Gorge, width: F64, height: F64) -> Camera {
   @current.camera(gorge, @subject, width, height)
@@ -29,7 +38,7 @@ pub fn glide(toward: Point, seconds: F64) {
 pub fn follow(dx: F64, dy: F64, spread: F64) { @goal.follow(dx, dy, spread) }
 pub fn turn(eighths: F64) { @goal.yaw += eighths * pi / 4.0 }
 
-pub fn zoom(is_in: Bool) {
+fn zoom(is_in: Bool) {
   @goal.zoom = if is_in { 1.0 } else { 0.0 }
 }
 

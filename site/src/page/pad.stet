@@ -28,7 +28,8 @@ view MoveButton(move: Move, shortcut: Str) {
     class.caution={@signal is some(:caution)}
     aria-label={move_name(move)}
     aria-disabled={not @is_open}
-    on.click={state.lay(move)}
+    // Between friends, a double click would make both sides' moves.
+    on.click={if event.click_count != 2 { state.lay(move) }}
     on.pointerenter={state.consider(move)}
     on.pointerleave={if not event.touch { state.consider(none) }}
     on.focus={state.consider(move)}

@@ -1,11 +1,15 @@
 // Gathers what the canvas should show from the state of the race.
+import ../play/playhead { Playhead }
+import ../play/race { Race }
 import ../rules/game { Side }
 import ../scene/markers { Offer }
 import ../scene/scene { Scene }
+import ../scene/space { Point, middle_of }
+import ./demo
 import ./state
 
 // Markers wait for the trains to stop, or they'd be ahead of an engine that isn't there yet.
-live is_at_rest = state.playhead.time == state.playhead.end(state.race)
+live is_at_rest = state.playhead.is_at_end(state.race)
 
 pub live offers: List<Offer> = if @is_at_rest { current_offers() } else { [] }
 
@@ -18,12 +22,22 @@ fn current_offers() -> List<Offer> {
   })
 }
 
+// What the camera keeps in view.
+pub fn subject() -> Point {
+  if state.is_in_lobby { return demo.playhead.run(demo.race, :red).engine() }
+  middle_of(state.followed.ahead(), state.followed.top())
+}
+
 pub fn scene(seconds: F64) -> Scene {
+  if state.is_in_lobby { return bare_scene(demo.race, demo.playhead, seconds) }
+  Scene { ..bare_scene(state.race, state.playhead, seconds), offers: @offers }
+}
+
+fn bare_scene(race: Race, playhead: Playhead, seconds: F64) -> Scene {
   Scene {
-    gorge: state.race.game.gorge,
-    runs: Side.all.map(side => state.playhead.run(state.race, side)),
+    gorge: race.game.gorge,
+    runs: Side.all.map(side => playhead.run(race, side)),
     seconds,
-    winner: if @is_at_rest { state.race.game.outcome()?.winner } else { none },
-    offers: @offers,
+    winner: if playhead.is_at_end(race) { race.game.outcome()?.winner } else { none },
   }
 }

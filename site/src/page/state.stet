@@ -8,12 +8,14 @@ import ../play/signals { Signal, signal }
 import ../rules/game { Side }
 import ../rules/gorge { Gorge }
 import ../rules/track { Move, Piece, all_moves }
+import ./demo
 
 // The page waits this long before it replies, so that the two moves can be told apart.
 const thinking_time = 500ms
 
 pub var race = Race(Setup { course: :larch, driver: :local, first: :red })
 pub var playhead = Playhead {}
+pub var is_in_lobby = true
 
 // The move that's being pointed at, or that was just refused.
 pub var considered: Move? = none
@@ -27,7 +29,7 @@ live routes = Side.all.map(side => find_route(@race.game, side, @distances))
 pub live followed = @race.game.train(@race.side_to_watch()).engine()
 
 // This is empty unless it's a person's turn.
-pub live choices: List<(Move, Signal)> = if @race.awaits_person() {
+pub live choices: List<(Move, Signal)> = if @race.awaits_person() and not @is_in_lobby {
   all_moves.map(move => (move, signal(@race.game, move)))
 } else {
   []
@@ -36,6 +38,22 @@ pub live choices: List<(Move, Signal)> = if @race.awaits_person() {
 pub fn route_of(side: Side) -> List<Piece>? { @routes[Int(side)] }
 
 pub fn signal_for(move: Move) -> Signal? { @choices.first_where(choice => choice.0 == move)?.1 }
+
+pub fn start(setup: Setup) {
+  @race = Race(setup)
+  resume()
+}
+
+pub fn resume() {
+  @is_in_lobby = false
+  @playhead = Playhead { time: F64(@race.moves.size) }
+  @considered = none
+}
+
+pub fn go_to_lobby() {
+  @is_in_lobby = true
+  demo.show(@course)
+}
 
 pub fn consider(move: Move?) { @considered = move }
 
@@ -52,7 +70,7 @@ fn play(move: Move) {
 pub fn advance_playhead(seconds: F64) { @playhead.advance(@race, seconds) }
 
 task reply {
-  run while @race.awaits_page()
+  run while @race.awaits_page() and not @is_in_lobby
 
   await sleep(thinking_time)
   driver = @race.setup.driver else return

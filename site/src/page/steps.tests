@@ -15,6 +15,13 @@ pub fn open_page() -> BrowserTab {
   tab
 }
 
+pub fn start_race(rival: Str = "The Local") -> BrowserTab {
+  tab = open_page()
+  tab.click(rival)
+  tab.click("Start the race")
+  tab
+}
+
 pub fn heights(tab: BrowserTab) -> List<Text> { tab.texts(css(".standing .height")) }
 pub fn prospects(tab: BrowserTab) -> List<Text> { tab.texts(css(".standing .prospects")) }
 pub fn headline(tab: BrowserTab) -> Text { tab.texts(css(".report h2")).join("") }

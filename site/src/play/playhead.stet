@@ -10,9 +10,11 @@ const moves_a_second = 2.6
 // a steady speed with one half a piece behind the other.
 pub data Playhead { time: F64 = 0.0, is_rolling: Bool = false }
 
-pub fn Playhead.end(self, race: Race) -> F64 {
+fn Playhead.end(self, race: Race) -> F64 {
   F64(race.moves.size) + (if @is_rolling { 1.0 } else { 0.0 })
 }
+
+pub fn Playhead.is_at_end(self, race: Race) -> Bool { @time == @end(race) }
 
 pub fn Playhead.advance(edit self, race: Race, seconds: F64) {
   end = @end(race)

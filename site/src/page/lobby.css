@@ -1,0 +1,36 @@
+.pitch { margin: 0; font-size: 0.95rem; line-height: 1.4; }
+
+fieldset { display: grid; gap: 4px; margin: 0; padding: 0; border: 0; }
+
+legend {
+  margin-bottom: 5px;
+  color: var(--primary);
+  font-size: 0.75rem;
+  font-weight: 700;
+  letter-spacing: 0.1em;
+  text-transform: uppercase;
+}
+
+label {
+  display: flex;
+  align-items: center;
+  gap: 10px;
+  width: auto;
+  padding: 9px 12px;
+  border-radius: 9px;
+  background: #fffdf6;
+  box-shadow: inset 0 0 0 1px #0002;
+  cursor: pointer;
+}
+
+label:has(:checked) { box-shadow: inset 0 0 0 2px var(--primary); }
+label input { margin: 0; }
+label small { margin-left: auto; }
+
+.go { position: sticky; bottom: 0; display: flex; gap: 8px; }
+.go button { flex: 1; height: 46px; font-weight: 600; }
+
+@media (max-width: 760px) and (orientation: portrait) {
+  .pitch { font-size: 0.85rem; }
+  label { min-height: 0; padding: 6px 12px; }
+}

@@ -1,0 +1,70 @@
+// The panel in which a race is chosen.
+import ../opponent/driver { Driver }
+import ../play/race { Setup }
+import ../play/wording { levels }
+import ../rules/atlas { Course }
+import ../rules/gorge { Gorge }
+import ./demo
+import ./state
+
+table Rival | title: Str    | detail: Str              | driver: Driver? {
+  local     | "The Local"   | "Takes the scenic route" | some(:local)
+  mail      | "The Mail"    | "Wastes no time"         | some(:mail)
+  express   | "The Express" | "Cuts in front of you"   | some(:express)
+  friend    | "A friend"    | "On this screen"         | none
+}
+
+var rival = Rival.local
+
+live course = demo.race.setup.course
+live can_resume = not state.race.moves.is_empty() and not state.race.is_over()
+
+pub view Lobby() {
+  <p class="pitch">
+    "Race a long train to the summit, a piece of track at a time. "
+    "The cliffs are too steep to take head on, so loop over your rival, and over yourself."
+  </p>
+  <fieldset>
+    <legend>"Gorge"</legend>
+    for choice in Course.all {
+      <label>
+        <input
+          type="radio"
+          name="course"
+          aria-label={choice.title}
+          checked={choice == @course}
+          on.change={demo.show(choice)}
+        />
+        <strong>{choice.title}</strong>
+        <small>"{levels(Gorge(choice.map).summit())} levels, {choice.cars} cars"</small>
+      </label>
+    }
+  </fieldset>
+  <fieldset>
+    <legend>"Rival"</legend>
+    for choice in Rival.all {
+      <label>
+        <input
+          type="radio"
+          name="rival"
+          aria-label={choice.title}
+          checked={choice == @rival}
+          on.change={@rival = choice}
+        />
+        <strong>{choice.title}</strong>
+        <small>{choice.detail}</small>
+      </label>
+    }
+  </fieldset>
+  <div class="go">
+    if @can_resume {
+      <button on.click={state.resume()}>"Back to your race"</button>
+    }
+    <button
+      class="primary"
+      on.click={state.start(Setup { course: @course, driver: @rival.driver, first: :red })}
+    >
+      "Start the race"
+    </button>
+  </div>
+}
