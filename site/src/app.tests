@@ -1,5 +1,5 @@
 import test_tabs { css, wait }
-import ./page/steps { headline, heights, message, start_race, prospects }
+import ./page/steps { shown_headline, heights, shown_message, start_race, prospects }
 
 with test_tabs
 
@@ -15,10 +15,10 @@ test "a climb gains half a level, and the page replies" {
   expect heights(tab) == ["Level 0 of 6", "Level 0 of 6"]
   tab.click("Climb right")
   expect heights(tab) == ["Level ½ of 6", "Level 0 of 6"]
-  expect headline(tab) == "The Local’s move"
+  expect shown_headline(tab) == "The Local’s move"
   wait(1s)
-  expect headline(tab) == "Your move"
-  expect message(tab) == "You’ve just climbed, so this piece has to be level."
+  expect shown_headline(tab) == "Your move"
+  expect shown_message(tab) == "You’ve just climbed, so this piece has to be level."
 }
 
 // Twelve climbs take 23 moves, and the station's piece makes 24. It's an odd number of squares from
@@ -35,16 +35,16 @@ test "a move that's closed says why, and doesn't use up the turn" {
   tab.press("w")
   wait(1s)
   tab.press("e")
-  expect message(tab) == "Not allowed: a climb has to follow a level piece."
+  expect shown_message(tab) == "Not allowed: a climb has to follow a level piece."
   tab.press("s")
-  expect message(tab) == "Dead end: the rock there is at level 3, and you’d be at ½."
-  expect headline(tab) == "Your move"
+  expect shown_message(tab) == "Dead end: the rock there is at level 3, and you’d be at ½."
+  expect shown_headline(tab) == "Your move"
 }
 
 test "nobody can move for the page while it thinks" {
   tab = start_race()
   tab.press("d")
   tab.press("w")
-  expect headline(tab) == "The Local’s move"
+  expect shown_headline(tab) == "The Local’s move"
   expect heights(tab) == ["Level 0 of 6", "Level 0 of 6"]
 }

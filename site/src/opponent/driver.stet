@@ -21,8 +21,17 @@ Rating is Ordered
 
 // Returns none only when the race is over.
 pub fn Driver.choose(self, game: Game, distances: Distances, edit rng: Rng) -> Move? {
-  // Shuffling settles ties, so that no two races are alike.
-  var moves = game.legal_moves()
+  @choose_among(game.legal_moves(), game, distances, edit rng)
+}
+
+pub fn Driver.choose_among(
+  self,
+  take moves: List<Move>,
+  game: Game,
+  distances: Distances,
+  edit rng: Rng,
+) -> Move? {
+  // Shuffling settles ties, so that races differ.
   rng.shuffle(edit moves)
   is_dawdling = rng.chance(@dawdle)
   rated =

@@ -2,7 +2,7 @@ import test_tabs { BrowserTab, css, wait }
 import ../rules/helpers { line }
 import ../scene/markers { marker_place }
 import ../scene/space { point }
-import ./steps { color_on, headline, heights, message, start_race, see_whole_gorge }
+import ./steps { color_on, shown_headline, heights, shown_message, start_race, see_whole_gorge }
 
 with test_tabs
 
@@ -49,7 +49,7 @@ fn point_at_climb_right(tab: BrowserTab) -> Pixel {
 test "a marker describes its move when it's pointed at, and makes it when it's clicked" {
   tab = start_race()
   _ = point_at_climb_right(tab)
-  expect message(tab) == "Climb right, to level ½."
+  expect shown_message(tab) == "Climb right, to level ½."
   tab.pointer_down()
   tab.pointer_up()
   expect heights(tab)[0] == "Level ½ of 6"
@@ -62,7 +62,7 @@ test "a drag that starts and ends on a marker lays nothing" {
   tab.point_at(css("canvas"), marker.x + 60.0, marker.y)
   tab.point_at(css("canvas"), marker.x, marker.y)
   tab.pointer_up()
-  expect headline(tab) == "Your move" and heights(tab)[0] == "Level 0 of 6"
+  expect shown_headline(tab) == "Your move" and heights(tab)[0] == "Level 0 of 6"
 }
 
 test "each train is painted in its own color, and a move takes its tail off the last square" {

@@ -25,10 +25,14 @@
 .report p { margin: 0; min-height: 2lh; font-size: 0.92rem; line-height: 1.35; }
 
 .tools { display: grid; grid-template-columns: 1fr 1fr; gap: 8px; }
+.tools [aria-pressed="true"] { background: var(--primary); color: white; }
+.key { margin: 0; font-size: 0.82rem; line-height: 1.35; }
 
 @media (max-width: 760px) and (orientation: portrait) {
   .standing { gap: 1px; padding: 5px 10px; font-size: 0.78rem; line-height: 1.25; }
   .standing strong { font-size: 0.88rem; }
   .gauge { display: none; }
+  .tools { display: flex; gap: 6px; }
+  .tools button { flex: auto; gap: 4px; padding-inline: 4px; font-size: 0.8rem; }
   .report h2 { margin: 0; font-size: 1.1rem; }
 }

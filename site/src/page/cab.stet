@@ -5,8 +5,8 @@ import ../rules/game { Side }
 import ./pad { Pad }
 import ./state
 
-live message = if state.considered is some(move) and state.signal_for(move) is some(signal) {
-  advice(state.race.game, move, signal)
+live message = if state.highlighted is some(move) and state.signal_for(move) is some(signal) {
+  (if state.hint == move { "Hint: " } else { "" }) + advice(state.race.game, move, signal)
 } else {
   situation(state.race)
 }
@@ -21,8 +21,22 @@ pub view Cab() {
   </div>
   <Pad/>
   <div class="tools">
+    <button disabled={not state.can_undo} on.click={state.undo()}>
+      <Icon name={icons.undo_2}/>"Undo"
+    </button>
+    <button aria-disabled={state.choices.is_empty()} on.click={state.give_hint()}>
+      <Icon name={icons.lightbulb}/>"Hint"
+    </button>
+    <button aria-pressed={state.shows_forecast} on.click={state.toggle_forecast()}>
+      <Icon name={icons.route}/>"Forecast"
+    </button>
     <button on.click={state.go_to_lobby()}><Icon name={icons.flag}/>"New race"</button>
   </div>
+  if state.shows_forecast {
+    <p class="key">
+      "The dots are a quick route for each train. A car’s number is how many moves it will take to free that track."
+    </p>
+  }
 }
 
 view Standing(side: Side) {

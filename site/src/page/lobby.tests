@@ -1,5 +1,5 @@
 import test_tabs { css, wait }
-import ./steps { headline, heights, open_page, start_race }
+import ./steps { shown_headline, heights, open_page, start_race }
 
 with test_tabs
 
@@ -18,9 +18,9 @@ test "against a friend, the page makes no move, and nor does a double click" {
   tab = start_race(rival: "A friend")
   tab.double_click("Climb right")
   wait(5s)
-  expect headline(tab) == "Blue’s move"
+  expect shown_headline(tab) == "Blue’s move"
   tab.click("Level left")
-  expect headline(tab) == "Red’s move" and heights(tab) == ["Level ½ of 6", "Level 0 of 6"]
+  expect shown_headline(tab) == "Red’s move" and heights(tab) == ["Level ½ of 6", "Level 0 of 6"]
 }
 
 test "a race is left as it was while another is being chosen" {

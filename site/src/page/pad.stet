@@ -26,6 +26,7 @@ view MoveButton(move: Move, shortcut: Str) {
   <button
     class="plain {move.grade.name}"
     class.caution={@signal is some(:caution)}
+    class.hinted={state.hint == move}
     aria-label={move_name(move)}
     aria-disabled={not @is_open}
     // Between friends, a double click would make both sides' moves.

@@ -3,6 +3,7 @@ import ../play/playhead { Playhead }
 import ../play/race { Race }
 import ../rules/game { Side }
 import ../scene/markers { Offer }
+import ../scene/notes { Note }
 import ../scene/scene { Scene }
 import ../scene/space { Point, middle_of }
 import ./demo
@@ -13,12 +14,19 @@ live is_at_rest = state.playhead.is_at_end(state.race)
 
 pub live offers: List<Offer> = if @is_at_rest { current_offers() } else { [] }
 
+live notes: List<Note> = if @is_at_rest { Side.all.flat_map(side => notes_on(side)) } else { [] }
+
+fn notes_on(side: Side) -> List<Note> {
+  if not state.shows_forecast { return [] }
+  [:route(side, state.route_of(side) else []), :countdown(state.race.game.train(side).pieces)]
+}
+
 fn current_offers() -> List<Offer> {
   state.choices.map(((move, signal)) => Offer {
     piece: state.race.game.mover.engine().then(move),
     is_open: signal.is_open(),
     is_risky: signal == :caution,
-    is_considered: state.considered == move,
+    is_considered: state.highlighted == move,
   })
 }
 
@@ -30,7 +38,7 @@ pub fn subject() -> Point {
 
 pub fn scene(seconds: F64) -> Scene {
   if state.is_in_lobby { return bare_scene(demo.race, demo.playhead, seconds) }
-  Scene { ..bare_scene(state.race, state.playhead, seconds), offers: @offers }
+  Scene { ..bare_scene(state.race, state.playhead, seconds), notes: @notes, offers: @offers }
 }
 
 fn bare_scene(race: Race, playhead: Playhead, seconds: F64) -> Scene {

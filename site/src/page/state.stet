@@ -1,6 +1,7 @@
 // The race that's being played, and everything that can happen to it.
 import random
 import ../opponent/distances { Distances }
+import ../opponent/driver { Driver }
 import ../opponent/routes { find_route }
 import ../play/playhead { Playhead }
 import ../play/race { Race, Setup }
@@ -19,6 +20,8 @@ pub var is_in_lobby = true
 
 // The move that's being pointed at, or that was just refused.
 pub var considered: Move? = none
+pub var hint: Move? = none
+pub var shows_forecast = false
 
 live course = @race.setup.course
 live distances = Distances(Gorge(@course.map))
@@ -35,6 +38,9 @@ pub live choices: List<(Move, Signal)> = if @race.awaits_person() and not @is_in
   []
 }
 
+pub live highlighted = if @considered is not none { @considered } else { @hint }
+pub live can_undo = @race.undone() is not none
+
 pub fn route_of(side: Side) -> List<Piece>? { @routes[Int(side)] }
 
 pub fn signal_for(move: Move) -> Signal? { @choices.first_where(choice => choice.0 == move)?.1 }
@@ -48,6 +54,7 @@ pub fn resume() {
   @is_in_lobby = false
   @playhead = Playhead { time: F64(@race.moves.size) }
   @considered = none
+  @hint = none
 }
 
 pub fn go_to_lobby() {
@@ -65,7 +72,23 @@ pub fn lay(move: Move) {
 fn play(move: Move) {
   if not @race.play(move) { panic("only legal moves are offered") }
   @considered = none
+  @hint = none
 }
+
+pub fn undo() {
+  @race = @race.undone() else return
+  resume()
+}
+
+// The seed is fixed, so that asking twice gives the same answer.
+pub fn give_hint() {
+  var rng = random.new(@race.moves.size)
+  open = @choices.filter(choice => choice.1.is_open()).map(choice => choice.0)
+  @hint = Driver.express.choose_among(open, @race.game, @distances, edit rng)
+  @considered = none
+}
+
+pub fn toggle_forecast() { @shows_forecast = not @shows_forecast }
 
 pub fn advance_playhead(seconds: F64) { @playhead.advance(@race, seconds) }
 

@@ -24,8 +24,8 @@ pub fn start_race(rival: Str = "The Local") -> BrowserTab {
 
 pub fn heights(tab: BrowserTab) -> List<Text> { tab.texts(css(".standing .height")) }
 pub fn prospects(tab: BrowserTab) -> List<Text> { tab.texts(css(".standing .prospects")) }
-pub fn headline(tab: BrowserTab) -> Text { tab.texts(css(".report h2")).join("") }
-pub fn message(tab: BrowserTab) -> Text { tab.texts(css(".report p")).join("") }
+pub fn shown_headline(tab: BrowserTab) -> Text { tab.texts(css(".report h2")).join("") }
+pub fn shown_message(tab: BrowserTab) -> Text { tab.texts(css(".report p")).join("") }
 
 // Zooms out, and returns the camera that the page should then have for Larch Gully.
 pub fn see_whole_gorge(tab: BrowserTab) -> Camera {

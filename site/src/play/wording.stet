@@ -50,7 +50,7 @@ pub fn advice(game: Game, move: Move, signal: Signal) -> Text {
     :clear if laid.square == game.gorge.station() => "{move_name(move)}, into the station!"
     :clear if move.grade == :climb => "{move_name(move)}, to level {levels(laid.top())}."
     :clear => "{move_name(move)}, staying at level {levels(laid.top())}."
-    :caution => "Careful: that way, you could soon be stranded."
+    :caution => "{move_name(move)} is risky: you could soon be stranded."
     :refused(refusal) => "Not allowed: {reason(game, laid, refusal)}."
     :dead_end(refusal) => "Dead end: {reason(game, laid.then(move), refusal)}."
   }

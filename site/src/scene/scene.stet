@@ -6,6 +6,7 @@ import ./cars { livery }
 import ./color { brass }
 import ./land { draw_land }
 import ./markers { Offer, draw_offers }
+import ./notes { Note, draw_levels, draw_note }
 import ./river { draw_river }
 import ./run { Run, draw_run }
 import ./scenery { draw_station, draw_wilds }
@@ -16,6 +17,7 @@ pub data Scene {
   runs: List<Run>,
   seconds: F64,
   winner: Side? = none,
+  notes: List<Note> = [],
   offers: List<Offer> = [],
 }
 
@@ -26,6 +28,8 @@ pub fn Scene.sketch(self, camera: Camera) -> Sketch {
   draw_river(edit sketch, @gorge, @seconds)
   draw_station(edit sketch, @gorge, @winner.map(livery) else brass, @seconds)
   for run in @runs { draw_run(edit sketch, @gorge, run, @seconds) }
+  draw_levels(edit sketch, @gorge)
+  for note in @notes { draw_note(edit sketch, note) }
   draw_offers(edit sketch, @gorge, @offers)
   sketch
 }

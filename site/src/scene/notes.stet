@@ -1,0 +1,56 @@
+// Marks that are drawn over the model to explain it.
+import ../play/wording { levels }
+import ../rules/game { Side }
+import ../rules/gorge { Gorge }
+import ../rules/track { Piece, Square }
+import ./cars { livery }
+import ./color { cream, ink }
+import ./curve { along, path_of }
+import ./sketch { Sketch }
+import ./space { middle_of }
+
+pub type Note =
+  // A way that a train could go.
+  | route(side: Side, pieces: List<Piece>)
+  // The way that a train came.
+  | trail(side: Side, pieces: List<Piece>)
+  // A train's pieces, which are numbered by the moves that they'll take to clear.
+  | countdown(pieces: List<Piece>)
+
+pub fn draw_note(edit sketch: Sketch, note: Note) {
+  sketch.move_to_front()
+  match note {
+    :route(side, pieces) => {
+      for dot in pieces.flat_map(piece => [0.17, 0.5, 0.83].map(share => along(piece, share))) {
+        sketch.ball(dot, 0.06, cream)
+        sketch.ball(dot, 0.043, livery(side))
+      }
+    }
+    :trail(side, pieces) => {
+      for piece in pieces {
+        sketch.move_to(piece.square, along(piece, 0.5).z + 0.01)
+        sketch.line(path_of(piece), 0.08, livery(side))
+      }
+    }
+    :countdown(pieces) => {
+      for i, piece in pieces {
+        middle = sketch.camera.project(along(piece, 0.5).raised(0.3))
+        sketch.add(:disc(middle, 8.5, ink.faded(0.85)))
+        sketch.add(:label(middle.shifted(0.0, 0.5), "{i + 1}", 11.0, cream))
+      }
+    }
+  }
+}
+
+// Writes its level on each terrace, at the top of the cliff.
+pub fn draw_levels(edit sketch: Sketch, gorge: Gorge) {
+  for y in 1..gorge.length {
+    square = Square { x: gorge.width - 2, y }
+    height = gorge.height(square)
+    if height <= gorge.height(square.toward(:south)) { continue }
+    sketch.move_to(square, -0.3)
+    middle = sketch.camera.project(middle_of(square, height))
+    size = max(sketch.camera.scale * 0.19, 9.0)
+    sketch.add(:label(middle.shifted(-size, 0.0), "Level {levels(height)}", size, ink.faded(0.7)))
+  }
+}
