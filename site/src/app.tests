@@ -48,3 +48,49 @@ test "nobody can move for the page while it thinks" {
   expect shown_headline(tab) == "The Local’s move"
   expect heights(tab) == ["Level 0 of 6", "Level 0 of 6"]
 }
+
+// Red's route was worked out by hand. It crosses its own track, and climbs on every other move.
+const red_route = "edwdeseswawawsedwswaqsess"
+
+test "whoever reaches the station first wins, and the other side starts the rematch" {
+  tab = start_race(rival: "A friend")
+  for i, key in red_route.bytes {
+    expect prospects(tab)[0].starts_with("{25 - i} move")
+    tab.press("{Char(key)}")
+
+    // Blue goes round and round a ring of eight squares.
+    tab.press(if i % 4 < 2 { "d" } else { "s" })
+  }
+
+  expect shown_headline(tab) == "Red wins"
+  expect shown_message(tab) == "Red reached the summit in 25 moves."
+  expect heights(tab) == ["Level 6 of 6", "Level 0 of 6"] and prospects(tab)[0] == "At the station"
+  tab.click("Rematch, Blue first")
+  expect shown_headline(tab) == "Blue’s move" and heights(tab) == ["Level 0 of 6", "Level 0 of 6"]
+}
+
+test "following the hints beats the Local, and the race can be watched and undone" {
+  tab = start_race()
+  for _ in 0..40 {
+    if tab.is_visible("Watch the race") { break }
+    tab.press("h")
+    tab.click(css(".hinted"))
+    wait(600ms)
+  }
+
+  expect shown_headline(tab) == "You win!"
+  tab.click("Watch the race")
+  wait(2s)
+  tab.click("Undo")
+  expect shown_headline(tab) == "Your move"
+}
+
+test "a train that's driven past a caution can be stranded" {
+  tab = start_race(rival: "A friend")
+  for key in "daaadd".bytes { tab.press("{Char(key)}") }
+  tab.hover("Level right")
+  expect shown_message(tab) == "Level right is risky: you could soon be stranded."
+  for key in "daaa".bytes { tab.press("{Char(key)}") }
+  expect shown_headline(tab) == "Blue wins" and prospects(tab)[0] == "Stranded"
+  expect shown_message(tab) == "Red is stranded, with nowhere to lay track."
+}

@@ -24,6 +24,9 @@
 /* There's always room for two lines, so that the buttons don't jump under the pointer. */
 .report p { margin: 0; min-height: 2lh; font-size: 0.92rem; line-height: 1.35; }
 
+.finish { display: grid; gap: 8px; }
+.finish button { height: 52px; font-weight: 600; }
+
 .tools { display: grid; grid-template-columns: 1fr 1fr; gap: 8px; }
 .tools [aria-pressed="true"] { background: var(--primary); color: white; }
 .key { margin: 0; font-size: 0.82rem; line-height: 1.35; }

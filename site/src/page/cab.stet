@@ -19,7 +19,7 @@ pub view Cab() {
     <h2>{headline(state.race)}</h2>
     <p>{@message}</p>
   </div>
-  <Pad/>
+  if state.race.is_over() { <Finish/> } else { <Pad/> }
   <div class="tools">
     <button disabled={not state.can_undo} on.click={state.undo()}>
       <Icon name={icons.undo_2}/>"Undo"
@@ -32,11 +32,23 @@ pub view Cab() {
     </button>
     <button on.click={state.go_to_lobby()}><Icon name={icons.flag}/>"New race"</button>
   </div>
-  if state.shows_forecast {
+  if state.shows_forecast and not state.race.is_over() {
     <p class="key">
       "The dots are a quick route for each train. A car’s number is how many moves it will take to free that track."
     </p>
   }
+}
+
+// These appear where the last move's button was, so they ignore the second half of a double click.
+view Finish() {
+  <div class="finish">
+    <button autofocus on.click={if event.click_count != 2 { state.replay() }}>
+      <Icon name={icons.play}/>"Watch the race"
+    </button>
+    <button class="primary" on.click={if event.click_count != 2 { state.rematch() }}>
+      "Rematch, {state.race.setup.first.other().label} first"
+    </button>
+  </div>
 }
 
 view Standing(side: Side) {

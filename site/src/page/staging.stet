@@ -17,6 +17,7 @@ pub live offers: List<Offer> = if @is_at_rest { current_offers() } else { [] }
 live notes: List<Note> = if @is_at_rest { Side.all.flat_map(side => notes_on(side)) } else { [] }
 
 fn notes_on(side: Side) -> List<Note> {
+  if state.race.is_over() { return [:trail(side, state.race.line(side))] }
   if not state.shows_forecast { return [] }
   [:route(side, state.route_of(side) else []), :countdown(state.race.game.train(side).pieces)]
 }

@@ -57,6 +57,13 @@ pub fn resume() {
   @hint = none
 }
 
+// Moving first is worth a good deal, so the sides take turns at it.
+pub fn rematch() {
+  start(Setup { ..@race.setup, first: @race.setup.first.other() })
+}
+
+pub fn replay() { @playhead = Playhead { is_rolling: true } }
+
 pub fn go_to_lobby() {
   @is_in_lobby = true
   demo.show(@course)
