@@ -17,7 +17,6 @@ table Rival | title: Str    | detail: Str              | driver: Driver? {
 var rival = Rival.local
 
 live course = demo.race.setup.course
-live can_resume = not state.race.moves.is_empty() and not state.race.is_over()
 
 pub view Lobby() {
   <p class="pitch">
@@ -57,7 +56,7 @@ pub view Lobby() {
     }
   </fieldset>
   <div class="go">
-    if @can_resume {
+    if state.race.is_under_way() {
       <button on.click={state.resume()}>"Back to your race"</button>
     }
     <button

@@ -12,13 +12,13 @@ var current = Viewpoint {}
 var subject = point(3.0, 3.0, 0.0)
 
 live is_close = @goal.zoom > 0.5
-live is_under_way = not state.is_in_lobby and not state.race.is_over()
+live is_racing = not state.is_in_lobby and not state.race.is_over()
 
 // The camera moves in for a race, and draws back when it's over.
 task frame_the_race {
-  restart on @is_under_way
+  restart on @is_racing
 
-  zoom(@is_under_way)
+  zoom(@is_racing)
 }
 
 pub fn camera(gorge: Gorge, width: F64, height: F64) -> Camera {

@@ -1,10 +1,12 @@
 // The race that's being played, and everything that can happen to it.
 import random
+import storage
 import ../opponent/distances { Distances }
 import ../opponent/driver { Driver }
 import ../opponent/routes { find_route }
 import ../play/playhead { Playhead }
 import ../play/race { Race, Setup }
+import ../play/saving { SavedRace }
 import ../play/signals { Signal, signal }
 import ../rules/game { Side }
 import ../rules/gorge { Gorge }
@@ -14,9 +16,12 @@ import ./demo
 // The page waits this long before it replies, so that the two moves can be told apart.
 const thinking_time = 500ms
 
-pub var race = Race(Setup { course: :larch, driver: :local, first: :red })
-pub var playhead = Playhead {}
-pub var is_in_lobby = true
+// This is only read when the page opens, so that each tab can have a race of its own.
+live saved = storage.slot("race", SavedRace {})
+
+pub var race = @saved.value.restored()
+pub var playhead = Playhead { time: F64(@race.moves.size) }
+pub var is_in_lobby = not @race.is_under_way()
 
 // The move that's being pointed at, or that was just refused.
 pub var considered: Move? = none
@@ -47,6 +52,7 @@ pub fn signal_for(move: Move) -> Signal? { @choices.first_where(choice => choice
 
 pub fn start(setup: Setup) {
   @race = Race(setup)
+  save()
   resume()
 }
 
@@ -78,12 +84,16 @@ pub fn lay(move: Move) {
 
 fn play(move: Move) {
   if not @race.play(move) { panic("only legal moves are offered") }
+  save()
   @considered = none
   @hint = none
 }
 
+fn save() { @saved.set(SavedRace(@race)) }
+
 pub fn undo() {
   @race = @race.undone() else return
+  save()
   resume()
 }
 
