@@ -23,7 +23,7 @@ canvas { position: absolute; width: 100%; height: 100%; touch-action: none; curs
 canvas.pointing { cursor: pointer; }
 
 .corner { position: absolute; inset: 12px auto auto 12px; display: flex; gap: 6px; }
-.corner button { border: 0; border-radius: 50%; background: #fffdf6d9; color: var(--ink); }
+.corner > button { border: 0; border-radius: 99px; background: #fffdf6d9; color: var(--ink); }
 
 .panel {
   display: flex;

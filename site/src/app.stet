@@ -2,6 +2,7 @@ import widgets/tooltips { Tooltips }
 import ./page/board { Board }
 import ./page/cab { Cab }
 import ./page/commands
+import ./page/help { Help }
 import ./page/lobby { Lobby }
 import ./page/lookout { ViewButtons }
 import ./page/state
@@ -10,7 +11,7 @@ view Page() {
   <main class="light" on.keydown={commands.press(event)}>
     <div class="stage">
       <Board/>
-      <div class="corner"><ViewButtons/></div>
+      <div class="corner"><Help/><ViewButtons/></div>
     </div>
     <div class="panel">
       <header><h1>"Over Your Own Tail"</h1></header>

@@ -1,0 +1,13 @@
+import test_tabs
+import ./steps { shown_headline, start_race }
+
+test "keys lay no track while the rules are open" with test_tabs {
+  tab = start_race(rival: "A friend")
+  tab.click("Rules")
+  expect tab.is_visible("Rules of the line")
+  tab.press("e")
+  tab.press("escape")
+  expect not tab.is_visible("Rules of the line") and shown_headline(tab) == "Red’s move"
+  tab.press("e")
+  expect shown_headline(tab) == "Blue’s move"
+}
