@@ -5,13 +5,14 @@ import ./page/commands
 import ./page/help { Help }
 import ./page/lobby { Lobby }
 import ./page/lookout { ViewButtons }
+import ./page/sound { SoundButton }
 import ./page/state
 
 view Page() {
   <main class="light" on.keydown={commands.press(event)}>
     <div class="stage">
       <Board/>
-      <div class="corner"><Help/><ViewButtons/></div>
+      <div class="corner"><Help/><ViewButtons/><SoundButton/></div>
     </div>
     <div class="panel">
       <header><h1>"Over Your Own Tail"</h1></header>

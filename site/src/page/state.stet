@@ -12,6 +12,7 @@ import ../rules/game { Side }
 import ../rules/gorge { Gorge }
 import ../rules/track { Move, Piece, all_moves }
 import ./demo
+import ./sound
 
 // The page waits this long before it replies, so that the two moves can be told apart.
 const thinking_time = 500ms
@@ -84,6 +85,8 @@ pub fn lay(move: Move) {
 
 fn play(move: Move) {
   if not @race.play(move) { panic("only legal moves are offered") }
+  sound.clack()
+  if @race.is_over() { sound.whistle() }
   save()
   @considered = none
   @hint = none
