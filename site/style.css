@@ -22,14 +22,15 @@ main { display: grid; grid-template: 100% / 1fr 356px; height: 100dvh; }
 canvas { position: absolute; width: 100%; height: 100%; touch-action: none; cursor: grab; }
 canvas.pointing { cursor: pointer; }
 
-.corner { position: absolute; inset: 12px auto auto 12px; display: flex; gap: 6px; }
+.corner { position: absolute; inset: 12px auto auto 12px; display: flex; gap: 6px; pointer-events: none; }
+.corner > * { pointer-events: auto; }
 .corner > button { border: 0; border-radius: 99px; background: #fffdf6d9; color: var(--ink); }
 
 .panel {
   display: flex;
   flex-direction: column;
-  gap: 18px;
-  padding: 22px 20px;
+  gap: clamp(12px, 2dvh, 20px);
+  padding: 18px 20px;
   overflow-y: auto;
   border-left: 4px double var(--primary);
   background: var(--paper);
@@ -39,6 +40,7 @@ canvas.pointing { cursor: pointer; }
 h1 { margin: 0; color: var(--primary); font-size: 1.7rem; }
 
 @media (max-width: 760px) and (orientation: portrait) {
+  .corner { inset: 8px auto auto 8px; flex-direction: column; align-items: start; }
   main { grid-template: minmax(36dvh, 1fr) auto / 100%; }
   .panel { gap: 8px; padding: 10px 12px; border: 0; border-top: 4px double var(--primary); }
   h1 { font-size: 1.15rem; }

@@ -59,7 +59,7 @@ fn lift_pointer(event: PointerEvent) {
 pub view Board() {
   <canvas
     role="img"
-    aria-label="The gorge"
+    aria-label="A model of the gorge, with a red train and a blue one"
     class.pointing={state.considered is not none}
     on.mount={await animate(element)}
     on.pointerdown={@pointers.press(event)}

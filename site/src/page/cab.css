@@ -28,7 +28,9 @@
 .finish button { height: 52px; font-weight: 600; }
 
 .tools { display: grid; grid-template-columns: 1fr 1fr; gap: 8px; }
-.tools [aria-pressed="true"] { background: var(--primary); color: white; }
+.tools button, .finish button:not(.primary) { background: #fffdf6; box-shadow: inset 0 0 0 1px #0002; }
+.tools button:hover, .finish button:not(.primary):hover { box-shadow: inset 0 0 0 1px var(--primary); }
+.tools button[aria-pressed="true"] { background: var(--primary); color: white; }
 .key { margin: 0; font-size: 0.82rem; line-height: 1.35; }
 
 @media (max-width: 760px) and (orientation: portrait) {

@@ -2,7 +2,7 @@
 
 header { display: flex; align-items: center; justify-content: space-between; }
 h2 { margin: 0; color: var(--primary); font: 700 1.5rem var(--font-heading); }
-p { margin: 0 0 0.9em; }
+p, .text svg { margin: 0 0 0.9em; }
 
 .text { display: grid; grid-template-columns: 1fr 13rem; gap: 2.2rem; }
 

@@ -38,6 +38,7 @@ view Rules() {
       <strong>"Cross a train a full level above or below it. "</strong>
       "That goes for your own train too. Once a tail has passed, its track is free for either side."
     </p>
+    <Bridge/>
     <p>
       <strong>"You can’t stop. "</strong>
       "A train with nowhere to go is stranded, and loses. Dead ends are closed while there’s another way, and “!” marks a move that could leave you trapped."
@@ -46,4 +47,23 @@ view Rules() {
       "Click a gold marker to climb, or a white one to stay level. Left and right are the driver’s. Drag the board to turn it, and scroll or pinch to zoom."
     </p>
   </div>
+}
+
+// A side view of the least climbing that clears a train.
+view Bridge() {
+  <svg
+    viewBox="0 0 400 98"
+    role="img"
+    aria-label="A climb, a level piece and another climb lead to a bridge over a train"
+  >
+    <path d="M0 77 H400" stroke="#8dba68" stroke-width="4"/>
+    <path d="M160 47 V75 M240 47 V75 M320 21 V75 M398 21 V75" stroke="#6d4c39" stroke-width="2"/>
+    <path d="M0 73 H80 M160 47 H240 M320 21 H400" stroke="#27303a" stroke-width="5"/>
+    <path d="M80 73 L160 47 M240 47 L320 21" stroke="#f2b93b" stroke-width="5"/>
+    <rect x="344" y="36" width="32" height="38" rx="7" fill="#2f74d0"/>
+    <rect x="350" y="44" width="20" height="11" rx="2" fill="#fff6e0"/>
+    for i, word in ["level", "climb", "level", "climb", "cross"] key i {
+      <text x={40 + 80 * i} y="94" text-anchor="middle" font-size="12" fill="#27303a">{word}</text>
+    }
+  </svg>
 }

@@ -19,7 +19,7 @@ button {
 }
 
 button.climb { background: var(--brass); }
-button.hinted { outline: 3px solid var(--primary); outline-offset: 1px; }
+button.hinted { background: var(--primary); color: white; }
 button:hover { filter: brightness(1.05); }
 button[aria-disabled="true"] { opacity: 0.35; cursor: not-allowed; pointer-events: auto; }
 

@@ -36,6 +36,8 @@ pub fn situation(race: Race) -> Text {
       "{game.turn.other().label} reached the summit in {(race.moves.size + 1) / 2} moves."
     some(:stranded) => "{game.turn.label} is stranded, with nowhere to lay track."
     none if race.awaits_page() => "It’s working out when each tail will clear."
+    none if race.moves.size < 2 =>
+      "Pick a marker by your engine, or a button below. Gold climbs, and white stays level."
     none if game.legal_moves().any(move => move.grade == :climb) =>
       "Lay a piece of track. This one may climb."
     none if game.mover.engine().move.grade == :climb =>

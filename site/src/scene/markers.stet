@@ -15,15 +15,16 @@ pub data Offer { piece: Piece, is_open: Bool, is_risky: Bool = false, is_conside
 pub fn draw_offers(edit sketch: Sketch, gorge: Gorge, offers: [Offer]) {
   first = offers.first() else return
   draw_site(edit sketch, gorge, first.piece)
+  if offers.first_where(offer => offer.is_considered) is some(offer) {
+    sketch.move_to(offer.piece.square, along(offer.piece, 0.5).z)
+    draw_piece(edit sketch, offer.piece, paint(offer), if offer.is_open { 1.0 } else { 0.6 })
+  }
+
   sketch.move_to_front()
   for offer in offers {
     if offer.is_open {
       sketch.line(path_of(offer.piece), 0.04, paint(offer).faded(0.9))
     }
-  }
-
-  if offers.first_where(offer => offer.is_considered) is some(offer) {
-    draw_piece(edit sketch, offer.piece, paint(offer), if offer.is_open { 1.0 } else { 0.6 })
   }
 
   for offer in offers {

@@ -9,6 +9,8 @@ import ./curve { along, path_of }
 import ./sketch { Sketch }
 import ./space { middle_of }
 
+const smallest_print = 7.0
+
 pub type Note =
   // A way that a train could go.
   | route(side: Side, pieces: List<Piece>)
@@ -21,7 +23,11 @@ pub fn draw_note(edit sketch: Sketch, note: Note) {
   sketch.move_to_front()
   match note {
     :route(side, pieces) => {
-      for dot in pieces.flat_map(piece => [0.17, 0.5, 0.83].map(share => along(piece, share))) {
+      // The two routes often run together, so each keeps to its own side.
+      left = if side == :red { 0.07 } else { -0.07 }
+      for dot in pieces.flat_map(
+        piece => [0.17, 0.5, 0.83].map(share => along(piece, share, left: left))
+      ) {
         sketch.ball(dot, 0.06, cream)
         sketch.ball(dot, 0.043, livery(side))
       }
@@ -44,13 +50,14 @@ pub fn draw_note(edit sketch: Sketch, note: Note) {
 
 // Writes its level on each terrace, at the top of the cliff.
 pub fn draw_levels(edit sketch: Sketch, gorge: Gorge) {
+  size = sketch.camera.scale * 0.19
+  if size < smallest_print { return }
   for y in 1..gorge.length {
-    square = Square { x: gorge.width - 2, y }
+    square = Square { x: gorge.width - 3, y }
     height = gorge.height(square)
     if height <= gorge.height(square.toward(:south)) { continue }
     sketch.move_to(square, -0.3)
     middle = sketch.camera.project(middle_of(square, height))
-    size = max(sketch.camera.scale * 0.19, 9.0)
-    sketch.add(:label(middle.shifted(-size, 0.0), "Level {levels(height)}", size, ink.faded(0.7)))
+    sketch.add(:label(middle, "Level {levels(height)}", size, ink.faded(0.7)))
   }
 }

@@ -4,14 +4,14 @@ import ./camera { Camera, Pixel }
 import ./space { point }
 
 fn from_above() -> Sketch {
-  Sketch(Camera(point(0.0, 0.0, 0.0), Pixel { x: 0.0, y: 0.0 }, 0.0, 1.5707, 1.0))
+  Sketch(Camera(point(0.0, 0.0, 0.0), Pixel { x: 0.0, y: 0.0 }, 0.0, 1.5707, 100.0))
 }
 
 // Each label's text, and the row of the gorge that it's on.
 fn labels(sketch: Sketch) -> List<Text> {
   sketch.shapes.filter_map(shape => {
     :label(middle, text, _, _) = shape else return none
-    some("{text} at {middle.y.abs().to_fixed(0)}")
+    some("{text} at {(-middle.y / 100.0).to_fixed(0)}")
   })
 }
 
