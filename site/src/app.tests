@@ -94,3 +94,9 @@ test "a train that's driven past a caution can be stranded" {
   expect shown_headline(tab) == "Blue wins" and prospects(tab)[0] == "Stranded"
   expect shown_message(tab) == "Red is stranded, with nowhere to lay track."
 }
+
+test "random presses never break the page" {
+  tab = start_race(rival: each("A friend", "The Express"))
+  tab.run_random_steps(40)
+  expect tab.count(css("canvas")) == 1
+}

@@ -2,6 +2,7 @@
 import icons { Icon }
 import ../play/wording { advice, headline, levels, player_name, prospects, situation }
 import ../rules/game { Side }
+import ./clicks { is_echo }
 import ./pad { Pad }
 import ./state
 
@@ -30,7 +31,9 @@ pub view Cab() {
     <button aria-pressed={state.shows_forecast} on.click={state.toggle_forecast()}>
       <Icon name={icons.route}/>"Forecast"
     </button>
-    <button on.click={state.go_to_lobby()}><Icon name={icons.flag}/>"New race"</button>
+    <button on.click={if not is_echo(event) { state.go_to_lobby() }}>
+      <Icon name={icons.flag}/>"New race"
+    </button>
   </div>
   if state.shows_forecast and not state.race.is_over() {
     <p class="key">
@@ -39,13 +42,12 @@ pub view Cab() {
   }
 }
 
-// These appear where the last move's button was, so they ignore the second half of a double click.
 view Finish() {
   <div class="finish">
-    <button autofocus on.click={if event.click_count != 2 { state.replay() }}>
+    <button autofocus on.click={if not is_echo(event) { state.replay() }}>
       <Icon name={icons.play}/>"Watch the race"
     </button>
-    <button class="primary" on.click={if event.click_count != 2 { state.rematch() }}>
+    <button class="primary" on.click={if not is_echo(event) { state.rematch() }}>
       "Rematch, {state.race.setup.first.other().label} first"
     </button>
   </div>

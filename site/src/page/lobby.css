@@ -27,8 +27,8 @@ label:has(:checked) { box-shadow: inset 0 0 0 2px var(--primary); }
 label input { margin: 0; }
 label small { margin-left: auto; }
 
-.go { position: sticky; bottom: 0; display: flex; gap: 8px; }
-.go button { flex: 1; height: 46px; font-weight: 600; }
+button { flex: none; height: 46px; font-weight: 600; }
+button.primary { position: sticky; bottom: 0; }
 
 @media (max-width: 760px) and (orientation: portrait) {
   .pitch { font-size: 0.85rem; }

@@ -4,6 +4,7 @@ import ../play/race { Setup }
 import ../play/wording { levels }
 import ../rules/atlas { Course }
 import ../rules/gorge { Gorge }
+import ./clicks { is_echo }
 import ./demo
 import ./state
 
@@ -18,11 +19,19 @@ var rival = Rival.local
 
 live course = demo.race.setup.course
 
+fn start() {
+  state.start(Setup { course: @course, driver: @rival.driver, first: :red })
+}
+
 pub view Lobby() {
-  <p class="pitch">
-    "Race a long train to the summit, a piece of track at a time. "
-    "The cliffs are too steep to take head on, so loop over your rival, and over yourself."
-  </p>
+  if state.race.is_under_way() {
+    <button on.click={state.resume()}>"Back to your race"</button>
+  } else {
+    <p class="pitch">
+      "Race a long train to the summit, a piece of track at a time. "
+      "The cliffs are too steep to take head on, so loop over your rival, and over yourself."
+    </p>
+  }
   <fieldset>
     <legend>"Gorge"</legend>
     for choice in Course.all {
@@ -55,15 +64,7 @@ pub view Lobby() {
       </label>
     }
   </fieldset>
-  <div class="go">
-    if state.race.is_under_way() {
-      <button on.click={state.resume()}>"Back to your race"</button>
-    }
-    <button
-      class="primary"
-      on.click={state.start(Setup { course: @course, driver: @rival.driver, first: :red })}
-    >
-      "Start the race"
-    </button>
-  </div>
+  <button class="primary" on.click={if not is_echo(event) { start() }}>
+    "Start the race"
+  </button>
 }

@@ -39,3 +39,14 @@ test "the demonstration runs to its end and again, and is nobody's race" {
   wait(30s)
   expect tab.is_visible("Start the race") and not tab.is_visible("Back to your race")
 }
+
+// On a phone, Start the race appears just where New race was.
+test "a double click on New race doesn't throw the race away" {
+  tab = start_race(rival: "A friend")
+  tab.resize(360, 700)
+  tab.press("e")
+  expect not tab.overflows_horizontally(css(".panel"))
+  tab.double_click("New race")
+  expect tab.is_visible("Back to your race")
+  expect not tab.overflows_horizontally(css(".panel"))
+}
