@@ -4,6 +4,7 @@ import ../play/wording { advice, headline, levels, player_name, prospects, situa
 import ../rules/game { Side }
 import ./clicks { is_echo }
 import ./pad { Pad }
+import ./profile { Profile }
 import ./state
 
 live message = if state.highlighted is some(move) and state.signal_for(move) is some(signal) {
@@ -40,6 +41,7 @@ pub view Cab() {
       "The dots are a quick route for each train. A car’s number is how many moves it will take to free that track."
     </p>
   }
+  <Profile/>
 }
 
 view Finish() {
