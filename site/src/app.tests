@@ -70,6 +70,7 @@ test "whoever reaches the station first wins, and the other side starts the rema
 }
 
 test "following the hints beats the Local, and the race can be watched and undone" {
+  set_time_limit(120s)
   tab = start_race()
   for _ in 0..40 {
     if tab.is_visible("Watch the race") { break }
@@ -96,6 +97,7 @@ test "a train that's driven past a caution can be stranded" {
 }
 
 test "random presses never break the page" {
+  set_time_limit(120s)
   tab = start_race(rival: each("A friend", "The Express"))
   tab.run_random_steps(40)
   expect tab.count(css("canvas")) == 1

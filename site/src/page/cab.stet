@@ -2,7 +2,6 @@
 import icons { Icon }
 import ../play/wording { advice, headline, levels, player_name, prospects, situation }
 import ../rules/game { Side }
-import ./clicks { is_echo }
 import ./pad { Pad }
 import ./profile { Profile }
 import ./state
@@ -32,7 +31,7 @@ pub view Cab() {
     <button aria-pressed={state.shows_forecast} on.click={state.toggle_forecast()}>
       <Icon name={icons.route}/>"Forecast"
     </button>
-    <button on.click={if not is_echo(event) { state.go_to_lobby() }}>
+    <button on.click={state.go_to_lobby()}>
       <Icon name={icons.flag}/>"New race"
     </button>
   </div>
@@ -46,10 +45,10 @@ pub view Cab() {
 
 view Finish() {
   <div class="finish">
-    <button autofocus on.click={if not is_echo(event) { state.replay() }}>
+    <button autofocus on.click={state.replay()}>
       <Icon name={icons.play}/>"Watch the race"
     </button>
-    <button class="primary" on.click={if not is_echo(event) { state.rematch() }}>
+    <button class="primary" on.click={state.rematch()}>
       "Rematch, {state.race.setup.first.other().label} first"
     </button>
   </div>

@@ -4,7 +4,6 @@ import ../play/race { Setup }
 import ../play/wording { levels }
 import ../rules/atlas { Course }
 import ../rules/gorge { Gorge }
-import ./clicks { is_echo }
 import ./demo
 import ./state
 
@@ -64,7 +63,5 @@ pub view Lobby() {
       </label>
     }
   </fieldset>
-  <button class="primary" on.click={if not is_echo(event) { start() }}>
-    "Start the race"
-  </button>
+  <button class="primary" on.click={start()}>"Start the race"</button>
 }

@@ -2,7 +2,6 @@
 import icons { Icon }
 import ../play/wording { move_name }
 import ../rules/track { Move, all_moves }
-import ./clicks { is_echo }
 import ./lookout
 import ./state
 
@@ -30,7 +29,8 @@ view MoveButton(move: Move, shortcut: Str) {
     class.hinted={state.hint == move}
     aria-label={move_name(move)}
     aria-disabled={not @is_open}
-    on.click={if not is_echo(event) { state.lay(move) }}
+    // Between friends, a double click would make both sides' moves.
+    on.click={if event.click_count != 2 { state.lay(move) }}
     on.pointerenter={state.consider(move)}
     on.pointerleave={if not event.touch { state.consider(none) }}
     on.focus={state.consider(move)}
