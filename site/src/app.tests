@@ -1,5 +1,7 @@
 import test_tabs { css, wait }
-import ./page/steps { shown_headline, heights, shown_message, start_race, prospects }
+import ./page/steps {
+  shown_headline, heights, shown_message, start_race, prospects, red_route, play_round,
+}
 
 with test_tabs
 
@@ -49,17 +51,11 @@ test "nobody can move for the page while it thinks" {
   expect heights(tab) == ["Level 0 of 6", "Level 0 of 6"]
 }
 
-// Red's route was worked out by hand. It crosses its own track, and climbs on every other move.
-const red_route = "edwdeseswawawsedwswaqsess"
-
 test "whoever reaches the station first wins, and the other side starts the rematch" {
   tab = start_race(rival: "A friend")
-  for i, key in red_route.bytes {
+  for i in 0..red_route.size {
     expect prospects(tab)[0].starts_with("{25 - i} move")
-    tab.press("{Char(key)}")
-
-    // Blue goes round and round a ring of eight squares.
-    tab.press(if i % 4 < 2 { "d" } else { "s" })
+    play_round(tab, i)
   }
 
   expect shown_headline(tab) == "Red wins"

@@ -34,7 +34,7 @@ test "a race is left as it was while another is being chosen" {
   expect heights(tab) == ["Level ½ of 6", "Level 0 of 6"]
 }
 
-test "the demonstration runs to its end and again, and is nobody's race" {
+test "the demonstration never becomes the player's race" {
   tab = open_page()
   wait(30s)
   expect tab.is_visible("Start the race") and not tab.is_visible("Back to your race")

@@ -38,3 +38,12 @@ pub fn color_on(tab: BrowserTab, pixel: Pixel) -> Text {
   color = tab.color_at(css("canvas"), pixel.x, pixel.y)
   if color.r > 2 * color.g { "red" } else if color.b > 3 * color.r { "blue" } else { "other" }
 }
+
+// Red's route was worked out by hand. It crosses its own track, and climbs on every other move.
+pub const red_route = "edwdeseswawawsedwswaqsess"
+
+// Red makes one move of that route, while Blue goes round and round a ring of eight squares.
+pub fn play_round(tab: BrowserTab, round: Int) {
+  tab.press("{Char(red_route[round])}")
+  tab.press(if round % 4 < 2 { "d" } else { "s" })
+}

@@ -73,6 +73,9 @@ pub fn Game.refusal(self, move: Move) -> Refusal? {
 pub fn Game.legal_moves(self) -> List<Move> { all_moves.filter(move => @refusal(move) is none) }
 
 pub fn Game.outcome(self) -> Outcome? {
+  spec has_arrived = @waiter.engine().square == @gorge.station()
+  claim (result is none) == (not has_arrived and any move: Move { is_legal(self, move) })
+
   winner = @turn.other()
   if @waiter.engine().square == @gorge.station() { return Outcome { winner, ending: :arrived } }
   if all_moves.any(move => @refusal(move) is none) { return none }

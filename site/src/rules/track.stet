@@ -80,11 +80,11 @@ pub fn follows(first: Piece, next: Piece) -> Bool {
 // Two pieces may share a square only if all of one is a full level above all of the other.
 pub fn are_clear(a: Piece, b: Piece) -> Bool {
   // The harm to rule out is that some end of one piece is within a level of some end of the other.
-  claim if result and a.square == b.square {
-    every here in [a.base, a.top()] {
-      every there in [b.base, b.top()] { here - there >= 2 or there - here >= 2 }
-    }
+  spec is_too_close = any here in [a.base, a.top()] {
+    any there in [b.base, b.top()] { -2 < here - there < 2 }
   }
+
+  claim result == not (a.square == b.square and is_too_close)
 
   a.square != b.square or a.base - b.top() >= steps_per_level or b.base - a.top() >= steps_per_level
 }
