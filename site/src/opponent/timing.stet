@@ -75,13 +75,4 @@ pub proof fn outlasts_the_reply(game: Game, route: [Piece], reply: Move) {
   require is_usable(game, game.turn.other(), route)
   require every piece in route { are_clear(game.mover.engine().then(reply), piece) }
   claim if game.after(reply) is some(next) { is_usable(next, next.turn, route) }
-
-  if game.after(reply) is some(next) {
-    prove every step in 0..route.size {
-      is_free_on_arrival(next, next.turn, route[..step], route[step])
-    } by {
-      prove is_free_on_arrival(game, next.turn, route[..step], route[step])
-      prove holds(next.gorge, route[step])
-    }
-  }
 }
