@@ -36,6 +36,7 @@ test "a move that's closed says why, and doesn't use up the turn" {
   tab = start_race()
   tab.press("w")
   wait(1s)
+  expect tab.texts(css(`.pad [aria-disabled="true"] kbd`)) == ["q", "w", "e", "s"]
   tab.press("e")
   expect shown_message(tab) == "Not allowed: a climb has to follow a level piece."
   tab.press("s")
@@ -85,6 +86,7 @@ test "following the hints beats the Local, and the race can be watched and undon
 test "a train that's driven past a caution can be stranded" {
   tab = start_race(rival: "A friend")
   for key in "daaadd".bytes { tab.press("{Char(key)}") }
+  expect tab.count(css(`.caution[aria-label="Level right"]`)) == 1
   tab.hover("Level right")
   expect shown_message(tab) == "Level right is risky: you could soon be stranded."
   for key in "daaa".bytes { tab.press("{Char(key)}") }

@@ -1,6 +1,8 @@
 import test_tabs { css, wait }
 import ../scene/space { point }
-import ./steps { color_on, shown_headline, heights, shown_message, see_whole_gorge, start_race }
+import ./steps {
+  color_on, play_round, shown_headline, heights, shown_message, see_whole_gorge, start_race,
+}
 
 with test_tabs
 
@@ -45,4 +47,10 @@ test "the forecast puts a number on the cars, until it's turned off" {
   tab.press("f")
   wait(1s)
   expect color_on(tab, roof) == "red"
+}
+
+test "three climbs of twelve fill a quarter of the gauge" {
+  tab = start_race(rival: "A friend")
+  for round in 0..5 { play_round(tab, round) }
+  expect tab.attribute(css(".red .gauge div"), "style") == "width: 25%;"
 }

@@ -1,7 +1,9 @@
 // Gathers what the canvas should show from the state of the race.
 import ../play/playhead { Playhead }
 import ../play/race { Race }
+import ../play/signals { Signal }
 import ../rules/game { Side }
+import ../rules/track { Piece }
 import ../scene/markers { Offer }
 import ../scene/notes { Note }
 import ../scene/scene { Scene }
@@ -23,12 +25,12 @@ fn notes_on(side: Side) -> List<Note> {
 }
 
 fn current_offers() -> List<Offer> {
-  state.choices.map(((move, signal)) => Offer {
-    piece: state.race.game.mover.engine().then(move),
-    is_open: signal.is_open(),
-    is_risky: signal == :caution,
-    is_considered: state.highlighted == move,
-  })
+  engine = state.race.game.mover.engine()
+  state.choices.map(((move, signal)) => offer(engine.then(move), signal, state.highlighted == move))
+}
+
+fn offer(piece: Piece, signal: Signal, is_considered: Bool) -> Offer {
+  Offer { piece, is_open: signal.is_open(), is_risky: signal == :caution, is_considered }
 }
 
 // What the camera keeps in view.

@@ -1,4 +1,5 @@
-import test_tabs { wait }
+import test_tabs { css, wait }
+import ../rules/helpers { line }
 import ../scene/space { point, step_height }
 import ./steps { color_on, play_round, see_whole_gorge, start_race }
 
@@ -33,4 +34,20 @@ test "a finished race shows both trails, and its replay runs from the start to t
   expect color_on(tab, first_coach) == "other"
   wait(15s)
   expect color_on(tab, first_coach) == "red"
+}
+
+test "only open moves get a marker, and only risky ones a warning" {
+  piece = line(0, 0, :north, "s")[0]
+  signals: List<Signal> = [:clear, :caution, :dead_end(:terrain(:wall)), :refused(:too_steep)]
+  made = signals.map(signal => offer(piece, signal, false))
+  expect made.map(it => it.is_open) == [true, true, false, false]
+  expect made.map(it => it.is_risky) == [false, true, false, false]
+}
+
+test "track that a tail has left has no dark disc with a number" {
+  tab = start_race(rival: "A friend")
+  for key in ["f", "d"] { tab.press(key) }
+  camera = see_whole_gorge(tab)
+  rims = [4.0, 3.0].map(y => camera.project(point(0.0, y, 0.3)).shifted(-6.0, 0.0))
+  expect rims.map(rim => tab.color_at(css("canvas"), rim.x, rim.y).r < 90) == [false, true]
 }
