@@ -1,4 +1,5 @@
-import test_tabs { css, wait }
+import test_tabs { BrowserTab, css, wait }
+import ../rules/atlas { Course }
 import ../scene/space { point }
 import ./steps {
   color_on, play_round, shown_headline, heights, shown_message, see_whole_gorge, start_race,
@@ -53,4 +54,84 @@ test "three climbs of twelve fill a quarter of the gauge" {
   tab = start_race(rival: "A friend")
   for round in 0..5 { play_round(tab, round) }
   expect tab.attribute(css(".red .gauge div"), "style") == "width: 25%;"
+}
+
+const may_climb = "Lay a piece of track. This one may climb."
+const dead_end = "A climb here would be a dead end, so this piece has to be level."
+const no_room = "There’s no room to climb here, so this piece has to be level."
+const just_climbed = "You’ve just climbed, so this piece has to be level."
+
+// On The Corkscrew, these keys leave Red's engine about to run onto the pillar at level 3.
+const to_the_pillar = "qeadwwadqessqedaeqssweds"
+
+fn friends_after(keys: Str, course: Course = :larch) -> BrowserTab {
+  tab = start_race(rival: "A friend", course: course)
+  for key in keys.chars { tab.press("{key}") }
+  tab
+}
+
+fn open_keys(tab: BrowserTab) -> Text {
+  tab.texts(css(`.pad button:not([aria-disabled="true"]) kbd`)).join("")
+}
+
+fn risky_keys(tab: BrowserTab) -> Text { tab.texts(css(".pad .caution kbd")).join("") }
+
+test "no climb is promised where each one is a dead end" {
+  tab = friends_after(to_the_pillar, course: :corkscrew)
+  expect shown_headline(tab) == "Red’s move" and open_keys(tab) == "asd"
+  expect shown_message(tab) == dead_end
+}
+
+test "a climb is still called a dead end after a reload or Undo, and pressing it says why" {
+  tab = friends_after("waddeaa")
+  expect shown_headline(tab) == "Blue’s move" and open_keys(tab) == "a"
+  expect shown_message(tab) == dead_end
+  tab.reload()
+  expect shown_message(tab) == dead_end
+  tab.press("a")
+  tab.click("Undo")
+  expect shown_message(tab) == dead_end
+  tab.press("e")
+  expect shown_headline(tab) == "Blue’s move" and open_keys(tab) == "a"
+  expect shown_message(tab) == "Dead end: the rock there is at level 3, and you’d be at ½."
+}
+
+// A driver's moves vary, so this one takes over from a friend.
+test "a climb is called a dead end in a race against the page too" {
+  tab = friends_after(to_the_pillar, course: :corkscrew)
+  saved = tab.stored(:local, "race") else panic("nothing was saved")
+  tab.store(:local, "race", saved.replace(`"first"`, `"driver":"local","first"`))
+  tab.reload()
+  expect shown_headline(tab) == "Your move" and open_keys(tab) == "asd"
+  expect shown_message(tab) == dead_end
+}
+
+test "one open climb is enough to be told that you may climb" {
+  tab = friends_after("qqda")
+  expect shown_headline(tab) == "Red’s move" and open_keys(tab).starts_with("e")
+  expect shown_message(tab) == may_climb
+}
+
+test "a climb with a caution counts as open" {
+  tab = friends_after("wedaw")
+  expect shown_headline(tab) == "Blue’s move"
+  expect open_keys(tab) == "qa" and risky_keys(tab).starts_with("q")
+  expect shown_message(tab) == may_climb
+}
+
+test "you may climb when every move would strand you" {
+  tab = friends_after("wqddeaa")
+  expect shown_headline(tab) == "Blue’s move"
+  expect open_keys(tab) == "qweasd" and risky_keys(tab) == "qweasd"
+  expect shown_message(tab) == may_climb
+}
+
+test "there's no room to climb where a train is in the way" {
+  tab = friends_after("wadswds")
+  expect shown_headline(tab) == "Blue’s move" and shown_message(tab) == no_room
+}
+
+test "a side that has just climbed is told so" {
+  tab = friends_after("wq")
+  expect shown_headline(tab) == "Red’s move" and shown_message(tab) == just_climbed
 }

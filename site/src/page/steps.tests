@@ -15,8 +15,9 @@ pub fn open_page() -> BrowserTab {
   tab
 }
 
-pub fn start_race(rival: Str = "The Local") -> BrowserTab {
+pub fn start_race(rival: Str = "The Local", course: Course = :larch) -> BrowserTab {
   tab = open_page()
+  if course != :larch { tab.click(course.title) }
   tab.click(rival)
   tab.click("Start the race")
   tab
