@@ -1,8 +1,8 @@
 // The sentences that the page shows about a race.
-import ../rules/game { Game, Refusal, Side }
+import ../rules/game { Game, Refusal, Side, is_legal }
 import ../rules/track { Move, Piece }
 import ./race { Race }
-import ./signals { Signal }
+import ./signals { Signal, signal }
 
 pub fn levels(steps: Int) -> Text {
   if steps == 1 { "½" } else if steps % 2 == 1 { "{steps / 2}½" } else { "{steps / 2}" }
@@ -30,6 +30,25 @@ pub fn headline(race: Race) -> Text {
 
 // What to say while no move is being pointed at.
 pub fn situation(race: Race) -> Text {
+  spec has_legal_climb = any move: Move { move.grade == :climb and is_legal(race.game, move) }
+  spec has_open_climb = any move: Move {
+    move.grade == :climb and signal(race.game, move).is_open()
+  }
+
+  // Nobody is promised a climb that they can't lay.
+  claim if result.ends_with("may climb.") {
+    race.awaits_person() and has_legal_climb and has_open_climb
+  }
+
+  // Nobody is talked out of a climb that they can lay.
+  claim if result.ends_with("has to be level.") { not has_open_climb }
+
+  // After their first move, a person is always told which it is, and whether dead ends are why.
+  claim if race.awaits_person() and race.moves.size >= 2 {
+    result.ends_with(if has_open_climb { "may climb." } else { "has to be level." })
+      and result.contains("dead end") == (has_legal_climb and not has_open_climb)
+  }
+
   game = race.game
   match game.outcome()?.ending {
     some(:arrived) =>

@@ -1,5 +1,7 @@
+import random
 import ../rules/helpers { line, move, position }
-import ./signals { signal }
+import ../rules/track { all_moves }
+import ./race { Setup }
 
 fn told(red: [Piece], blue: [Piece], letter: Str) -> Text {
   game = position(red, blue)
@@ -20,4 +22,29 @@ test "a blocked way says how much too soon the engine would be" {
   // Four cars would just fit round the ring, and this train has five.
   expect told(line(0, 0, :north, "sssrr"), line(4, 0, :north, "s"), "r")
     == "Dead end: you’d meet your own train, 1 move too soon."
+}
+
+test "what's said about climbing fits the signals all through a race" (setup: Setup, seed: u32) {
+  var race = Race(setup), rng = random.new(seed)
+  while not race.is_over() and race.moves.size < 60 {
+    climbs = all_moves.filter(it => it.grade == :climb).map(it => signal(race.game, it))
+    expected = if race.awaits_page() {
+      "It’s working out when each tail will clear."
+    } else if race.moves.size < 2 {
+      expect climbs.any(it => it.is_open())
+      "Pick a marker by your engine, or a button below. Gold climbs, and white stays level."
+    } else if climbs.any(it => it is :clear | :caution) {
+      "Lay a piece of track. This one may climb."
+    } else if climbs.all(it => it == :refused(:too_steep)) {
+      "You’ve just climbed, so this piece has to be level."
+    } else if climbs.all(it => it is :refused(_)) {
+      "There’s no room to climb here, so this piece has to be level."
+    } else {
+      "A climb here would be a dead end, so this piece has to be level."
+    }
+
+    expect situation(race) == expected
+    open = all_moves.filter(it => signal(race.game, it).is_open())
+    expect race.play(open[rng.below(open.size)])
+  }
 }
