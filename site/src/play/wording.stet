@@ -50,6 +50,7 @@ pub fn situation(race: Race) -> Text {
   }
 
   game = race.game
+  climbs = game.legal_moves().filter(move => move.grade == :climb)
   match game.outcome()?.ending {
     some(:arrived) =>
       "{game.turn.other().label} reached the summit in {(race.moves.size + 1) / 2} moves."
@@ -57,8 +58,10 @@ pub fn situation(race: Race) -> Text {
     none if race.awaits_page() => "It’s working out when each tail will clear."
     none if race.moves.size < 2 =>
       "Pick a marker by your engine, or a button below. Gold climbs, and white stays level."
-    none if game.legal_moves().any(move => move.grade == :climb) =>
+    none if climbs.any(move => signal(game, move).is_open()) =>
       "Lay a piece of track. This one may climb."
+    none if not climbs.is_empty() =>
+      "A climb here would be a dead end, so this piece has to be level."
     none if game.mover.engine().move.grade == :climb =>
       "You’ve just climbed, so this piece has to be level."
     none => "There’s no room to climb here, so this piece has to be level."
