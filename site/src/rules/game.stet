@@ -33,9 +33,12 @@ pub type Game {
   // No car is ever outside the gorge, inside the rock or too high.
   claim every piece in @mover.pieces { holds(@gorge, piece) }
   claim every piece in @waiter.pieces { holds(@gorge, piece) }
+  // The turn never comes back to an engine that has reached the station.
+  claim @mover.engine().square != @gorge.station()
 
-// Returns none if the trains are in the rock or in each other's way.
+// Returns none if the trains are in the rock or in each other's way, or the mover has already won.
 pub fn Game.between(gorge: Gorge, turn: Side, mover: Train, waiter: Train) -> Game? {
+  if mover.engine().square == gorge.station() { return none }
   if not mover.pieces.all(piece => gorge.obstacle(piece) is none) { return none }
   if not waiter.pieces.all(piece => gorge.obstacle(piece) is none) { return none }
   if not mover.pieces.all(a => waiter.pieces.all(b => are_clear(a, b))) { return none }
@@ -56,6 +59,20 @@ pub spec fn is_legal(game: Game, move: Move) -> Bool {
     and (every piece in game.waiter.pieces { are_clear(piece, laid) })
 }
 
+pub spec fn has_arrived(game: Game, side: Side) -> Bool {
+  game.train(side).engine().square == game.gorge.station()
+}
+
+// Whether the side to move has lost for want of a move. It hasn't if its rival has already won.
+pub spec fn is_stranded(game: Game) -> Bool {
+  not has_arrived(game, game.turn.other()) and every move: Move { not is_legal(game, move) }
+}
+
+// Whether the game would accept this move now.
+pub spec fn can_play(game: Game, move: Move) -> Bool {
+  is_legal(game, move) and not has_arrived(game, game.turn.other())
+}
+
 pub fn Game.refusal(self, move: Move) -> Refusal? {
   claim (result is none) == is_legal(self, move)
 
@@ -70,11 +87,24 @@ pub fn Game.refusal(self, move: Move) -> Refusal? {
   none
 }
 
-pub fn Game.legal_moves(self) -> List<Move> { all_moves.filter(move => @refusal(move) is none) }
+pub fn Game.legal_moves(self) -> List<Move> {
+  claim every move: Move { result.has(move) == is_legal(self, move) }
+
+  all_moves.filter(move => @refusal(move) is none)
+}
 
 pub fn Game.outcome(self) -> Outcome? {
-  spec has_arrived = @waiter.engine().square == @gorge.station()
-  claim (result is none) == (not has_arrived and any move: Move { is_legal(self, move) })
+  claim (result is none) == any move: Move { can_play(self, move) }
+
+  // A side wins by arriving exactly when its engine is at the station.
+  claim every side: Side {
+    (result == Outcome { winner: side, ending: :arrived }) == has_arrived(self, side)
+  }
+
+  // The only other way to win is for the other side to be stranded on its turn.
+  claim every side: Side {
+    (result == Outcome { winner: side, ending: :stranded }) == (side != @turn and is_stranded(self))
+  }
 
   winner = @turn.other()
   if @waiter.engine().square == @gorge.station() { return Outcome { winner, ending: :arrived } }
@@ -82,19 +112,21 @@ pub fn Game.outcome(self) -> Outcome? {
   Outcome { winner, ending: :stranded }
 }
 
+// A move drops the tail's piece, adds the new one and hands over the turn, and does nothing else.
+pub spec fn leads_to(before: Game, move: Move, after: Game) -> Bool {
+  after.waiter.pieces == before.mover.pieces[1..] + [before.mover.engine().then(move)]
+    and after.waiter.cars == before.mover.cars
+    and identical(after.mover, before.waiter)
+    and identical(after.gorge, before.gorge)
+    and after.turn != before.turn
+}
+
 // Returns false, and changes nothing, if the move isn't legal or the race is over.
 pub fn Game.play(edit self, move: Move) -> Bool {
   spec before = old self
-  claim result
-    == (is_legal(before, move) and before.waiter.engine().square != before.gorge.station())
+  claim result == can_play(before, move)
   claim if not result { identical(self, before) }
-  claim if result {
-    @waiter.pieces == before.mover.pieces[1..] + [before.mover.engine().then(move)]
-      and @waiter.cars == before.mover.cars
-      and identical(@mover, before.waiter)
-      and identical(@gorge, before.gorge)
-      and @turn != before.turn
-  }
+  claim if result { leads_to(before, move, self) }
 
   if @waiter.engine().square == @gorge.station() or @refusal(move) is not none { return false }
   var moved = @mover
@@ -105,6 +137,9 @@ pub fn Game.play(edit self, move: Move) -> Bool {
 
 // The game as it would be after a move, or none if that can't be made.
 pub fn Game.after(self, move: Move) -> Game? {
+  claim (result is not none) == can_play(self, move)
+  claim if result is some(later) { leads_to(self, move, later) }
+
   var next = self
   if next.play(move) { next } else { none }
 }

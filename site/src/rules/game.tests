@@ -49,3 +49,15 @@ test "a game can't begin with one train inside the other" {
   train = Train.standing_on(line(0, 0, :north, "ss")) else panic("it's a sound train")
   expect Game.between(Gorge(basin), :red, train, train) is none
 }
+
+test "a game can't begin with the mover already at the station" {
+  arrived = Train.standing_on(line(2, 5, :north, "s", base: 4)) else panic("it's a sound train")
+  other = Train.standing_on(line(0, 0, :north, "s")) else panic("it's a sound train")
+  expect Game.between(Gorge(basin), :red, arrived, other) is none
+  expect Game.between(Gorge(basin), :red, other, arrived) is not none
+}
+
+test "a race is won by arriving, even if the loser had no move left" {
+  start = position(line(2, 4, :north, "s", base: 4), line(0, 0, :west, "s"))
+  expect played(start, "s").outcome() == Outcome { winner: :red, ending: :arrived }
+}
