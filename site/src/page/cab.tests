@@ -135,3 +135,13 @@ test "a side that has just climbed is told so" {
   tab = friends_after("wq")
   expect shown_headline(tab) == "Red’s move" and shown_message(tab) == just_climbed
 }
+
+// Blue ends up running along the wall, where turning left is usually a dead end.
+test "no move is closed as a dead end when the rival will have arrived first" {
+  tab = start_race(rival: "A friend")
+  for round in 0..20 { play_round(tab, round) }
+  for key in "qdssess".chars { tab.press("{key}") }
+  expect shown_headline(tab) == "Blue’s move" and open_keys(tab) == "qweasd"
+  for key in "as".chars { tab.press("{key}") }
+  expect shown_message(tab) == "Red reached the summit in 25 moves."
+}

@@ -40,3 +40,9 @@ test "signals leave a legal move open until the race is over" (course: Course, p
     _ = game.play(open[Int(pick) % open.size])
   }
 }
+
+// Blue's next piece has to go in the station, so Red never gets another turn.
+test "nothing is a dead end if the rival will have arrived first" {
+  game = position(line(0, 1, :north, "s"), line(2, 4, :north, "s", base: 4))
+  expect signal(game, move("l")) == :clear
+}
