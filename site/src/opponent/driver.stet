@@ -1,6 +1,6 @@
 // The page's three drivers, and how they choose a move.
 import random { Rng }
-import ../rules/game { Game, Side }
+import ../rules/game { Game, Side, can_play }
 import ../rules/track { Move }
 import ./distances { Distances, unreachable }
 import ./lookahead { lead, won }
@@ -19,8 +19,11 @@ pub table Driver | title: Str | foresight: Int | dawdle: F64 | cuts_in: Bool {
 type Rating { fate: Int, has_route: Bool, advantage: Int, haste: Int, flair: Bool }
 Rating is Ordered
 
-// Returns none only when the race is over.
 pub fn Driver.choose(self, game: Game, distances: Distances, edit rng: Rng) -> Move? {
+  // The page would wait for ever if there were no move, and panic if the game refused it.
+  claim (result is none) == (game.outcome() is not none)
+  claim if result is some(move) { can_play(game, move) }
+
   @choose_among(game.legal_moves(), game, distances, edit rng)
 }
 
@@ -31,6 +34,9 @@ pub fn Driver.choose_among(
   distances: Distances,
   edit rng: Rng,
 ) -> Move? {
+  claim (result is not none) == any move in old moves { can_play(game, move) }
+  claim if result is some(move) { (old moves).has(move) and can_play(game, move) }
+
   // Shuffling settles ties, so that races differ.
   rng.shuffle(edit moves)
   is_dawdling = rng.chance(@dawdle)
