@@ -37,14 +37,12 @@ pub fn Distances.new(gorge: Gorge) -> Distances {
 // The fewest moves that an engine on this piece could need.
 pub fn Distances.from(self, piece: Piece) -> Int { @moves[@number(piece)] }
 
-// Each piece that fits in the gorge has a number of its own, which is less than `count()`.
-pub fn Distances.number(self, piece: Piece) -> Int {
+// Each piece that fits in the gorge has a number of its own.
+fn Distances.number(self, piece: Piece) -> Int {
   place = (piece.base * @length + piece.square.y) * @width + piece.square.x
   shape = Int(piece.move.turn) * 2 + Int(piece.move.grade)
   (place * Heading.all.size + Int(piece.enters)) * all_moves.size + shape
 }
-
-pub fn Distances.count(self) -> Int { @moves.size }
 
 fn pieces_at(square: Square, base: Size) -> List<Piece> {
   Heading.all.flat_map(enters => all_moves.map(move => Piece { square, enters, base, move }))

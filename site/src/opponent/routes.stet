@@ -7,12 +7,6 @@ import ./timing { can_extend, is_usable }
 // A wait longer than this is never needed for a tail to clear, since no train is so long.
 const longest_detour = 12
 
-type Search {
-  // A route may have at most this many pieces.
-  limit: Int,
-  tried: Set<Int> = Set(),
-}
-
 // Returns a quick route for `side`, or none if it finds no way through.
 pub fn find_route(game: Game, side: Side, distances: Distances) -> List<Piece>? {
   claim if result is some(route) { is_usable(game, side, route) and arrives(game, side, route) }
@@ -22,9 +16,8 @@ pub fn find_route(game: Game, side: Side, distances: Distances) -> List<Piece>? 
 
   // Squares alternate like those of a chessboard, so detours come in pairs of moves.
   for detour in 0..=longest_detour by 2 {
-    var search = Search { limit: least + detour }
     var route = List<Piece>()
-    if search.extend(game, side, distances, edit route) { return route }
+    if extend(game, side, distances, least + detour, edit route) { return route }
   }
 
   none
@@ -34,12 +27,13 @@ spec fn arrives(game: Game, side: Side, route: [Piece]) -> Bool {
   (route.last() else game.train(side).engine()).square == game.gorge.station()
 }
 
-// Carries `route` on to the station, or leaves it as it was and returns false.
-fn Search.extend(
-  edit self,
+// Carries `route` on to the station within `limit` pieces, or leaves it as it was and returns
+// false.
+fn extend(
   game: Game,
   side: Side,
   distances: Distances,
+  limit: Int,
   edit route: List<Piece>,
 ) -> Bool {
   proved require is_usable(game, side, route)
@@ -53,28 +47,11 @@ fn Search.extend(
 
     piece = last.then(move)
     if not can_extend(game, side, route, piece) { continue }
-    if not @is_worth_trying(distances, last, piece, route.size + 1) { continue }
+    if route.size + 1 + distances.from(piece) > limit { continue }
     route.push(piece)
-    if @extend(game, side, distances, edit route) { return true }
+    if extend(game, side, distances, limit, edit route) { return true }
     _ = route.pop()
   }
 
   false
-}
-
-// Routes that reach the same two pieces at the same time are treated as one. That keeps the search
-// quick, though it can miss a route that differs only in where its own tail lies.
-fn Search.is_worth_trying(
-  edit self,
-  distances: Distances,
-  last: Piece,
-  piece: Piece,
-  time: Int,
-) -> Bool {
-  if time + distances.from(piece) > @limit { return false }
-  count = distances.count()
-  key = (time * count + distances.number(last)) * count + distances.number(piece)
-  if @tried.has(key) { return false }
-  @tried.add(key)
-  true
 }

@@ -1,5 +1,5 @@
 import ../rules/atlas { Course }
-import ../rules/helpers { line, position }
+import ../rules/helpers { line, played, position }
 
 fn red_route(game: Game) -> List<Piece>? { find_route(game, :red, Distances(game.gorge)) }
 
@@ -35,4 +35,14 @@ test "each course has a route, of the same length from either side" {
   distances = Distances(course.start(:red).gorge)
   sizes = Side.all.map(side => find_route(course.start(side), side, distances)?.size)
   expect sizes[0] is not none and sizes[0] == sizes[1]
+}
+
+// In each of these, two routes meet, and only the second has left its own cars out of the way.
+test "a route isn't given up because a similar one ran into its own tail" {
+  (course, letters, expected) = each(
+    (Course.larch, "sSRrrRRssRlrLLrssrLr", 19),
+    (Course.raven, "RLrlRLsrRRrlsRSsssSRrlrllsllssLssLsr", 30),
+  )
+  game = played(course.start(:red), letters)
+  expect find_route(game, :blue, Distances(game.gorge))?.size == expected
 }
