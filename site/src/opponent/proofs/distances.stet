@@ -1,0 +1,55 @@
+// What's true of the table while it's being filled in.
+part of distances
+
+// Each distance that has been recorded is at most `most`, and some way takes that long.
+spec fn is_settled(table: Distances, gorge: Gorge, most: Int) -> Bool {
+  every piece: Piece {
+    if holds(gorge, piece) and table.entry(piece) != unreachable {
+      0 <= table.entry(piece) <= most and table.accounts_for(gorge, piece, table.entry(piece))
+    }
+  }
+}
+
+// From each of these pieces, some way takes `distance` moves.
+spec fn is_wave(table: Distances, gorge: Gorge, pieces: [Piece], distance: Int) -> Bool {
+  every piece in pieces {
+    if holds(gorge, piece) { table.accounts_for(gorge, piece, distance) }
+  }
+}
+
+// A piece whose entry is still too large is waiting in the wave that will put it right.
+spec fn misses_nothing(
+  table: Distances,
+  gorge: Gorge,
+  distance: Int,
+  wave: [Piece],
+  further: [Piece],
+) -> Bool {
+  (every piece: Piece {
+    if holds(gorge, piece) and piece.square == gorge.station() {
+      table.entry(piece) == 0 or (distance == 0 and wave.has(piece))
+    }
+  })
+    and every piece: Piece {
+      every next: Piece {
+        if is_step(gorge, piece, next) and table.entry(piece) > table.entry(next) + 1 {
+          (table.entry(next) == distance - 1 and wave.has(piece))
+            or (table.entry(next) == distance and further.has(piece))
+        }
+      }
+    }
+}
+
+spec fn Distances.has_room_for(self, gorge: Gorge) -> Bool {
+  @width == gorge.width and @length == gorge.length
+}
+
+proof fn slots_differ(gorge: Gorge, a: Piece, b: Piece) {
+  require gorge.has(a.square) and gorge.has(b.square) and a != b
+  claim slot(gorge.width, gorge.length, a) != slot(gorge.width, gorge.length, b)
+
+  index_splits(a.base, a.square.y, gorge.length)
+  index_splits(b.base, b.square.y, gorge.length)
+  index_splits(a.base * gorge.length + a.square.y, a.square.x, gorge.width)
+  index_splits(b.base * gorge.length + b.square.y, b.square.x, gorge.width)
+}
