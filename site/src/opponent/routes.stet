@@ -1,30 +1,60 @@
 // Finding a way to the station, through and over both trains.
 import ../rules/game { Game, Side }
+import ../rules/gorge { Gorge, holds }
 import ../rules/track { Piece, all_moves }
-import ./distances { Distances, unreachable }
-import ./timing { can_extend, is_usable }
+import ./distances { Distances, is_step, unreachable }
+import ./timing { can_extend, is_free_on_arrival, is_usable }
+
+part proofs/routes
 
 // A wait longer than this is never needed for a tail to clear, since no train is so long.
 const longest_detour = 12
 
-// Returns a quick route for `side`, or none if it finds no way through.
+// Whether this is a usable route that ends at the station.
+pub spec fn gets_through(game: Game, side: Side, route: [Piece]) -> Bool {
+  is_usable(game, side, route) and end_of(game, side, route).square == game.gorge.station()
+}
+
+spec fn end_of(game: Game, side: Side, route: [Piece]) -> Piece {
+  route.last() else game.train(side).engine()
+}
+
+// Whether a route is short enough that the search has to consider it.
+pub spec fn is_in_sight(game: Game, side: Side, distances: Distances, route: [Piece]) -> Bool {
+  route.size <= distances.entry(game.train(side).engine()) + 12 and route.size < 1000
+}
+
+// Returns the quickest usable route for `side`, or none if there's none in sight.
 pub fn find_route(game: Game, side: Side, distances: Distances) -> List<Piece>? {
-  claim if result is some(route) { is_usable(game, side, route) and arrives(game, side, route) }
+  claim if result is some(route) { gets_through(game, side, route) }
+
+  // A route counts as soon as every tail will have left it in time, and none is quicker.
+  claim every other: List<Piece> {
+    if distances.are_exact(game.gorge) and gets_through(game, side, other) {
+      match result {
+        some(route) => route.size <= other.size
+        none => not is_in_sight(game, side, distances, other)
+      }
+    }
+  }
 
   least = distances.from(game.train(side).engine())
+  proof detours_come_in_pairs(game, side, distances, least)
   if least == unreachable { return none }
 
   // Squares alternate like those of a chessboard, so detours come in pairs of moves.
-  for detour in 0..=longest_detour by 2 {
+  for pairs in 0..longest_detour / 2 + 1 {
+    invariant every other: List<Piece> {
+      if distances.are_exact(game.gorge) and gets_through(game, side, other) {
+        other.size >= least + 2 * pairs
+      }
+    }
+
     var route = List<Piece>()
-    if extend(game, side, distances, least + detour, edit route) { return route }
+    if extend(game, side, distances, least + 2 * pairs, edit route) { return route }
   }
 
   none
-}
-
-spec fn arrives(game: Game, side: Side, route: [Piece]) -> Bool {
-  (route.last() else game.train(side).engine()).square == game.gorge.station()
 }
 
 // Carries `route` on to the station within `limit` pieces, or leaves it as it was and returns
@@ -37,13 +67,29 @@ fn extend(
   edit route: List<Piece>,
 ) -> Bool {
   proved require is_usable(game, side, route)
-  claim is_usable(game, side, route)
-  claim if result { arrives(game, side, route) } else { route == old route }
+  claim if result { gets_through(game, side, route) } else { route == old route }
+  claim if distances.are_exact(game.gorge) { route.size <= max(limit, (old route).size) }
+  claim every other: List<Piece> {
+    if distances.are_exact(game.gorge) and completes(game, side, limit, old route, other) { result }
+  }
 
   last = route.last() else game.train(side).engine()
   if last.square == game.gorge.station() { return true }
-  for move in all_moves {
+  prove every other: List<Piece> {
+    if distances.are_exact(game.gorge) and completes(game, side, limit, route, other) {
+      passes_both_tests(game, side, distances, limit, route, other)
+    }
+  } by {
+    is_never_dropped(game, side, distances, limit, route, other)
+  }
+
+  for at, move in all_moves {
     invariant route == old route
+    invariant every other: List<Piece> {
+      if distances.are_exact(game.gorge) and completes(game, side, limit, old route, other) {
+        other.size > route.size and all_moves[at..].has(other[route.size].move)
+      }
+    }
 
     piece = last.then(move)
     if not can_extend(game, side, route, piece) { continue }

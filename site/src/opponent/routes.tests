@@ -46,3 +46,13 @@ test "a route isn't given up because a similar one ran into its own tail" {
   game = played(course.start(:red), letters)
   expect find_route(game, :blue, Distances(game.gorge))?.size == expected
 }
+
+test "a race can need the longest detour that the search tries" {
+  game = played(
+    Course.corkscrew.start(:red),
+    "lRLrsSSslRRlrrRrsSssSRrlLSssSSrrSLslSsrRlrLLsllLSrlRrlSsslsl",
+  )
+  distances = Distances(game.gorge)
+  expect distances.from(game.train(:blue).engine()) == 14
+  expect find_route(game, :blue, distances)?.size == 26
+}
