@@ -76,3 +76,31 @@ pub proof fn outlasts_the_reply(game: Game, route: [Piece], reply: Move) {
   require every piece in route { are_clear(game.mover.engine().then(reply), piece) }
   claim if game.after(reply) is some(next) { is_usable(next, next.turn, route) }
 }
+
+// These two run the other way, so the forecast can't be too cautious either. Taken move by move,
+// they say that any route which a train goes on to drive was usable from the start.
+pub proof fn was_usable_before_the_move(game: Game, route: [Piece]) {
+  require route.size > 0 and route[0] == game.mover.engine().then(route[0].move)
+  claim if game.after(route[0].move) is some(next) and is_usable(next, game.turn, route[1..]) {
+    is_usable(game, game.turn, route)
+  }
+
+  if game.after(route[0].move) is some(next) and is_usable(next, game.turn, route[1..]) {
+    rest = route[1..]
+    prove is_free_on_arrival(game, game.turn, route[..0], route[0])
+    prove next.waiter.pieces == game.mover.pieces[1..] + [route[0]]
+    prove every step in 1..route.size {
+      is_free_on_arrival(game, game.turn, route[..step], route[step])
+    } by {
+      prove is_free_on_arrival(next, game.turn, rest[..step - 1], rest[step - 1])
+      prove holds(game.gorge, route[step])
+      prove next.waiter.pieces + rest[..step - 1] == (game.mover.pieces + route[..step])[1..]
+    }
+  }
+}
+
+pub proof fn was_usable_before_the_reply(game: Game, route: [Piece], reply: Move) {
+  claim if game.after(reply) is some(next) and is_usable(next, next.turn, route) {
+    is_usable(game, game.turn.other(), route)
+  }
+}
