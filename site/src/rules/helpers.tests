@@ -1,4 +1,6 @@
 // A short way to write track in tests.
+import random
+import ./atlas { Course }
 import ./game { Game }
 import ./gorge { Gorge }
 import ./track { Heading, Move, Piece, Square, Turn }
@@ -44,4 +46,22 @@ pub fn played(start: Game, letters: Str) -> Game {
   }
 
   game
+}
+
+// A race that's still going after some random moves. A move that ends it is taken back, with a few
+// before it.
+pub fn drawn_game(course: Course, seed: Int) -> Game {
+  var history: List<Game> = [course.start(:red)], rng = random.new(seed)
+  for _ in 0..rng.below(400) {
+    game = history[history.size - 1]
+    legal = game.legal_moves()
+    next = game.after(legal[rng.below(legal.size)]) else panic("a legal move was refused")
+    if next.outcome() is none {
+      history.push(next)
+    } else {
+      history.truncate(max(1, history.size - rng.below(6)))
+    }
+  }
+
+  history[history.size - 1]
 }
