@@ -1,10 +1,10 @@
 // The page's three drivers, and how they choose a move.
 import random { Rng }
 import ../rules/game { Game, Side, can_play }
-import ../rules/track { Move }
+import ../rules/track { Move, Piece }
 import ./distances { Distances, unreachable }
-import ./lookahead { lead, won }
-import ./routes { find_route }
+import ./lookahead { can_force_a_win, is_lost, lead, won }
+import ./routes { find_route, gets_through }
 
 // `foresight` is how many moves a driver plays out in its head. `dawdle` is the chance that it
 // takes any safe move in place of the quickest. One that `cuts_in` also tries to hold up its rival,
@@ -19,10 +19,53 @@ pub table Driver | title: Str | foresight: Int | dawdle: F64 | cuts_in: Bool {
 type Rating { fate: Int, has_route: Bool, advantage: Int, haste: Int, flair: Bool }
 Rating is Ordered
 
+// What a driver has against a route. Any will do for the Local, the Mail counts its moves, and the
+// Express adds its rival's lead to those.
+pub spec fn Driver.cost(self, game: Game, distances: Distances, route: [Piece]) -> Int {
+  match self {
+    :local => 0
+    :mail => route.size
+    :express => route.size + lead(game, distances, @foresight)
+  }
+}
+
+// Whether a driver is right to move to `taken` when it could have moved to `passed`.
+pub spec fn Driver.may_prefer(self, taken: Game, passed: Game, distances: Distances) -> Bool {
+  // It walks into a trap that it can foresee only if the other move is a trap too.
+  if can_force_a_win(passed, @foresight) { return true }
+  if can_force_a_win(taken, @foresight) { return false }
+
+  // The Express never passes up a win that it can foresee.
+  if self == :express and is_lost(taken, @foresight) { return true }
+  if self == :express and is_lost(passed, @foresight) { return false }
+
+  // Otherwise a driver gives up a usable route only for another usable one that costs no more.
+  forgone = find_route(passed, passed.turn.other(), distances) else return true
+  route = find_route(taken, taken.turn.other(), distances) else return false
+  @cost(taken, distances, route) <= @cost(passed, distances, forgone)
+}
+
+// The same question, asked of two moves.
+pub spec fn Driver.may_choose(
+  self,
+  chosen: Move,
+  other: Move,
+  game: Game,
+  distances: Distances,
+) -> Bool {
+  taken = game.after(chosen) else return false
+  passed = game.after(other) else return true
+  @may_prefer(taken, passed, distances)
+}
+
 pub fn Driver.choose(self, game: Game, distances: Distances, edit rng: Rng) -> Move? {
   // The page would wait for ever if there were no move, and panic if the game refused it.
   claim (result is none) == (game.outcome() is not none)
   claim if result is some(move) { can_play(game, move) }
+
+  claim if result is some(move) and distances.are_exact(game.gorge) {
+    every other: Move { @may_choose(move, other, game, distances) }
+  }
 
   @choose_among(game.legal_moves(), game, distances, edit rng)
 }
@@ -36,6 +79,9 @@ pub fn Driver.choose_among(
 ) -> Move? {
   claim (result is not none) == any move in old moves { can_play(game, move) }
   claim if result is some(move) { (old moves).has(move) and can_play(game, move) }
+  claim if result is some(move) and distances.are_exact(game.gorge) {
+    every other in old moves { @may_choose(move, other, game, distances) }
+  }
 
   // Shuffling settles ties, so that races differ.
   rng.shuffle(edit moves)
@@ -47,6 +93,14 @@ pub fn Driver.choose_among(
 
 // Rates a position for the side that has just moved.
 fn Driver.rate(self, game: Game, distances: Distances, is_dawdling: Bool) -> Rating {
+  // A route counts only if each tail will have left it by the time the engine gets there.
+  claim if result.has_route {
+    any counted: List<Piece> {
+      gets_through(game, game.turn.other(), counted)
+        and (is_dawdling or result.haste == -counted.size)
+    }
+  }
+
   outlook = -lead(game, distances, @foresight)
   route = find_route(game, game.turn.other(), distances)
   length = route?.size else unreachable

@@ -1,7 +1,7 @@
 import random
 import ../rules/atlas { Course }
 import ../rules/game { Outcome }
-import ../rules/helpers { line, move, position }
+import ../rules/helpers { drawn_game, line, move, position }
 
 fn choice(driver: Driver, game: Game, seed: Int) -> Move? {
   var rng = random.new(seed)
@@ -47,4 +47,24 @@ test "no driver points its engine at the square that its rival is about to take"
 
 test "a stranded driver has no move" {
   expect choice(:mail, position(line(0, 0, :west, "s"), line(4, 0, :north, "s")), 1) is none
+}
+
+test "the Mail takes the quickest route round the trains, even where another looks shorter" {
+  distances = Distances(Course.larch.start(:red).gorge)
+  var misleading = 0
+  for seed in 0..300 {
+    game = drawn_game(:larch, seed)
+    nexts = game.legal_moves().filter_map(it => game.after(it))
+    safe = nexts.filter(next => lead(next, distances, 7) < won)
+    quickest =
+      safe.filter_map(next => find_route(next, game.turn, distances)?.size).min() else continue
+    var rng = random.new(seed)
+    chosen = Driver.mail.choose(game, distances, edit rng) else panic("the driver gave up")
+    taken = game.after(chosen) else panic("its move was refused")
+    expect find_route(taken, game.turn, distances)?.size == quickest
+    distance = distances.from(taken.waiter.engine())
+    if safe.any(next => distances.from(next.waiter.engine()) < distance) { misleading += 1 }
+  }
+
+  expect misleading > 0
 }
