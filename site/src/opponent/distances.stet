@@ -8,7 +8,7 @@ part proofs/distances
 // This stands for the distance from a piece that leads nowhere.
 pub const unreachable = 1000
 
-pub type Distances { width: Size, length: Size, moves: List<Int> }
+pub type Distances { width: Size, length: Size, moves: List<Size> }
 
 // Whether `next` could follow `piece`, if no train were in the way.
 pub spec fn is_step(gorge: Gorge, piece: Piece, next: Piece) -> Bool {
@@ -99,7 +99,7 @@ fn Distances.record(edit self, gorge: Gorge, piece: Piece, distance: Int) {
 }
 
 // The fewest moves that an engine on this piece could need.
-pub fn Distances.from(self, piece: Piece) -> Int {
+pub fn Distances.from(self, piece: Piece) -> Size {
   claim result == @entry(piece)
 
   @moves[@number(piece)]

@@ -60,6 +60,7 @@ pub spec fn Driver.may_choose(
 
 pub fn Driver.choose(self, game: Game, distances: Distances, edit rng: Rng) -> Move? {
   // The page would wait for ever if there were no move, and panic if the game refused it.
+  claim terminates
   claim (result is none) == (game.outcome() is not none)
   claim if result is some(move) { can_play(game, move) }
 
