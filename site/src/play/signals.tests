@@ -1,5 +1,7 @@
 import ../rules/atlas { Course }
-import ../rules/helpers { line, move, position }
+import ../rules/game { Side }
+import ../rules/helpers { drawn_game, line, move, played, position }
+import ../rules/track { all_moves }
 
 fn with_red_at(x: Int, y: Int, letters: Str) -> Game {
   position(line(x, y, :north, letters), line(4, 0, :north, "s"))
@@ -45,4 +47,41 @@ test "signals leave a legal move open until the race is over" (course: Course, p
 test "nothing is a dead end if the rival will have arrived first" {
   game = position(line(0, 1, :north, "s"), line(2, 4, :north, "s", base: 4))
   expect signal(game, move("l")) == :clear
+}
+
+// Whether the rival can strand `side` within so many moves, counting both sides'.
+fn can_be_trapped(game: Game, side: Side, moves: Int) -> Bool {
+  if game.outcome() is some(outcome) {
+    return outcome.ending == :stranded and outcome.winner != side
+  }
+
+  if moves == 0 { return false }
+  nexts = all_moves.filter_map(it => game.after(it))
+  if game.turn == side {
+    nexts.all(next => can_be_trapped(next, side, moves - 1))
+  } else {
+    nexts.any(next => can_be_trapped(next, side, moves - 1))
+  }
+}
+
+test "an open move gets a caution exactly if it could be trapped within three turns" {
+  var on_third_turn = 0
+  for seed in 0..150 {
+    game = drawn_game(Course.all[seed % 3], seed)
+    for open in all_moves.filter(it => signal(game, it).is_open()) {
+      next = game.after(open) else panic("an open move was refused")
+      is_trap = can_be_trapped(next, game.turn, 5)
+      expect (signal(game, open) == :caution) == is_trap
+      if is_trap and not can_be_trapped(next, game.turn, 3) { on_third_turn += 1 }
+    }
+  }
+
+  expect on_third_turn > 0
+}
+
+test "a blind alley that takes four turns to end gets no caution" {
+  alley = "22222\n09000\n09000\n09000\n00000\n00000"
+  game = position(line(0, 0, :north, "s"), line(3, 0, :north, "s"), map: alley)
+  expect can_be_trapped(played(game, "s"), :red, 7)
+  expect signal(game, move("s")) == :clear
 }
