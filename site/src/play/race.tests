@@ -23,3 +23,15 @@ test "the page's opening move can't be undone" {
 }
 
 expect after("SsS", none) is none
+
+test "undo always brings back the race as it was before a person's last move" (
+  setup: Setup,
+  tries: List<Move>,
+) {
+  var race = Race(setup), expected: Race? = none
+  for move in tries {
+    before = copy race
+    if race.play(move) and before.awaits_person() { expected = before }
+    expect race.undone() == expected
+  }
+}
