@@ -2,6 +2,7 @@ import test_tabs { css, wait }
 import ./page/steps {
   shown_headline, heights, shown_message, start_race, prospects, red_route, play_round,
 }
+import ./rules/atlas { Course }
 
 with test_tabs
 
@@ -30,6 +31,12 @@ test "each side is told how many moves it has to go" {
   expect prospects(tab) == ["25 moves to go", "25 moves to go"]
   tab.press("e")
   expect prospects(tab) == ["24 moves to go", "25 moves to go"]
+}
+
+// These take 16 and 18 climbs, with a level piece after each, of which the last is the station's.
+test "the moves to go are for the gorge that was chosen" {
+  (course, expected) = each((Course.raven, "32 moves to go"), (Course.corkscrew, "36 moves to go"))
+  expect prospects(start_race(course: course)) == [expected, expected]
 }
 
 test "a move that's closed says why, and doesn't use up the turn" {

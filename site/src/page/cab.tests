@@ -96,12 +96,16 @@ test "a climb is still called a dead end after a reload or Undo, and pressing it
   expect shown_message(tab) == "Dead end: the rock there is at level 3, and you’d be at ½."
 }
 
-// A driver's moves vary, so this one takes over from a friend.
+// A driver's moves vary, so to reach a known position it takes over from a friend.
+fn hand_blue_to(tab: BrowserTab, driver: Str) {
+  saved = tab.stored(:local, "race") else panic("nothing was saved")
+  tab.store(:local, "race", saved.replace(`"first"`, `"driver":"` + driver + `","first"`))
+  tab.reload()
+}
+
 test "a climb is called a dead end in a race against the page too" {
   tab = friends_after(to_the_pillar, course: :corkscrew)
-  saved = tab.stored(:local, "race") else panic("nothing was saved")
-  tab.store(:local, "race", saved.replace(`"first"`, `"driver":"local","first"`))
-  tab.reload()
+  hand_blue_to(tab, "local")
   expect shown_headline(tab) == "Your move" and open_keys(tab) == "asd"
   expect shown_message(tab) == dead_end
 }
@@ -144,4 +148,21 @@ test "no move is closed as a dead end when the rival will have arrived first" {
   expect shown_headline(tab) == "Blue’s move" and open_keys(tab) == "qweasd"
   for key in "as".chars { tab.press("{key}") }
   expect shown_message(tab) == "Red reached the summit in 25 moves."
+}
+
+// Blue is lost whatever it does, and left to itself the Express would choose a dead end.
+test "a hint is never a move that's closed" {
+  tab = friends_after("daeqsdaedsqeaddaaqeda")
+  tab.press("h")
+  expect open_keys(tab) == "e" and tab.texts(css(".hinted kbd")) == ["e"]
+}
+
+// Blue is at level 1½. The Mail climbs here, and the Express, which also weighs Red's lead,
+// doesn't.
+test "the driver that replies is the one that the race is against" {
+  (driver, height) = each(("mail", "Level 2 of 6"), ("express", "Level 1½ of 6"))
+  tab = friends_after("dwaaeqdsessdeeaaq")
+  hand_blue_to(tab, driver)
+  wait(1s)
+  expect shown_headline(tab) == "Your move" and heights(tab)[1] == height
 }
