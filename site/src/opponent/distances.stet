@@ -44,15 +44,13 @@ pub fn Distances.new(gorge: Gorge) -> Distances {
   var frontier = pieces_at(gorge.station(), gorge.summit())
   var distance = 0
   while not frontier.is_empty() and distance < unreachable {
-    invariant 0 <= distance <= unreachable
-    invariant table.has_room_for(gorge)
+    // Only pieces that are nearer than the frontier have been recorded so far.
     invariant is_settled(table, gorge, distance - 1)
     invariant is_wave(table, gorge, frontier, distance)
     invariant misses_nothing(table, gorge, distance, frontier, [])
 
     var further = List<Piece>()
     for at, piece in frontier {
-      invariant table.has_room_for(gorge)
       invariant is_settled(table, gorge, distance)
       invariant is_wave(table, gorge, frontier, distance)
       invariant is_wave(table, gorge, further, distance + 1)
@@ -87,12 +85,11 @@ fn Distances.record(edit self, gorge: Gorge, piece: Piece, distance: Int) {
     }
   }
 
+  // No two pieces share a slot.
   prove every other: Piece {
     if holds(gorge, other) and other != piece {
       slot(@width, @length, other) != slot(@width, @length, piece)
     }
-  } by {
-    slots_differ(gorge, piece, other)
   }
 
   @moves[@number(piece)] = distance

@@ -47,7 +47,6 @@ fn search(game: Game, distances: Distances, depth: Size, low: Int, high: Int) ->
 
   var best = low
   for at, move in all_moves {
-    invariant best >= low
     invariant if is_exact and low < won <= high {
       (best >= won) == any tried in all_moves[..at] {
         game.after(tried) is some(later) and is_lost(later, depth - 1)

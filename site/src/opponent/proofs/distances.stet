@@ -43,13 +43,3 @@ spec fn misses_nothing(
 spec fn Distances.has_room_for(self, gorge: Gorge) -> Bool {
   @width == gorge.width and @length == gorge.length
 }
-
-proof fn slots_differ(gorge: Gorge, a: Piece, b: Piece) {
-  require gorge.has(a.square) and gorge.has(b.square) and a != b
-  claim slot(gorge.width, gorge.length, a) != slot(gorge.width, gorge.length, b)
-
-  index_splits(a.base, a.square.y, gorge.length)
-  index_splits(b.base, b.square.y, gorge.length)
-  index_splits(a.base * gorge.length + a.square.y, a.square.x, gorge.width)
-  index_splits(b.base * gorge.length + b.square.y, b.square.x, gorge.width)
-}

@@ -35,21 +35,7 @@ proof fn is_never_dropped(
   require end_of(game, side, start).square != game.gorge.station()
   claim passes_both_tests(game, side, distances, limit, start, route)
 
-  prove start.size < route.size
-
-  is_joined_up(game, side, route, start.size)
   never_beats_the_table(game, side, distances, route, start.size + 1)
-}
-
-proof fn is_joined_up(game: Game, side: Side, route: [Piece], laid: Int) {
-  require is_usable(game, side, route) and 0 <= laid < route.size
-  claim is_step(game.gorge, end_of(game, side, route[..laid]), route[laid])
-
-  prove is_free_on_arrival(game, side, route[..laid], route[laid])
-
-  if laid > 0 {
-    prove is_free_on_arrival(game, side, route[..laid - 1], route[laid - 1])
-  }
 }
 
 // What's left of a route takes at least as many moves as the table says.
@@ -65,9 +51,7 @@ proof fn never_beats_the_table(
   claim distances.entry(end_of(game, side, route[..laid])) <= route.size - laid
   claim suits_the_color(game.gorge, end_of(game, side, route[..laid]), route.size - laid)
 
-  if laid > 0 { is_joined_up(game, side, route, laid - 1) }
   if laid < route.size {
-    is_joined_up(game, side, route, laid)
     never_beats_the_table(game, side, distances, route, laid + 1)
   }
 }
