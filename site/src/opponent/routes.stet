@@ -68,6 +68,7 @@ fn extend(
 ) -> Bool {
   proved require is_usable(game, side, route)
   decreases max(0, limit - route.size)
+  claim is_usable(game, side, route)
   claim if result { gets_through(game, side, route) } else { route == old route }
   claim if distances.are_exact(game.gorge) { route.size <= max(limit, (old route).size) }
   claim every other: List<Piece> {
