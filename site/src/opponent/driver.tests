@@ -1,7 +1,7 @@
 import random
 import ../rules/atlas { Course }
 import ../rules/game { Outcome }
-import ../rules/helpers { drawn_game, line, move, position }
+import ../rules/helpers { drawn_game, line, move, played, position }
 
 fn choice(driver: Driver, game: Game, seed: Int) -> Move? {
   var rng = random.new(seed)
@@ -67,4 +67,10 @@ test "the Mail takes the quickest route round the trains, even where another loo
   }
 
   expect misleading > 0
+}
+
+// Blue can be stranded whatever it does, but every move except climbing right makes that certain.
+test "a driver that's in trouble doesn't give up by taking a dead end" {
+  game = played(Course.larch.start(:red), "rlRLsrlRrsLRlrrllLRrl")
+  expect choice(each(Driver.local, Driver.mail, Driver.express), game, each(0..5)) == move("R")
 }
