@@ -1,5 +1,6 @@
 // The page's three drivers, and how they choose a move.
 import random { Rng }
+import ../play/signals { signal }
 import ../rules/game { Game, Side, can_play }
 import ../rules/track { Move, Piece }
 import ./distances { Distances, unreachable }
@@ -63,6 +64,9 @@ pub fn Driver.choose(self, game: Game, distances: Distances, edit rng: Rng) -> M
   claim terminates
   claim (result is none) == (game.outcome() is not none)
   claim if result is some(move) { can_play(game, move) }
+
+  // However badly it stands, it only makes a move that would be open to a person.
+  claim if result is some(move) { signal(game, move).is_open() }
 
   claim if result is some(move) and distances.are_exact(game.gorge) {
     every other: Move { @may_choose(move, other, game, distances) }
