@@ -1,6 +1,6 @@
 // The page's three drivers, and how they choose a move.
 import random { Rng }
-import ../play/signals { signal }
+import ../play/signals { is_sure_to_strand, leaves_a_move_open, open_moves, signal }
 import ../rules/game { Game, Side, can_play }
 import ../rules/track { Move, Piece }
 import ./distances { Distances, unreachable }
@@ -72,10 +72,22 @@ pub fn Driver.choose(self, game: Game, distances: Distances, edit rng: Rng) -> M
     every other: Move { @may_choose(move, other, game, distances) }
   }
 
-  @choose_among(game.legal_moves(), game, distances, edit rng)
+  proof if game.outcome() is none { leaves_a_move_open(game) }
+  proof dead_ends_are_traps(game, @foresight)
+  @choose_among(open_moves(game), game, distances, edit rng)
 }
 
-pub fn Driver.choose_among(
+// A driver loses nothing by leaving out the dead ends.
+proof fn dead_ends_are_traps(game: Game, depth: Int) {
+  require depth > 0
+  claim every move: Move {
+    if is_sure_to_strand(game, move) and game.after(move) is some(next) {
+      can_force_a_win(next, depth)
+    }
+  }
+}
+
+fn Driver.choose_among(
   self,
   take moves: List<Move>,
   game: Game,

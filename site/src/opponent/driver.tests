@@ -1,7 +1,7 @@
 import random
 import ../rules/atlas { Course }
 import ../rules/game { Outcome }
-import ../rules/helpers { drawn_game, line, move, played, position }
+import ../rules/helpers { drawn_game, line, move, moves, played, position }
 
 fn choice(driver: Driver, game: Game, seed: Int) -> Move? {
   var rng = random.new(seed)
@@ -32,10 +32,13 @@ test "the Express usually beats the Local, even when it moves second" {
   expect winners.count(side => side == :blue) >= 4
 }
 
-// From (1, 4), Red has to turn toward (2, 4) or go on to (1, 5), and has to climb at once.
+// Red needs one more climb. At (2, 4) it has to climb at once, but at (1, 4) it may also turn right
+// and climb next.
 test "a driver that doesn't dawdle climbs when that's quickest" {
-  game = position(line(1, 3, :north, "s", base: 3), line(4, 0, :north, "s"))
-  expect choice(each(Driver.mail, Driver.express), game, each(0..5))?.grade == :climb
+  (x, quickest) = each((2, "S"), (1, "SRr"))
+  game = position(line(x, 3, :north, "s", base: 3), line(4, 0, :north, "s"))
+  chosen = choice(each(Driver.mail, Driver.express), game, each(0..5))
+  expect chosen is some(taken) and moves(quickest).has(taken)
 }
 
 // Blue has to lay its next piece at (2, 2), so Red would be stranded if it pointed there.

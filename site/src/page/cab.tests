@@ -150,7 +150,7 @@ test "no move is closed as a dead end when the rival will have arrived first" {
   expect shown_message(tab) == "Red reached the summit in 25 moves."
 }
 
-// Blue is lost whatever it does, and left to itself the Express would choose a dead end.
+// Blue is lost whatever it does, so the Express rates a dead end as highly as the one open move.
 test "a hint is never a move that's closed" {
   tab = friends_after("daeqsdaedsqeaddaaqeda")
   tab.press("h")

@@ -102,9 +102,9 @@ pub fn undo() {
 
 // The seed is fixed, so that asking twice gives the same answer.
 pub fn give_hint() {
+  if @choices.is_empty() { return }
   var rng = random.new(@race.moves.size)
-  open = @choices.filter(choice => choice.1.is_open()).map(choice => choice.0)
-  @hint = Driver.express.choose_among(open, @race.game, @distances, edit rng)
+  @hint = Driver.express.choose(@race.game, @distances, edit rng)
   @considered = none
 }
 

@@ -3,7 +3,7 @@
 // A piece decides which square the next one has to go in, so a legal move can be a fatal one.
 // Signals keep people from losing by such a slip.
 import ../rules/game { Game, Refusal, can_play, is_legal, is_stranded }
-import ../rules/track { Move }
+import ../rules/track { Move, all_moves }
 
 // A caution means that the train could be stranded within this many turns.
 const caution_turns = 3
@@ -45,6 +45,12 @@ pub fn signal(game: Game, move: Move) -> Signal {
   }
 
   if risks_stranding(game, move, caution_turns) { :caution } else { :clear }
+}
+
+pub fn open_moves(game: Game) -> List<Move> {
+  claim every move: Move { result.has(move) == signal(game, move).is_open() }
+
+  all_moves.filter(move => signal(game, move).is_open())
 }
 
 // However bad things are, the signals never leave a person without a move that the game accepts.
