@@ -1,5 +1,5 @@
 import ../rules/atlas { Course }
-import ../rules/helpers { line, played, position }
+import ../rules/helpers { line, move, played, position }
 
 fn red_route(game: Game) -> List<Piece>? { find_route(game, :red, Distances(game.gorge)) }
 
@@ -55,4 +55,16 @@ test "a race can need the longest detour that the search tries" {
   distances = Distances(game.gorge)
   expect distances.from(game.train(:blue).engine()) == 14
   expect find_route(game, :blue, distances)?.size == 26
+}
+
+test "a cutting isn't used if the rival's engine has to go into it first" {
+  game = position(line(1, 0, :north, "s"), line(0, 2, :east, "s"), map: cutting)
+  expect red_route(game) is none
+}
+
+// Straight on is closed, since it points at the square that Red has to take next.
+test "the forecast doesn't begin with a move that's closed" {
+  game = played(Course.larch.start(:red), "lRLrsSLrrlLRs")
+  route = find_route(game, :blue, Distances(game.gorge)) else panic("Blue has a way round")
+  expect route[0].move == move("r")
 }
