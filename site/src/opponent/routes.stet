@@ -1,4 +1,5 @@
 // Finding a way to the station, through and over both trains.
+import ../play/signals { is_sure_to_strand, signal }
 import ../rules/game { Game, Side }
 import ../rules/gorge { Gorge, holds }
 import ../rules/track { Piece, all_moves }
@@ -55,6 +56,12 @@ pub fn find_route(game: Game, side: Side, distances: Distances) -> List<Piece>? 
   }
 
   none
+}
+
+// Nobody is led into a dead end by a route that the page counts as usable.
+pub proof fn starts_with_an_open_move(game: Game, route: [Piece]) {
+  require gets_through(game, game.turn, route)
+  claim signal(game, route[0].move).is_open() and not is_sure_to_strand(game, route[0].move)
 }
 
 // Carries `route` on to the station within `limit` pieces, or leaves it as it was and returns

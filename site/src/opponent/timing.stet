@@ -3,7 +3,7 @@
 //
 // No train can pass its turn, so each move frees exactly one piece at its tail. That makes these
 // times exact. What can't be known is where the rival will lay its new track.
-import ../rules/game { Game, Side, is_legal }
+import ../rules/game { Game, Side, has_arrived, is_legal }
 import ../rules/gorge { holds }
 import ../rules/track { Move, Piece, are_clear, follows }
 
@@ -75,6 +75,17 @@ pub proof fn outlasts_the_reply(game: Game, route: [Piece], reply: Move) {
   require is_usable(game, game.turn.other(), route)
   require every piece in route { are_clear(game.mover.engine().then(reply), piece) }
   claim if game.after(reply) is some(next) { is_usable(next, next.turn, route) }
+}
+
+// A usable route is never sure to be blocked. A level reply takes the least room, and after one,
+// each of the rival's cars will still have gone in time, including its engine.
+pub proof fn outlasts_a_level_reply(game: Game, route: [Piece], reply: Move) {
+  require is_usable(game, game.turn.other(), route) and reply.grade == :level
+  claim if game.after(reply) is some(next) and not has_arrived(next, game.turn) {
+    every step in 0..route.size {
+      every i in step..next.waiter.cars { are_clear(next.waiter.pieces[i], route[step]) }
+    }
+  }
 }
 
 // These two run the other way, so the forecast can't be too cautious either. Taken move by move,
