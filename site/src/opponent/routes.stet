@@ -1,10 +1,10 @@
 // Finding a way to the station, through and over both trains.
 import ../play/signals { is_sure_to_strand, signal }
-import ../rules/game { Game, Side }
+import ../rules/game { Game, Side, can_play, is_stranded }
 import ../rules/gorge { Gorge, holds }
-import ../rules/track { Piece, all_moves }
+import ../rules/track { Move, Piece, all_moves }
 import ./distances { Distances, is_step, unreachable }
-import ./timing { can_extend, is_free_on_arrival, is_usable }
+import ./timing { can_be_started, can_extend, is_free_on_arrival, is_usable }
 
 part proofs/routes
 
@@ -62,6 +62,9 @@ pub fn find_route(game: Game, side: Side, distances: Distances) -> List<Piece>? 
 pub proof fn starts_with_an_open_move(game: Game, route: [Piece]) {
   require gets_through(game, game.turn, route)
   claim signal(game, route[0].move).is_open() and not is_sure_to_strand(game, route[0].move)
+
+  can_be_started(game, route)
+  if game.after(route[0].move) is some(moved) and route.size > 1 { has_a_way_on(moved, route[1..]) }
 }
 
 // Carries `route` on to the station within `limit` pieces, or leaves it as it was and returns

@@ -47,14 +47,21 @@ test "a route isn't given up because a similar one ran into its own tail" {
   expect find_route(game, :blue, Distances(game.gorge))?.size == expected
 }
 
-test "a race can need the longest detour that the search tries" {
+test "a long way round isn't counted if it meets the rival's next piece" {
   game = played(
     Course.corkscrew.start(:red),
     "lRLrsSSslRRlrrRrsSssSRrlLSssSSrrSLslSsrRlrLLsllLSrlRrlSsslsl",
   )
   distances = Distances(game.gorge)
   expect distances.from(game.train(:blue).engine()) == 14
-  expect find_route(game, :blue, distances)?.size == 26
+  expect find_route(game, :blue, distances) is none
+}
+
+test "a race can need the longest detour that the search tries" {
+  game = played(Course.corkscrew.start(:red), "rRRrsSlrrssLRsrRlrRlsRsrRsllrRsrrslrL")
+  distances = Distances(game.gorge)
+  expect distances.from(game.train(:red).engine()) == 27
+  expect find_route(game, :red, distances)?.size == 39
 }
 
 test "a cutting isn't used if the rival's engine has to go into it first" {

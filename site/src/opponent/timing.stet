@@ -2,7 +2,7 @@
 // time the engine gets there.
 //
 // No train can pass its turn, so each move frees exactly one piece at its tail. That makes these
-// times exact. What can't be known is where the rival will lay its new track.
+// times exact. What can't be known is where the rival will lay track after its next piece.
 import ../rules/game { Game, Side, has_arrived, is_legal }
 import ../rules/gorge { holds }
 import ../rules/track { Move, Piece, are_clear, follows }
@@ -25,6 +25,15 @@ pub spec fn is_free_on_arrival(game: Game, side: Side, earlier: [Piece], piece: 
     and holds(game.gorge, piece)
     and (every i in own_left..own_line.size { are_clear(own_line[i], piece) })
     and (every i in rival_left..rival.cars { are_clear(rival.pieces[i], piece) })
+    and (if 1 <= rival_left <= rival.cars { gives_way_to(game, side.other(), piece) })
+}
+
+// Whether `piece` keeps out of the place that a side's engine has to take next. Every move fills
+// that place, and a climb only takes more room. If it's the station, the race will be over, so a
+// route need only show how far there was to go.
+pub fn gives_way_to(game: Game, side: Side, piece: Piece) -> Bool {
+  next = game.train(side).engine().then(Move { turn: :straight, grade: :level })
+  next.square == game.gorge.station() or are_clear(next, piece)
 }
 
 // Whether `side` could lay `piece`, after it has laid the `earlier` ones.
@@ -32,13 +41,15 @@ pub fn can_extend(game: Game, side: Side, earlier: [Piece], piece: Piece) -> Boo
   claim result == is_free_on_arrival(game, side, earlier, piece)
 
   own = game.train(side)
+  rival = game.train(side.other())
   if not follows(earlier.last() else own.engine(), piece) { return false }
   if game.gorge.obstacle(piece) is not none { return false }
 
   own_moves = earlier.size + 1
   rival_moves = if side == game.turn { own_moves - 1 } else { own_moves }
   if own.moves_to_clear(piece) > own_moves { return false }
-  if game.train(side.other()).moves_to_clear(piece) > rival_moves { return false }
+  if rival.moves_to_clear(piece) > rival_moves { return false }
+  if 1 <= rival_moves <= rival.cars and not gives_way_to(game, side.other(), piece) { return false }
 
   // By then the train will be standing on the end of this very route.
   for i in max(0, own_moves - own.cars)..earlier.size {
@@ -70,11 +81,16 @@ pub proof fn can_be_started(game: Game, route: [Piece]) {
   }
 }
 
-// The second says that the rival can only spoil a route by laying a new piece in its way.
+// The second says that the rival can only spoil a route by laying a new piece in its way, or by
+// pointing its engine there.
 pub proof fn outlasts_the_reply(game: Game, route: [Piece], reply: Move) {
   require is_usable(game, game.turn.other(), route)
   require every piece in route { are_clear(game.mover.engine().then(reply), piece) }
-  claim if game.after(reply) is some(next) { is_usable(next, next.turn, route) }
+  claim if game.after(reply) is some(next) {
+    if every piece in route { gives_way_to(next, game.turn, piece) } {
+      is_usable(next, next.turn, route)
+    }
+  }
 }
 
 // A usable route is never sure to be blocked. A level reply takes the least room, and after one,

@@ -36,3 +36,8 @@ test "a route has to begin at the engine" {
   game = position(line(0, 2, :east, "s"), line(4, 0, :north, "s"))
   expect not can_run(game, :red, line(2, 2, :east, "s"))
 }
+
+test "a route may end at the station, though the rival is about to get there" {
+  game = position(line(0, 5, :east, "s", base: 4), line(2, 4, :north, "s", base: 4))
+  expect can_run(game, :red, line(1, 5, :east, "ss", base: 4))
+}

@@ -1,4 +1,5 @@
-// Why the search never drops a route that would have got through.
+// Why the search never drops a route that would have got through, and why none starts with a dead
+// end.
 part of routes
 
 // Whether `route` carries `start` on to the station within `limit` pieces.
@@ -89,4 +90,15 @@ proof fn detours_come_in_pairs(game: Game, side: Side, distances: Distances, lea
       distance_suits_the_color(distances, game.gorge, game.train(side).engine(), least)
     }
   }
+}
+
+// If the rival can reply at all, it can go straight on, and that doesn't strand a side with a
+// route.
+proof fn has_a_way_on(game: Game, route: [Piece]) {
+  require route.size > 0 and is_usable(game, game.turn.other(), route)
+  claim if any reply: Move { can_play(game, reply) } {
+    game.after(Move { turn: :straight, grade: :level }) is some(next) and not is_stranded(next)
+  }
+
+  prove is_free_on_arrival(game, game.turn.other(), route[..0], route[0])
 }
