@@ -57,11 +57,15 @@ test "a long way round isn't counted if it meets the rival's next piece" {
   expect find_route(game, :blue, distances) is none
 }
 
-test "a race can need the longest detour that the search tries" {
-  game = played(Course.corkscrew.start(:red), "rRRrsSlrrssLRsrRlrRlsRsrRsllrRsrrslrL")
+// On The Corkscrew, these leave Red with a long way round.
+const hemmed_in = "rRRrsSlrrssLRsrRlrRlsRsrRsllrRsrrslrL"
+
+test "a race can need a detour that's longer than a train" {
+  (reply, expected) = each(("", 39), ("s", 41))
+  game = played(Course.corkscrew.start(:red), hemmed_in + reply)
   distances = Distances(game.gorge)
   expect distances.from(game.train(:red).engine()) == 27
-  expect find_route(game, :red, distances)?.size == 39
+  expect find_route(game, :red, distances)?.size == expected
 }
 
 test "a cutting isn't used if the rival's engine has to go into it first" {
