@@ -22,7 +22,7 @@ spec fn end_of(game: Game, side: Side, route: [Piece]) -> Piece {
 
 // Whether a route is short enough that the search has to consider it.
 pub spec fn is_in_sight(game: Game, side: Side, distances: Distances, route: [Piece]) -> Bool {
-  route.size <= distances.entry(game.train(side).engine()) + 12 and route.size < 1000
+  route.size <= distances.entry(game.train(side).engine()) + 24 and route.size < 1000
 }
 
 // Returns the quickest usable route for `side`, or none if there's none in sight.

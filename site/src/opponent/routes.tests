@@ -1,5 +1,5 @@
 import ../rules/atlas { Course }
-import ../rules/helpers { line, move, played, position }
+import ../rules/helpers { drawn_game, line, move, played, position }
 
 fn red_route(game: Game) -> List<Piece>? { find_route(game, :red, Distances(game.gorge)) }
 
@@ -78,4 +78,28 @@ test "the forecast doesn't begin with a move that's closed" {
   game = played(Course.larch.start(:red), "lRLrsSLrrlLRs")
   route = find_route(game, :blue, Distances(game.gorge)) else panic("Blue has a way round")
   expect route[0].move == move("r")
+}
+
+// Whether every way on from `route` comes to a stop short of the station. Unlike the search, this
+// doesn't care how long a way is.
+fn is_hopeless(game: Game, side: Side, distances: Distances, route: [Piece]) -> Bool {
+  last = route.last() else game.train(side).engine()
+  if distances.from(last) == unreachable { return true }
+  if last.square == game.gorge.station() or route.size == 100 { return false }
+  all_moves.map(it => last.then(it)).all(piece => {
+    not can_extend(game, side, route, piece) or is_hopeless(game, side, distances, route + [piece])
+  })
+}
+
+test "the search finds no route only if there's none of any length" (seed: u32) {
+  drawn = Course.all.map(course => List.filled_by(5, i => drawn_game(course, Int(seed) + i)))
+  hardest = all_moves.filter_map(it => played(Course.corkscrew.start(:red), hemmed_in).after(it))
+  for games in drawn + [hardest] {
+    distances = Distances(games[0].gorge)
+    for game in games {
+      for side in Side.all {
+        expect (find_route(game, side, distances) is none) == is_hopeless(game, side, distances, [])
+      }
+    }
+  }
 }
