@@ -8,8 +8,9 @@ import ./timing { can_be_started, can_extend, is_free_on_arrival, is_usable }
 
 part proofs/routes
 
-// A wait longer than this is never needed for a tail to clear, since no train is so long.
-const longest_detour = 12
+// Without a limit, the search would never give up on a train that could only go round and round.
+// This leaves some to spare, since the longest detour that's been seen in a race is 16 moves.
+const longest_detour = 24
 
 // Whether this is a usable route that ends at the station.
 pub spec fn gets_through(game: Game, side: Side, route: [Piece]) -> Bool {
