@@ -1,5 +1,5 @@
 import test_tabs { open_tab, wait }
-import ./steps { heights, shown_headline, start_race }
+import ./steps { heights, open_page, shown_headline, start_race }
 
 with test_tabs
 
@@ -42,4 +42,14 @@ test "two tabs can race at once without moving each other's trains" {
   second.press("q")
   first.press("a")
   expect heights(first)[1] == "Level 0 of 6" and heights(second)[1] == "Level ½ of 6"
+}
+
+test "a race survives a reload after another tab has started one" {
+  first = start_race(rival: "A friend")
+  first.press("e")
+  second = open_page()
+  for button in ["New race", "Raven Falls", "Start the race"] { second.click(button) }
+  if each(false, true) { second.press("d") }
+  first.reload()
+  expect heights(first) == ["Level ½ of 6", "Level 0 of 6"]
 }
