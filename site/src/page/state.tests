@@ -1,4 +1,5 @@
-import test_tabs { open_tab, wait }
+import random
+import test_tabs { BrowserTab, css, open_tab, wait }
 import ./steps { heights, open_page, shown_headline, start_race }
 
 with test_tabs
@@ -52,4 +53,49 @@ test "a race survives a reload after another tab has started one" {
   if each(false, true) { second.press("d") }
   first.reload()
   expect heights(first) == ["Level ½ of 6", "Level 0 of 6"]
+}
+
+type Deed = move | undo | start | reopen
+
+// This is empty in the lobby.
+fn shown_race(tab: BrowserTab) -> List<Text> { tab.texts(css(".standing, .report h2")) }
+
+fn is_under_way(tab: BrowserTab) -> Bool { tab.is_visible("Undo") and tab.is_enabled("Undo") }
+
+// Loading a page is slow, so this draws a few long runs in place of hundreds of short ones.
+test "each tab keeps its own race, and a new tab gets the one that was last played" {
+  set_time_limit(120s)
+  var rng = random.new(each(0..4))
+  first = start_race(rival: "A friend")
+  first.press("e")
+  var tabs = [first, open_page()], last_played = shown_race(first)
+  for _ in 0..10 {
+    deed = Deed.all[rng.below(Deed.all.size)]
+    edit tab = tabs[rng.below(tabs.size)]
+    before = shown_race(tab)
+    match deed {
+      :move => tab.press("d")
+      :undo => tab.press("u")
+      :start => {
+        if tab.is_visible("New race") { tab.click("New race") }
+        for button in ["Raven Falls", "A friend", "Start the race"] { tab.click(button) }
+        tab.press("q")
+      }
+      :reopen => {
+        tab.close()
+        tab = open_page()
+        expect shown_race(tab) == last_played
+      }
+    }
+
+    if deed == :start or shown_race(tab) != before {
+      last_played = if is_under_way(tab) { shown_race(tab) } else { [] }
+    }
+
+    for racing in tabs.filter(is_under_way) {
+      race_before = shown_race(racing)
+      racing.reload()
+      expect shown_race(racing) == race_before
+    }
+  }
 }
