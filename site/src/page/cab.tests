@@ -98,8 +98,8 @@ test "a climb is still called a dead end after a reload or Undo, and pressing it
 
 // A driver's moves vary, so to reach a known position it takes over from a friend.
 fn hand_blue_to(tab: BrowserTab, driver: Str) {
-  saved = tab.stored(:local, "race") else panic("nothing was saved")
-  tab.store(:local, "race", saved.replace(`"first"`, `"driver":"` + driver + `","first"`))
+  saved = tab.stored(:session, "race") else panic("nothing was saved")
+  tab.store(:session, "race", saved.replace(`"first"`, `"driver":"` + driver + `","first"`))
   tab.reload()
 }
 

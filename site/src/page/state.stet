@@ -17,10 +17,12 @@ import ./sound
 // The page waits this long before it replies, so that the two moves can be told apart.
 const thinking_time = 500ms
 
-// This is only read when the page opens, so that each tab can have a race of its own.
-live saved = storage.slot("race", SavedRace {})
+// Each tab keeps a race of its own, and a new tab takes up the one that was last played in any.
+// These are only read when the page opens.
+live own_race = storage.slot("race", SavedRace {}, area: :session)
+live last_race = storage.slot("race", SavedRace {})
 
-pub var race = @saved.value.restored()
+pub var race = (@own_race.found else @last_race.value).restored()
 pub var playhead = Playhead { time: F64(@race.moves.size) }
 pub var is_in_lobby = not @race.is_under_way()
 
@@ -92,7 +94,15 @@ fn play(move: Move) {
   @hint = none
 }
 
-fn save() { @saved.set(SavedRace(@race)) }
+fn save() {
+  @own_race.set(SavedRace(@race))
+  @last_race.set(SavedRace(@race))
+}
+
+// A race that a new tab takes up is its own, even before anyone moves there.
+task take_up_the_race {
+  if @race.is_under_way() { @own_race.set(SavedRace(@race)) }
+}
 
 pub fn undo() {
   @race = @race.undone() else return

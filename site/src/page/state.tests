@@ -24,7 +24,9 @@ test "a saved race that's damaged, or breaks the rules, is dropped" {
   tab = start_race(rival: "A friend")
   for key in ["e", "a", "d"] { tab.press(key) }
   text = tab.stored(:local, "race") else panic("nothing was saved")
-  tab.store(:local, "race", each("[", text.replace("level", "climb")))
+  damaged = each("[", text.replace("level", "climb"))
+  tab.store(:local, "race", damaged)
+  tab.store(:session, "race", each(some(damaged), none))
   tab.reload()
   expect tab.is_visible("Start the race") and not tab.is_visible("Back to your race")
 }
