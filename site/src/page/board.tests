@@ -1,7 +1,10 @@
 import test_tabs { BrowserTab, css, wait }
+import ../rules/atlas { Course }
+import ../rules/gorge { Gorge }
 import ../rules/helpers { line }
 import ../scene/markers { marker_place }
 import ../scene/space { point }
+import ../scene/viewpoint { Viewpoint }
 import ./steps { color_on, shown_headline, heights, shown_message, start_race, see_whole_gorge }
 
 with test_tabs
@@ -74,4 +77,19 @@ test "each train is painted in its own color, and a move takes its tail off the 
   wait(3s)
   expect tails.map(roof => color_on(tab, camera.project(roof))) == ["other", "other"]
   expect color_on(tab, camera.project(point(0.0, 3.0, 0.3))) == "red"
+}
+
+// In a small window, the marker for climbing right lies partly under the one for going straight on.
+test "a click on a white marker never lays the climb that's hidden under it" {
+  tab = start_race()
+  tab.resize(656, 300)
+  tab.click("See the whole gorge")
+  wait(2s)
+  camera = (Viewpoint {}).camera(Gorge(Course.larch.map), point(0.0, 0.0, 0.0), 300.0, 300.0)
+  spot = marker_place(camera, line(1, 3, :north, "s")[0]).shifted(7.0, 0.0)
+  expect tab.color_at(css("canvas"), spot.x, spot.y).b > 200
+  tab.point_at(css("canvas"), spot.x, spot.y)
+  tab.pointer_down()
+  tab.pointer_up()
+  expect shown_headline(tab) == "The Local’s move" and heights(tab)[0] == "Level 0 of 6"
 }
