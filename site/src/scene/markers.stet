@@ -9,6 +9,7 @@ import ./sketch { Sketch }
 import ./space { middle_of, point }
 
 const danger = hex(0xc0182b)
+const rim = 1.5
 
 pub data Offer { piece: Piece, is_open: Bool, is_risky: Bool = false, is_considered: Bool = false }
 
@@ -32,9 +33,14 @@ pub fn draw_offers(edit sketch: Sketch, gorge: Gorge, offers: [Offer]) {
   }
 }
 
-// The move whose marker is nearest to the pointer, if any is near enough.
+// The move whose marker shows under the pointer, or else the nearest, if any is near enough.
 pub fn marker_at(camera: Camera, offers: [Offer], pointer: Pixel) -> Move? {
   open = offers.filter(offer => offer.is_open)
+  on_top = open.last_where(offer => {
+    marker_place(camera, offer.piece).distance(pointer) <= face_radius(camera, offer) + rim
+  })
+
+  if on_top is some(offer) { return offer.piece.move }
   nearest = try open.min_by(offer => marker_place(camera, offer.piece).distance(pointer))
   is_near = marker_place(camera, nearest.piece).distance(pointer) <= radius(camera) + 8.0
   if is_near { nearest.piece.move } else { none }
@@ -48,6 +54,10 @@ pub fn marker_place(camera: Camera, piece: Piece) -> Pixel {
 }
 
 fn radius(camera: Camera) -> F64 { (camera.scale * 0.16).clamp(9.0, 17.0) }
+
+fn face_radius(camera: Camera, offer: Offer) -> F64 {
+  radius(camera) * (if offer.is_considered { 1.25 } else { 1.0 })
+}
 
 fn paint(offer: Offer) -> Color {
   if not offer.is_open { return danger }
@@ -66,7 +76,7 @@ fn draw_site(edit sketch: Sketch, gorge: Gorge, piece: Piece) {
 fn draw_marker(edit sketch: Sketch, offer: Offer) {
   camera = sketch.camera
   middle = marker_place(camera, offer.piece)
-  size = radius(camera) * (if offer.is_considered { 1.25 } else { 1.0 })
+  size = face_radius(camera, offer)
   end = along(offer.piece, 1.0)
   sketch.add(:lines([[camera.project(end), middle]], 0.04 * camera.scale, paint(offer)))
   sketch.add(:disc(middle, size + 1.5, ink))
