@@ -1,5 +1,6 @@
 // The six buttons that lay a piece of track.
 import icons { Icon }
+import ../play/race { Setup }
 import ../play/wording { move_name }
 import ../rules/track { Move, all_moves }
 import ./lookout
@@ -18,6 +19,9 @@ pub view Pad() {
   </div>
 }
 
+// Between friends, a double click would make both sides' moves.
+fn is_meant(click: PointerEvent, _setup: Setup) -> Bool { click.click_count != 2 }
+
 // A move that's closed can still be pressed, to find out why.
 view MoveButton(move: Move, shortcut: Str) {
   live signal = state.signal_for(move)
@@ -29,8 +33,7 @@ view MoveButton(move: Move, shortcut: Str) {
     class.hinted={state.hint == move}
     aria-label={move_name(move)}
     aria-disabled={not @is_open}
-    // Between friends, a double click would make both sides' moves.
-    on.click={if event.click_count != 2 { state.lay(move) }}
+    on.click={if is_meant(event, state.race.setup) { state.lay(move) }}
     on.pointerenter={state.consider(move)}
     on.pointerleave={if not event.touch { state.consider(none) }}
     on.focus={state.consider(move)}
