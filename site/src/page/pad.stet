@@ -19,8 +19,11 @@ pub view Pad() {
   </div>
 }
 
-// Between friends, a double click would make both sides' moves.
-fn is_meant(click: PointerEvent, _setup: Setup) -> Bool { click.click_count != 2 }
+// Between friends, any later click in a run would make the other side's move. Against the page, a
+// long run is just someone who's waiting for their turn.
+fn is_meant(click: PointerEvent, setup: Setup) -> Bool {
+  if setup.driver is none { click.click_count < 2 } else { click.click_count != 2 }
+}
 
 // A move that's closed can still be pressed, to find out why.
 view MoveButton(move: Move, shortcut: Str) {
