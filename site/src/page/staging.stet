@@ -7,7 +7,7 @@ import ../rules/track { Piece }
 import ../scene/markers { Offer }
 import ../scene/notes { Note }
 import ../scene/scene { Scene }
-import ../scene/space { Point, middle_of }
+import ../scene/space { Point }
 import ./demo
 import ./state
 
@@ -36,7 +36,7 @@ fn offer(piece: Piece, signal: Signal, is_considered: Bool) -> Offer {
 // What the camera keeps in view.
 pub fn subject() -> Point {
   if state.is_in_lobby { return demo.playhead.run(demo.race, :red).engine() }
-  middle_of(state.followed.ahead(), state.followed.top())
+  state.playhead.subject(state.race)
 }
 
 pub fn scene(seconds: F64) -> Scene {

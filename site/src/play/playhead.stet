@@ -2,6 +2,7 @@
 // behind the moves, a train never runs into a place before the other has begun to leave it.
 import ../rules/game { Side }
 import ../scene/run { Run }
+import ../scene/space { Point, middle_of }
 import ./race { Race }
 
 const moves_a_second = 2.6
@@ -29,6 +30,12 @@ pub fn Playhead.run(self, race: Race, side: Side) -> Run {
   traveled = if @is_rolling { own_time / 2.0 } else { rounds + eased(own_time - rounds * 2.0) }
   engine_at = min(F64(cars - 1) + traveled, F64(line.size - 1))
   Run { side, cars, line, engine_at }
+}
+
+// What the camera keeps in view.
+pub fn Playhead.subject(self, race: Race) -> Point {
+  engine = race.game.train(race.side_to_watch()).engine()
+  middle_of(engine.ahead(), engine.top())
 }
 
 fn eased(share: F64) -> F64 {

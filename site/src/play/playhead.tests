@@ -21,3 +21,16 @@ test "the trains come to rest where the game has them" (
     expect playhead.run(race, side).engine().square() == race.game.train(side).engine().square
   }
 }
+
+test "the camera's subject is by the engine that's on show, at rest and all through a replay" (
+  setup: Setup,
+  tries: List<Move>,
+) {
+  var race = Race(setup)
+  for move in tries { _ = race.play(move) }
+  replay = List.filled_by(race.moves.size + 2, i => Playhead { time: F64(i), is_rolling: true })
+  for playhead in replay + [Playhead { time: F64(race.moves.size) }] {
+    engine = playhead.run(race, race.side_to_watch()).engine()
+    expect playhead.subject(race).minus(engine).length() < 1.1
+  }
+}
