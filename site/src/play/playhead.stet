@@ -32,8 +32,9 @@ pub fn Playhead.run(self, race: Race, side: Side) -> Run {
   Run { side, cars, line, engine_at }
 }
 
-// What the camera keeps in view.
+// What the camera keeps in view: the place for the next piece, or the engine itself in a replay.
 pub fn Playhead.subject(self, race: Race) -> Point {
+  if @is_rolling { return @run(race, race.side_to_watch()).engine() }
   engine = race.game.train(race.side_to_watch()).engine()
   middle_of(engine.ahead(), engine.top())
 }
