@@ -34,6 +34,15 @@ test "a drag turns the board, and stops when the button is let go" {
   expect dragged != before and arrow_style(tab) == dragged
 }
 
+test "the board can be tilted without a mouse" {
+  tab = start_race()
+  before = arrow_style(tab)
+  tab.press("i")
+  expect arrow_style(tab) != before
+  tab.press("m")
+  expect arrow_style(tab) == before
+}
+
 test "the whole gorge leaves sky along the top, and the close view doesn't" {
   tab = start_race()
   wait(2s)
