@@ -1,4 +1,4 @@
-import test_tabs { BrowserTab, css, wait }
+import test_tabs { BrowserTab, TestColor, css, wait }
 import ../rules/atlas { Course }
 import ../rules/gorge { Gorge }
 import ../rules/helpers { line }
@@ -41,6 +41,32 @@ test "the board can be tilted without a mouse" {
   expect arrow_style(tab) != before
   tab.press("m")
   expect arrow_style(tab) == before
+}
+
+// A sample of the canvas, once the camera has come to rest.
+fn picture(tab: BrowserTab) -> List<TestColor> {
+  wait(1s)
+  List.filled_by(16, i => {
+    tab.color_at(css("canvas"), F64(i % 4 * 150 + 100), F64(i / 4 * 150 + 100))
+  })
+}
+
+test "the keys tilt and zoom as far as the mouse does, each way" {
+  set_time_limit(120s)
+  (key, drag, wheel) =
+    each(("i", 300.0, 0.0), ("m", -300.0, 0.0), ("n", 0.0, -500.0), ("b", 0.0, 500.0))
+  tab = start_race()
+  tab.set_reduced_motion(true)
+  at_first = picture(tab)
+  for _ in 0..5 { tab.press(key) }
+  by_keys = picture(tab)
+
+  tab.point_at(css("canvas"), 600.0, 350.0)
+  tab.pointer_down()
+  tab.point_at(css("canvas"), 600.0, 350.0 + drag)
+  tab.pointer_up()
+  for _ in 0..5 { tab.scroll_by(css("canvas"), 0.0, wheel) }
+  expect picture(tab) == by_keys and by_keys != at_first
 }
 
 test "the whole gorge leaves sky along the top, and the close view doesn't" {
