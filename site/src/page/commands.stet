@@ -6,7 +6,15 @@ import ./lookout
 import ./pad { move_keys }
 import ./state
 
-pub type Order = lay(Move) | undo | hint | forecast | turn(eighths: Int) | zoom
+pub type Order =
+  | lay(Move)
+  | undo
+  | hint
+  | forecast
+  | turn(eighths: Int)
+  | tilt(steps: Int)
+  | approach(steps: Int)
+  | zoom
 
 const others: List<Command<Order>> = [
   Command { id: Order.undo, label: "Undo", keys: "u" },
@@ -15,6 +23,10 @@ const others: List<Command<Order>> = [
   Command { id: Order.turn(1), label: "Turn the board left", keys: "j" },
   Command { id: Order.zoom, label: "Zoom in or out", keys: "k" },
   Command { id: Order.turn(-1), label: "Turn the board right", keys: "l" },
+  Command { id: Order.tilt(1), label: "Look from higher up", keys: "i" },
+  Command { id: Order.tilt(-1), label: "Look from lower down", keys: "m" },
+  Command { id: Order.approach(1), label: "Move nearer", keys: "n" },
+  Command { id: Order.approach(-1), label: "Move back", keys: "b" },
 ]
 
 const laying = List.filled_by(all_moves.size, i => {
@@ -31,6 +43,8 @@ pub fn press(event: KeyEvent) {
   order = @listener.press(event, all) else return
   match order {
     :turn(eighths) => lookout.turn(F64(eighths))
+    :tilt(steps) => lookout.tilt(F64(steps))
+    :approach(steps) => lookout.approach(F64(steps))
     :zoom => lookout.toggle_zoom()
     _ if state.is_in_lobby => return
     :lay(move) => state.lay(move)

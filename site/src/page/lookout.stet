@@ -38,6 +38,10 @@ pub fn glide(toward: Point, seconds: F64) {
 pub fn follow(dx: F64, dy: F64, spread: F64) { @goal.follow(dx, dy, spread) }
 pub fn turn(eighths: F64) { @goal.yaw += eighths * pi / 4.0 }
 
+// Each step is like a short drag, or a small pinch.
+pub fn tilt(steps: F64) { follow(0.0, 40.0 * steps, 1.0) }
+pub fn approach(steps: F64) { follow(0.0, 0.0, (0.2 * steps).exp()) }
+
 fn zoom(is_in: Bool) {
   @goal.zoom = if is_in { 1.0 } else { 0.0 }
 }
