@@ -16,6 +16,10 @@ pub table Driver | title: Str | foresight: Int | dawdle: F64 | cuts_in: Bool {
   express        | "Express"  | 7              | 0.0         | true
 }
 
+// The claims below go only as far as a driver's foresight. That's at least the five moves that a
+// person is shown by "!".
+claim every driver: Driver { driver.foresight >= 5 }
+
 // Earlier fields matter more, and larger is better.
 type Rating { fate: Int, has_route: Bool, advantage: Int, haste: Int, flair: Bool }
 Rating is Ordered

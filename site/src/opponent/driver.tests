@@ -41,6 +41,21 @@ test "a driver that doesn't dawdle climbs when that's quickest" {
   expect chosen is some(taken) and moves(quickest).has(taken)
 }
 
+// Of Red's five open moves, one is quickest at (2, 4), and three tie at (1, 4). The Local dawdles
+// three times in ten, and even then takes the quickest one time in five.
+test "the Local sometimes dawdles, and a tie can go any way" {
+  (driver, x, letter, expected) =
+    each((Driver.local, 2, "S", 760), (Driver.mail, 1, "S", 333), (Driver.mail, 1, "r", 333))
+  game = position(line(x, 3, :north, "s", base: 3), line(4, 0, :north, "s"))
+  distances = Distances(game.gorge)
+  var rng = random.new(1), times = 0
+  for _ in 0..1000 {
+    if driver.choose(game, distances, edit rng) == move(letter) { times += 1 }
+  }
+
+  expect (times - expected).abs() < 50
+}
+
 // Blue has to lay its next piece at (2, 2), so Red would be stranded if it pointed there.
 test "no driver points its engine at the square that its rival is about to take" {
   game = position(line(0, 2, :east, "s"), line(2, 0, :north, "ss"))
