@@ -94,7 +94,7 @@ pub proof fn outlasts_the_reply(game: Game, route: [Piece], reply: Move) {
 }
 
 // A usable route is never sure to be blocked. A level reply takes the least room, and after one,
-// each of the rival's cars will still have gone in time, including its engine.
+// each of the rival's cars will still have gone in time, including its engine, unless it has won.
 pub proof fn outlasts_a_level_reply(game: Game, route: [Piece], reply: Move) {
   require is_usable(game, game.turn.other(), route) and reply.grade == :level
   claim if game.after(reply) is some(next) and not has_arrived(next, game.turn) {

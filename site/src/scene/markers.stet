@@ -79,7 +79,7 @@ fn draw_marker(edit sketch: Sketch, offer: Offer) {
   size = face_radius(camera, offer)
   end = along(offer.piece, 1.0)
   sketch.add(:lines([[camera.project(end), middle]], 0.04 * camera.scale, paint(offer)))
-  sketch.add(:disc(middle, size + 1.5, ink))
+  sketch.add(:disc(middle, size + rim, ink))
   sketch.add(:disc(middle, size, paint(offer)))
   if offer.is_risky {
     sketch.add(:label(middle.shifted(0.0, 1.0), "!", size * 1.5, ink))
