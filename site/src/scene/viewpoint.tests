@@ -33,5 +33,19 @@ test "the subject is on the canvas, with room round it once zoomed in" (
   }
 }
 
+// How far a followed square is from the nearest edge of a phone's canvas, after a drag.
+fn room_round(gorge: Gorge, square: track.Square, dx: Int, zoom: F64) -> F64 {
+  var viewpoint = Viewpoint { zoom }
+  viewpoint.follow(F64(dx), 0.0, 1.0)
+  subject = middle_of(square, gorge.height(square))
+  pixel = viewpoint.camera(gorge, subject, 360.0, 400.0).project(subject)
+  min(min(pixel.x, 360.0 - pixel.x), min(pixel.y, 400.0 - pixel.y))
+}
+
+test "there's room round the subject when Larch Gully is seen from the side" {
+  (gorge, zoom) = (Gorge(Course.larch.map), 109.0 / 128.0)
+  expect gorge.squares().all(square => room_round(gorge, square, -139, zoom) > 60.0 * zoom)
+}
+
 expect (Viewpoint { yaw: 0.0 }).bearing(:east) == 90
 expect (Viewpoint { yaw: 0.0 }).bearing(:north) == 0
