@@ -47,5 +47,12 @@ test "there's room round the subject when Larch Gully is seen from the side" {
   expect gorge.squares().all(square => room_round(gorge, square, -139, zoom) > 60.0 * zoom)
 }
 
+test "there's room round every square that's followed, all through a full turn of the board" {
+  gorge = Gorge(each(Course.larch, Course.raven, Course.corkscrew).map)
+  for dx in -450..450 {
+    for square in gorge.squares() { expect room_round(gorge, square, dx, 1.0) > 60.0 }
+  }
+}
+
 expect (Viewpoint { yaw: 0.0 }).bearing(:east) == 90
 expect (Viewpoint { yaw: 0.0 }).bearing(:north) == 0
