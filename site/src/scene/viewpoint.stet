@@ -40,7 +40,7 @@ pub fn Viewpoint.camera(self, gorge: Gorge, subject: Point, width: F64, height: 
   whole = min(width / (high.x - low.x), height / (high.y - low.y)) * 0.97
   close = max(whole * 1.3, max(min(width, height) / 10.0, 56.0))
   scale = blend(whole, close, @zoom)
-  closeness = min(1.2 * (1.0 - whole / scale), 1.0)
+  closeness = min(1.3 * (1.0 - whole / scale), 1.0)
   slack = scale * (1.0 - closeness)
   center = Pixel {
     x: (width - (low.x + high.x) * slack) / 2.0,
