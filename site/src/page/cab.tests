@@ -166,3 +166,29 @@ test "the driver that replies is the one that the race is against" {
   wait(1s)
   expect shown_headline(tab) == "Your move" and heights(tab)[1] == height
 }
+
+test "the loser is told how far short it was, and Undo brings back its moves to go" {
+  tab = friends_after("adqessqwadqedseesaqqadewdaqessewadqessqeadqwddqqd")
+  expect shown_message(tab) == "Red reached the summit in 25 moves."
+  expect steps.prospects(tab) == ["At the station", "3 moves short"]
+  tab.click("Undo")
+  expect steps.prospects(tab) == ["1 move to go", "3 moves to go"]
+}
+
+// In the second, Blue is pointing at the station, and in the third, off the board.
+test "the winner's train makes no difference to how far short the loser was" {
+  (keys, winning_moves, loser) = each(
+    ("adqessqeaaweadeedaeqadqwsswedaweadqessqeadqqsawes", 25, "3 moves short"),
+    ("adqessqeaaweaseedseeaaqwsswesawwasqqsaqeadweaseqdasss", 27, "1 move short"),
+    ("edddwsdsedsdessswdadwsaswdsdesdswdsdwsasqesdeesss", 25, "No route in sight"),
+  )
+  tab = friends_after(keys)
+  expect shown_message(tab) == "Red reached the summit in {winning_moves} moves."
+  expect steps.prospects(tab) == ["At the station", loser]
+}
+
+test "a side that wins by stranding has no moves to go" {
+  tab = friends_after("daaadddaaa")
+  expect shown_headline(tab) == "Blue wins"
+  expect steps.prospects(tab) == ["Stranded", "Last train running"]
+}
