@@ -15,6 +15,15 @@ pub spec fn is_step(gorge: Gorge, piece: Piece, next: Piece) -> Bool {
   holds(gorge, piece) and holds(gorge, next) and follows(piece, next)
 }
 
+// Whether an engine on `piece` could be at the station within this many moves, if no train were in
+// the way.
+pub spec fn can_arrive(gorge: Gorge, piece: Piece, moves: Int) -> Bool {
+  if piece.square == gorge.station() { return true }
+  moves > 0 and any next: Piece {
+    is_step(gorge, piece, next) and can_arrive(gorge, next, moves - 1)
+  }
+}
+
 // The station is no moves away, and any other piece is one move further than the best that can
 // follow it. Only the true distances fit that.
 pub spec fn Distances.are_exact(self, gorge: Gorge) -> Bool {

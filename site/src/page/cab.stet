@@ -63,6 +63,8 @@ view Standing(side: Side) {
     <strong>{player_name(state.race, side)}</strong>
     <span class="height">"Level {levels(@height)} of {levels(@summit)}"</span>
     <div class="gauge"><div style.width="{100 * @height / @summit}%"></div></div>
-    <span class="prospects">{prospects(state.race.game, side, state.route_of(side)?.size)}</span>
+    <span class="prospects">
+      {prospects(state.race.game, side, state.route_of(side)?.size, state.distances)}
+    </span>
   </div>
 }

@@ -32,7 +32,7 @@ pub var hint: Move? = none
 pub var shows_forecast = false
 
 live course = @race.setup.course
-live distances = Distances(Gorge(@course.map))
+pub live distances = Distances(Gorge(@course.map))
 live routes = Side.all.map(side => find_route(@race.game, side, @distances))
 
 // The piece under the engine that a person will move next, or else under the one that ended the

@@ -1,5 +1,6 @@
 // The sentences that the page shows about a race.
-import ../rules/game { Game, Refusal, Side, is_legal }
+import ../opponent/distances { Distances, can_arrive }
+import ../rules/game { Game, Refusal, Side, has_arrived, is_legal, is_stranded }
 import ../rules/track { Move, Piece }
 import ./race { Race }
 import ./signals { Signal, signal }
@@ -95,7 +96,29 @@ fn reason(game: Game, piece: Piece, refusal: Refusal) -> Text {
 }
 
 // How a side stands, given the length of the route that was found for it.
-pub fn prospects(game: Game, side: Side, moves_to_go: Int?) -> Text {
+pub fn prospects(game: Game, side: Side, moves_to_go: Int?, distances: Distances) -> Text {
+  spec engine = game.train(side).engine()
+  spec is_beaten = has_arrived(game, side.other()) and distances.are_exact(game.gorge)
+
+  claim if has_arrived(game, side) { result == "At the station" }
+  claim if is_stranded(game) {
+    result == if side == game.turn { "Stranded" } else { "Last train running" }
+  }
+
+  // A loser is told the fewest moves that it would have needed on an empty board.
+  claim every moves in 1..1000 {
+    if is_beaten
+        and can_arrive(game.gorge, engine, moves)
+        and not can_arrive(game.gorge, engine, moves - 1) {
+      result == if moves == 1 { "1 move short" } else { "{moves} moves short" }
+    }
+  }
+
+  // No loser is told that it had no way there when it had one, or the other way round.
+  claim if is_beaten {
+    (result == "No route in sight") == not can_arrive(game.gorge, engine, 999)
+  }
+
   if game.outcome()?.ending == :stranded and side == game.turn { return "Stranded" }
   moves = moves_to_go else return "No route in sight"
   if moves == 0 { "At the station" } else { "{moves.with_noun("move", "moves")} to go" }

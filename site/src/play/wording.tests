@@ -1,7 +1,10 @@
 import random
+import ../opponent/routes { find_route }
+import ../rules/gorge { Gorge }
 import ../rules/helpers { line, move, position }
 import ../rules/track { all_moves }
 import ./race { Setup }
+import ./signals { open_moves }
 
 fn told(red: [Piece], blue: [Piece], letter: Str) -> Text {
   game = position(red, blue)
@@ -47,4 +50,54 @@ test "what's said about climbing fits the signals all through a race" (setup: Se
     open = all_moves.filter(it => signal(race.game, it).is_open())
     expect race.play(open[rng.below(open.size)])
   }
+}
+
+// Tries every move from `engine` on an empty board, with no table and no limit.
+fn fewest_moves(gorge: Gorge, engine: Piece) -> Int? {
+  var reached: List<Piece> = [engine], seen = Set<Piece>(), moves = 0
+  while not reached.is_empty() {
+    if reached.any(piece => piece.square == gorge.station()) { return moves }
+    var further = List<Piece>()
+    for piece in reached {
+      for next in all_moves.filter(it => piece.allows(it)).map(it => piece.then(it)) {
+        if gorge.obstacle(next) is not none or seen.has(next) { continue }
+        seen.add(next)
+        further.push(next)
+      }
+    }
+
+    reached = further
+    moves += 1
+  }
+
+  none
+}
+
+// Each side mostly follows its route, so races end both ways, and some are close.
+fn drawn_finish(setup: Setup, seed: Int, distances: Distances) -> Game {
+  var game = setup.course.start(setup.first), rng = random.new(seed)
+  while game.outcome() is none {
+    open = open_moves(game)
+    route = if rng.below(5) > 0 { find_route(game, game.turn, distances) } else { none }
+    chosen = route.map(it => it[0].move) else open[rng.below(open.size)]
+    if not game.play(chosen) { panic("an open move was refused") }
+  }
+
+  game
+}
+
+test "the cards say how any race ended" (setup: Setup, seed: u32) {
+  distances = Distances(Gorge(setup.course.map))
+  game = drawn_finish(setup, seed, distances)
+  outcome = game.outcome() else panic("the race is over")
+  sides = [outcome.winner, outcome.winner.other()]
+  expected = match (outcome.ending, fewest_moves(game.gorge, game.train(sides[1]).engine())) {
+    (:stranded, _) => "Last train running, Stranded"
+    (:arrived, none) => "At the station, No route in sight"
+    (:arrived, some(1)) => "At the station, 1 move short"
+    (:arrived, some(moves)) => "At the station, {moves} moves short"
+  }
+
+  cards = sides.map(it => prospects(game, it, find_route(game, it, distances)?.size, distances))
+  expect cards.join(", ") == expected
 }
