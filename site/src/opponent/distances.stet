@@ -45,6 +45,18 @@ pub spec fn Distances.accounts_for(self, gorge: Gorge, piece: Piece, distance: I
   any next: Piece { is_step(gorge, piece, next) and @entry(next) == distance - 1 }
 }
 
+// An exact table gives the fewest moves in which an engine could arrive.
+pub proof fn counts_the_fewest_moves(distances: Distances, gorge: Gorge, piece: Piece) {
+  require holds(gorge, piece)
+  claim every moves in 0..unreachable {
+    if distances.are_exact(gorge) {
+      can_arrive(gorge, piece, moves) == (distances.entry(piece) <= moves)
+    }
+  } by {
+    agrees_within(distances, gorge, piece, moves)
+  }
+}
+
 // Spreads outward from the station, one move at a time.
 pub fn Distances.new(gorge: Gorge) -> Distances {
   claim result.are_exact(gorge)

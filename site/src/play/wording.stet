@@ -1,5 +1,5 @@
 // The sentences that the page shows about a race.
-import ../opponent/distances { Distances, can_arrive }
+import ../opponent/distances { Distances, can_arrive, counts_the_fewest_moves, unreachable }
 import ../rules/game { Game, Refusal, Side, has_arrived, is_legal, is_stranded }
 import ../rules/track { Move, Piece }
 import ./race { Race }
@@ -95,7 +95,8 @@ fn reason(game: Game, piece: Piece, refusal: Refusal) -> Text {
   }
 }
 
-// How a side stands, given the length of the route that was found for it.
+// How a side stands, given the length of the route that was found for it. A route supposes that
+// both trains will drive on, so it says nothing once the race is over.
 pub fn prospects(game: Game, side: Side, moves_to_go: Int?, distances: Distances) -> Text {
   spec engine = game.train(side).engine()
   spec is_beaten = has_arrived(game, side.other()) and distances.are_exact(game.gorge)
@@ -119,7 +120,18 @@ pub fn prospects(game: Game, side: Side, moves_to_go: Int?, distances: Distances
     (result == "No route in sight") == not can_arrive(game.gorge, engine, 999)
   }
 
-  if game.outcome()?.ending == :stranded and side == game.turn { return "Stranded" }
-  moves = moves_to_go else return "No route in sight"
-  if moves == 0 { "At the station" } else { "{moves.with_noun("move", "moves")} to go" }
+  proof counts_the_fewest_moves(distances, game.gorge, engine)
+  match game.outcome()?.ending {
+    some(:stranded) => if side == game.turn { "Stranded" } else { "Last train running" }
+    some(:arrived) if side != game.turn => "At the station"
+    some(:arrived) => {
+      moves = distances.from(game.train(side).engine())
+      if moves == unreachable { return "No route in sight" }
+      "{moves.with_noun("move", "moves")} short"
+    }
+    none => {
+      moves = moves_to_go else return "No route in sight"
+      "{moves.with_noun("move", "moves")} to go"
+    }
+  }
 }

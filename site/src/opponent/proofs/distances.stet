@@ -1,4 +1,4 @@
-// What's true of the table while it's being filled in.
+// What's true of the table while it's being filled in, and why it then has the fewest moves.
 part of distances
 
 // Each distance that has been recorded is at most `most`, and some way takes that long.
@@ -42,4 +42,18 @@ spec fn misses_nothing(
 
 spec fn Distances.has_room_for(self, gorge: Gorge) -> Bool {
   @width == gorge.width and @length == gorge.length
+}
+
+proof fn agrees_within(table: Distances, gorge: Gorge, piece: Piece, moves: Int) {
+  require table.are_exact(gorge) and holds(gorge, piece) and 0 <= moves < unreachable
+  decreases moves
+  claim can_arrive(gorge, piece, moves) == (table.entry(piece) <= moves)
+
+  prove every next: Piece {
+    if moves > 0 and is_step(gorge, piece, next) {
+      can_arrive(gorge, next, moves - 1) == (table.entry(next) <= moves - 1)
+    }
+  } by {
+    agrees_within(table, gorge, next, moves - 1)
+  }
 }
