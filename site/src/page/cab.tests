@@ -1,8 +1,8 @@
 import test_tabs { BrowserTab, css, wait }
-import ../rules/atlas { Course }
 import ../scene/space { point }
 import ./steps {
-  color_on, play_round, shown_headline, heights, shown_message, see_whole_gorge, start_race,
+  color_on, friends_after, play_round, shown_headline, heights, shown_message, see_whole_gorge,
+  start_race,
 }
 
 with test_tabs
@@ -63,12 +63,6 @@ const just_climbed = "You’ve just climbed, so this piece has to be level."
 
 // On The Corkscrew, these keys leave Red's engine about to run onto the pillar at level 3.
 const to_the_pillar = "qeadwwadqessqedaeqssweds"
-
-fn friends_after(keys: Str, course: Course = :larch) -> BrowserTab {
-  tab = start_race(rival: "A friend", course: course)
-  for key in keys.chars { tab.press("{key}") }
-  tab
-}
 
 fn open_keys(tab: BrowserTab) -> Text {
   tab.texts(css(`.pad button:not([aria-disabled="true"]) kbd`)).join("")
@@ -188,7 +182,7 @@ test "the winner's train makes no difference to how far short the loser was" {
 }
 
 test "a side that wins by stranding has no moves to go" {
-  tab = friends_after("daaadddaaa")
+  tab = friends_after(steps.to_a_stranding)
   expect shown_headline(tab) == "Blue wins"
   expect steps.prospects(tab) == ["Stranded", "Last train running"]
 }

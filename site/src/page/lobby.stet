@@ -5,6 +5,7 @@ import ../play/wording { levels }
 import ../rules/atlas { Course }
 import ../rules/gorge { Gorge }
 import ./demo
+import ./sound
 import ./state
 
 table Rival | title: Str    | detail: Str              | driver: Driver? {
@@ -23,8 +24,13 @@ fn start() {
 }
 
 pub view Lobby() {
+  // The whistle doesn't sound again for a race that's brought back.
+  claim never uses sound.whistle
+
   if state.race.is_under_way() {
     <button on.click={state.resume()}>"Back to your race"</button>
+  } else if state.race.is_over() {
+    <button on.click={state.resume()}>"See the last race"</button>
   } else {
     <p class="pitch">
       "Race a long train to the summit, a piece of track at a time. "

@@ -1,5 +1,8 @@
-import test_tabs { css, wait }
-import ./steps { shown_headline, heights, open_page, start_race }
+import test_tabs { BrowserTab, TestColor, css, wait }
+import ./steps {
+  friends_after, heights, open_page, play_round, prospects, shown_headline, start_race,
+  to_a_stranding,
+}
 
 with test_tabs
 
@@ -49,4 +52,74 @@ test "a double click on New race doesn't throw the race away" {
   tab.double_click("New race")
   expect tab.is_visible("Back to your race")
   expect not tab.overflows_horizontally(css(".panel"))
+}
+
+test "a finished race is kept through New race and a reload, until a move is undone" {
+  tab = friends_after(to_a_stranding)
+  for button in ["New race", "Raven Falls", "See the last race"] { tab.click(button) }
+  expect shown_headline(tab) == "Blue wins" and heights(tab) == ["Level 0 of 6", "Level 0 of 6"]
+  expect prospects(tab) == ["Stranded", "Last train running"]
+
+  tab.reload()
+  expect tab.is_visible("Start the race") and not tab.is_visible("Back to your race")
+  for button in ["See the last race", "Undo"] { tab.click(button) }
+  expect shown_headline(tab) == "Blue’s move"
+  tab.click("New race")
+  expect tab.is_visible("Back to your race") and not tab.is_visible("See the last race")
+}
+
+// The panel's words, and a sample of the board.
+fn appearance(tab: BrowserTab) -> (List<Text>, List<TestColor>) {
+  wait(5s)
+  pixels = List.filled_by(64, i => (F64(i % 8 * 70 + 100), F64(i / 8 * 70 + 100)))
+  (tab.texts(css(".panel")), pixels.map(((x, y)) => tab.color_at(css("canvas"), x, y)))
+}
+
+test "the finish comes back as it was, even if it was left during its replay" {
+  set_time_limit(120s)
+  tab = start_race(rival: "A friend")
+  tab.set_reduced_motion(true)
+  for round in 0..25 { play_round(tab, round) }
+  finish = appearance(tab)
+
+  for button in ["Watch the race", "New race", "The Corkscrew"] { tab.click(button) }
+  tab.click("See the last race")
+  expect appearance(tab) == finish
+  tab.reload()
+  tab.click("See the last race")
+  expect appearance(tab) == finish
+
+  tab.click("Watch the race")
+  expect appearance(tab).1 != finish.1
+}
+
+test "Start the race and Rematch replace a finished race at once" {
+  tab = friends_after(to_a_stranding)
+  tab.click("New race")
+  (buttons, headline) = each(
+    (["A friend", "Start the race"], "Red’s move"),
+    (["See the last race", "Rematch, Blue first"], "Blue’s move"),
+  )
+  for button in buttons { tab.click(button) }
+  expect shown_headline(tab) == headline and prospects(tab) == ["25 moves to go", "25 moves to go"]
+  tab.reload()
+  expect tab.is_visible("Start the race") and not tab.is_visible("See the last race")
+}
+
+fn fits_a_phone(tab: BrowserTab, target: Str) -> Bool {
+  box = tab.bounding_box(target)
+  0.0 <= box.x <= 360.0 - box.width
+    and 0.0 <= box.y <= 640.0 - box.height
+    and not tab.overflows_horizontally(target)
+}
+
+test "See the last race fits a phone, and works by keyboard" {
+  tab = friends_after(to_a_stranding)
+  tab.resize(360, 640)
+  tab.press_in("New race", "enter")
+  expect fits_a_phone(tab, "See the last race")
+  tab.press_in("Sound", "tab")
+  expect tab.is_focused("See the last race")
+  tab.press(each("enter", "space"))
+  expect shown_headline(tab) == "Blue wins" and tab.is_focused("Watch the race")
 }

@@ -101,7 +101,7 @@ fn save() {
 
 // A race that a new tab takes up is its own, even before anyone moves there.
 task take_up_the_race {
-  if @race.is_under_way() { @own_race.set(SavedRace(@race)) }
+  if not @race.moves.is_empty() { @own_race.set(SavedRace(@race)) }
 }
 
 pub fn undo() {

@@ -1,6 +1,8 @@
+import json
 import random
 import test_tabs { BrowserTab, css, open_tab, wait }
-import ./steps { heights, open_page, shown_headline, start_race }
+import ../rules/helpers
+import ./steps { friends_after, heights, open_page, shown_headline, start_race, to_a_stranding }
 
 with test_tabs
 
@@ -55,6 +57,39 @@ test "a race survives a reload after another tab has started one" {
   if each(false, true) { second.press("d") }
   first.reload()
   expect heights(first) == ["Level ½ of 6", "Level 0 of 6"]
+}
+
+test "a finished race outlasts a race that's started in another tab" {
+  first = friends_after(to_a_stranding)
+  second = open_page()
+  expect second.is_visible("See the last race")
+  second.click("Start the race")
+  expect shown_headline(second) == "Your move"
+  first.reload()
+  first.click("See the last race")
+  expect shown_headline(first) == "Blue wins"
+}
+
+test "a finished race that a new tab has taken up is its own, whatever the first tab does" {
+  first = friends_after(to_a_stranding)
+  second = open_page()
+  first.click(each("Undo", "Rematch, Blue first"))
+  second.reload()
+  second.click("See the last race")
+  expect shown_headline(second) == "Blue wins"
+}
+
+test "a finished race against the page comes back with its driver, and can be undone" {
+  tab = open_page()
+  moves = helpers.moves("rlllrrrlll")
+  saved = SavedRace { course: :larch, driver: :mail, first: :red, moves }
+  tab.store(:local, "race", json.encode(saved))
+  tab.reload()
+  tab.click("See the last race")
+  wait(2s)
+  expect shown_headline(tab) == "The Mail wins"
+  tab.click("Undo")
+  expect shown_headline(tab) == "Your move"
 }
 
 type Deed = move | undo | start | reopen

@@ -23,6 +23,15 @@ pub fn start_race(rival: Str = "The Local", course: Course = :larch) -> BrowserT
   tab
 }
 
+pub fn friends_after(keys: Str, course: Course = :larch) -> BrowserTab {
+  tab = start_race(rival: "A friend", course: course)
+  for key in keys.chars { tab.press("{key}") }
+  tab
+}
+
+// On Larch Gully, these keys leave Red stranded.
+pub const to_a_stranding = "daaadddaaa"
+
 pub fn heights(tab: BrowserTab) -> List<Text> { tab.texts(css(".standing .height")) }
 pub fn prospects(tab: BrowserTab) -> List<Text> { tab.texts(css(".standing .prospects")) }
 pub fn shown_headline(tab: BrowserTab) -> Text { tab.texts(css(".report h2")).join("") }
