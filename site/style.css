@@ -39,6 +39,8 @@ canvas.pointing { cursor: pointer; }
 
 h1 { margin: 0; color: var(--primary); font-size: 1.7rem; }
 
+dialog.confirm { background: var(--paper); color: var(--ink); }
+
 @media (max-width: 760px) and (orientation: portrait) {
   .corner { inset: 8px auto auto 8px; flex-direction: column; align-items: start; }
   main { grid-template: minmax(36dvh, 1fr) auto / 100%; }

@@ -1,3 +1,4 @@
+import widgets/dialog
 import widgets/tooltips { Tooltips }
 import ./page/board { Board }
 import ./page/cab { Cab }
@@ -7,6 +8,11 @@ import ./page/lobby { Lobby }
 import ./page/lookout { ViewButtons }
 import ./page/sound { SoundButton }
 import ./page/state
+
+// No control replaces a race that's under way, until the player has given it up.
+claim before state.start(_) {
+  not state.race.is_under_way() or dialog.confirm returned true
+}
 
 view Page() {
   <main class="light" on.keydown={commands.press(event)}>
@@ -18,6 +24,7 @@ view Page() {
       <header><h1>"Over Your Own Tail"</h1></header>
       if state.is_in_lobby { <Lobby/> } else { <Cab/> }
     </div>
+    <dialog.ConfirmDialog/>
     <Tooltips/>
   </main>
 }

@@ -1,4 +1,5 @@
 // The panel in which a race is chosen.
+import widgets/dialog
 import ../opponent/driver { Driver }
 import ../play/race { Setup }
 import ../play/wording { levels }
@@ -19,11 +20,26 @@ var rival = Rival.local
 
 live course = demo.race.setup.course
 
-fn start() {
+action start() {
+  skip if running
+
+  if state.race.is_under_way() {
+    is_given_up = await dialog.confirm(
+      "Give up the race that's under way?",
+      accept: "Give it up",
+      decline: "Keep it",
+      is_destructive: true,
+    )
+    if not is_given_up { return }
+  }
+
   state.start(Setup { course: @course, driver: @rival.driver, first: :red })
 }
 
 pub view Lobby() {
+  // No control here saves over a race except by starting one, which app.stet has a rule for.
+  claim never uses state.save except [state.start]
+
   // The whistle doesn't sound again for a race that's brought back.
   claim never uses sound.whistle
 

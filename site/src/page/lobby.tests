@@ -6,6 +6,8 @@ import ./steps {
 
 with test_tabs
 
+const question = "Give up the race that's under way?"
+
 test "the race is the one that was chosen" {
   tab = open_page()
   expect tab.texts(css("label small"))[..3]
@@ -50,7 +52,7 @@ test "a double click on New race doesn't throw the race away" {
   tab.press("e")
   expect not tab.overflows_horizontally(css(".panel"))
   tab.double_click("New race")
-  expect tab.is_visible("Back to your race")
+  expect tab.is_visible("Back to your race") and not tab.is_visible(question)
   expect not tab.overflows_horizontally(css(".panel"))
 }
 
@@ -122,4 +124,75 @@ test "See the last race fits a phone, and works by keyboard" {
   expect tab.is_focused("See the last race")
   tab.press(each("enter", "space"))
   expect shown_headline(tab) == "Blue wins" and tab.is_focused("Watch the race")
+}
+
+// Red has climbed once on Larch Gully, and Raven Falls has been chosen since.
+fn choosing_another(rival: Str = "A friend") -> BrowserTab {
+  tab = start_race(rival: rival)
+  tab.press("e")
+  for button in ["New race", "Raven Falls"] { tab.click(button) }
+  tab
+}
+
+test "a race that's under way is replaced only when it's given up" {
+  tab = choosing_another()
+  tab.double_click("Start the race")
+  expect tab.is_visible(question) and tab.is_focused("Keep it")
+  tab.press("escape")
+  expect not tab.is_visible(question) and tab.is_checked("Raven Falls")
+  tab.click("Back to your race")
+  expect heights(tab) == ["Level ½ of 6", "Level 0 of 6"]
+
+  for button in ["New race", "Raven Falls", "Start the race", "Give it up"] { tab.click(button) }
+  expect heights(tab) == ["Level 0 of 8", "Level 0 of 8"]
+}
+
+test "Keep it leaves the choices and the old race as they were, and the next start asks again" {
+  tab = choosing_another(rival: "The Mail")
+  for button in ["The Express", "Start the race"] { tab.click(button) }
+  wait(2s)
+  tab.click("Keep it")
+  expect tab.is_checked("Raven Falls") and tab.is_checked("The Express")
+  for button in ["Start the race", "Keep it", "Back to your race"] { tab.click(button) }
+  expect shown_headline(tab) == "The Mail’s move" and heights(tab)[0] == "Level ½ of 6"
+}
+
+test "a reload while the question is being asked keeps the old race" {
+  tab = choosing_another()
+  tab.click("Start the race")
+  tab.reload()
+  expect not tab.is_visible(question) and heights(tab) == ["Level ½ of 6", "Level 0 of 6"]
+}
+
+test "nothing is asked about a race that has no moves" {
+  tab = friends_after(each("", "eu"))
+  for button in ["New race", "Raven Falls", "Start the race"] { tab.click(button) }
+  expect heights(tab) == ["Level 0 of 8", "Level 0 of 8"]
+}
+
+test "the question fits a phone, and works by keyboard" {
+  tab = choosing_another()
+  tab.resize(360, 640)
+  tab.press_in("Start the race", "enter")
+  expect [css("dialog"), "Keep it", "Give it up"].all(target => fits_a_phone(tab, target))
+  tab.press("enter")
+  expect not tab.is_visible(question) and tab.is_focused("Start the race")
+  for key in ["enter", "tab", "enter", "e"] { tab.press(key) }
+  expect heights(tab) == ["Level ½ of 8", "Level 0 of 8"]
+}
+
+// In a window this low, the question opens over Start the race.
+test "a double click doesn't answer the question, even where it lands on a button" {
+  tab = choosing_another()
+  tab.resize(400, 120)
+  tab.click("Start the race")
+  answer = tab.bounding_box(each("Keep it", "Give it up"))
+  tab.press("escape")
+  wait(1s)
+  button = tab.bounding_box("Start the race")
+  x = answer.x + answer.width / 2.0 - button.x
+  tab.point_at("Start the race", x, answer.y + answer.height / 2.0 - button.y)
+  tab.double_click("Start the race")
+  wait(1s)
+  expect tab.is_visible(question) and tab.is_focused("Keep it")
 }

@@ -68,6 +68,8 @@ pub fn resume() {
 
 // Moving first is worth a good deal, so the sides take turns at it.
 pub fn rematch() {
+  if @race.is_under_way() { panic("a rematch is only offered at the finish") }
+
   start(Setup { ..@race.setup, first: @race.setup.first.other() })
 }
 

@@ -53,7 +53,7 @@ test "a race survives a reload after another tab has started one" {
   first = start_race(rival: "A friend")
   first.press("e")
   second = open_page()
-  for button in ["New race", "Raven Falls", "Start the race"] { second.click(button) }
+  for button in ["New race", "Raven Falls", "Start the race", "Give it up"] { second.click(button) }
   if each(false, true) { second.press("d") }
   first.reload()
   expect heights(first) == ["Level ½ of 6", "Level 0 of 6"]
@@ -115,7 +115,9 @@ test "each tab keeps its own race, and a new tab gets the one that was last play
       :undo => tab.press("u")
       :start => {
         if tab.is_visible("New race") { tab.click("New race") }
+        has_a_race = tab.is_visible("Back to your race")
         for button in ["Raven Falls", "A friend", "Start the race"] { tab.click(button) }
+        if has_a_race { tab.click("Give it up") }
         tab.press("q")
       }
       :reopen => {
