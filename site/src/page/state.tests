@@ -138,3 +138,34 @@ test "each tab keeps its own race, and a new tab gets the one that was last play
     }
   }
 }
+
+// Clicks one of the buttons that the tab is offering, and gives up its race if it's asked to.
+fn click_any(tab: BrowserTab, buttons: [Str], edit rng: random.Rng) {
+  shown = buttons.filter(button => tab.is_visible(button) and tab.is_enabled(button))
+  tab.click(shown[rng.below(shown.size)])
+  if tab.is_visible("Give it up") { tab.click("Give it up") }
+}
+
+const harmless = ["Watch the race", "Forecast", "New race", "Raven Falls", "See the last race"]
+const replacing = ["Undo", "Rematch, Blue first", "New race", "See the last race", "Start the race"]
+
+test "a finished race comes back as it ended, whatever else is done in its tab or another" {
+  set_time_limit(120s)
+  var rng = random.new(each(0..4))
+  tabs = [friends_after(to_a_stranding), open_page()]
+  finish = shown_race(tabs[0])
+  keeper = rng.below(2)
+  (tab, other) = (tabs[keeper], tabs[1 - keeper])
+  for _ in 0..4 {
+    for _ in 0..3 {
+      click_any(other, replacing, edit rng)
+      other.press("d")
+      click_any(tab, harmless, edit rng)
+      tab.press(if tab.is_visible("Undo") { "d" } else { "u" })
+    }
+
+    if rng.below(2) == 0 { tab.reload() }
+    if shown_race(tab).is_empty() { tab.click("See the last race") }
+    expect shown_race(tab) == finish
+  }
+}
