@@ -3,7 +3,7 @@ import random
 import ./atlas { Course }
 import ./game { Game }
 import ./gorge { Gorge }
-import ./track { Heading, Move, Piece, Square, Turn }
+import ./track { Heading, Move, Piece, Square, Turn, all_moves }
 import ./train { Train }
 
 // Reads moves such as "sLr". The letters are left, straight and right, and a capital climbs.
@@ -17,6 +17,11 @@ pub fn moves(letters: Str) -> List<Move> {
 
     Move { turn, grade: if letter is 'A'..='Z' { :climb } else { :level } }
   })
+}
+
+// Reads moves as the keys that a player presses for them.
+pub fn keyed(keys: Str) -> List<Move> {
+  keys.bytes.map(key => all_moves["qweasd".bytes.find(key) else panic("that key lays no track")])
 }
 
 pub fn move(letter: Str) -> Move { moves(letter)[0] }
