@@ -1,0 +1,143 @@
+// One race, or a match of several, each of which is a leg.
+import ../rules/atlas { Course }
+import ../rules/game { Side, can_play }
+import ../rules/track { Move }
+import ./points { Score, has_earned, score }
+import ./race { Race, Setup }
+import ./signals { signal }
+
+pub table Format | title: Str       | legs: Int {
+  one_race       | "One race"       | 1
+  two_legs       | "A match"        | 2
+  cup            | "The Summit Cup" | 6
+}
+
+pub fn Format.is_for_points(self) -> Bool { self != :one_race }
+
+// Legs are numbered from 0.
+fn Format.setup_of_leg(self, chosen: Setup, number: Int) -> Setup {
+  Setup {
+    course: if self == :cup { Course.all[number / 2] } else { chosen.course },
+    driver: chosen.driver,
+    first: if number % 2 == 0 { chosen.first } else { chosen.first.other() },
+  }
+}
+
+// A race, with what each side has earned in it.
+pub type Leg { pub readonly race: Race, red: Score, blue: Score }
+  claim has_earned(@race, :red, @red) and has_earned(@race, :blue, @blue)
+
+fn Leg.new(race: Race) -> Leg {
+  Leg { race, red: score(race, :red), blue: score(race, :blue) }
+}
+
+pub fn Leg.score(self, side: Side) -> Score {
+  claim has_earned(@race, side, result)
+
+  if side == :red { @red } else { @blue }
+}
+
+// `setup` is what was chosen at the start. `race` is the leg that's on the board, which stays there
+// after its finish until the next is started.
+pub type Contest {
+  pub readonly format: Format,
+  pub readonly setup: Setup,
+  pub readonly earlier: List<Leg>,
+  pub readonly race: Race,
+}
+  claim @earlier.size < @format.legs
+  // No leg is skipped or left unfinished.
+  claim every leg in @earlier { leg.race.is_over() }
+  claim every i in 0..@earlier.size { @earlier[i].race.setup == @format.setup_of_leg(@setup, i) }
+  claim @race.setup == @format.setup_of_leg(@setup, @earlier.size)
+
+pub fn Contest.new(format: Format, setup: Setup) -> Contest {
+  claim result.format == format and result.setup == setup
+  claim result.earlier.is_empty() and result.race.moves.is_empty()
+
+  Contest { format, setup, earlier: [], race: Race(format.setup_of_leg(setup, 0)) }
+}
+
+// Returns none unless the legs could have been played with these moves, one after another.
+pub fn Contest.replayed(format: Format, setup: Setup, legs: [List<Move>]) -> Contest? {
+  var contest = Contest(format, setup)
+  for number, moves in legs {
+    if number > 0 and not contest.start_next_leg() { return none }
+    for move in moves {
+      // One race has only ever been checked for legal moves.
+      if format.is_for_points() and not signal(contest.race.game, move).is_open() { return none }
+      if not contest.play(move) { return none }
+    }
+  }
+
+  contest
+}
+
+pub fn Contest.has_begun(self) -> Bool { not @earlier.is_empty() or not @race.moves.is_empty() }
+pub fn Contest.is_over(self) -> Bool { @race.is_over() and @earlier.size + 1 == @format.legs }
+pub fn Contest.is_under_way(self) -> Bool { @has_begun() and not @is_over() }
+
+pub fn Contest.play(edit self, move: Move) -> Bool {
+  claim result == can_play(old @race.game, move)
+  claim identical(self, Contest { ..old self, race: @race })
+  claim @race.moves == if result { old @race.moves + [move] } else { old @race.moves }
+
+  @race.play(move)
+}
+
+// Returns false, and changes nothing, if no person has moved in this leg.
+pub fn Contest.undo(edit self) -> Bool {
+  // It never goes back into an earlier leg.
+  claim identical(self, Contest { ..old self, race: @race })
+  claim if result { identical(some(@race), old @race.undone()) } else { identical(self, old self) }
+
+  @race = @race.undone() else return false
+  true
+}
+
+// Returns false, and changes nothing, except between two legs.
+pub fn Contest.start_next_leg(edit self) -> Bool {
+  spec before = old self
+  claim result == (before.race.is_over() and not before.is_over())
+  claim @format == before.format and @setup == before.setup
+  claim if not result { identical(self, before) }
+
+  // The leg that has ended is kept as it was, after the others.
+  claim if result {
+    @earlier.size == before.earlier.size + 1
+      and identical(@earlier[..before.earlier.size], before.earlier[..])
+      and identical(@earlier[before.earlier.size].race, before.race)
+      and @race.moves.is_empty()
+  }
+
+  if not @race.is_over() or @is_over() { return false }
+  @earlier.push(Leg(@race))
+  @race = Race(@format.setup_of_leg(@setup, @earlier.size))
+  true
+}
+
+// Every leg so far, including the one that's on the board.
+pub fn Contest.legs(self) -> List<Leg> {
+  claim result.size == @earlier.size + 1
+  claim identical(result[..@earlier.size], @earlier[..])
+  claim identical(result[@earlier.size].race, @race)
+
+  var legs = @earlier
+  legs.push(Leg(@race))
+  legs
+}
+
+pub fn total(legs: [Leg], side: Side) -> Int {
+  claim result == legs.sum(leg => leg.score(side).bridges) + legs.sum(leg => leg.score(side).finish)
+
+  legs.sum(leg => leg.score(side).bridges + leg.score(side).finish)
+}
+
+// In a finished match, each side has moved first exactly once on each of its gorges.
+pub proof fn shares_the_first_move(contest: Contest, course: Course, side: Side) {
+  require contest.format.is_for_points() and contest.is_over()
+
+  spec setups = contest.earlier.map(leg => leg.race.setup) + [contest.race.setup]
+  spec is_raced = contest.format == :cup or course == contest.setup.course
+  claim setups.count(it => it.course == course and it.first == side) == if is_raced { 1 } else { 0 }
+}
