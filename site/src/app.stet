@@ -9,9 +9,9 @@ import ./page/lookout { ViewButtons }
 import ./page/sound { SoundButton }
 import ./page/state
 
-// No control replaces a race that's under way, until the player has given it up.
-claim before state.start(_) {
-  not state.race.is_under_way() or dialog.confirm returned true
+// No control replaces a race or a match that's under way, until the player has given it up.
+claim before state.start(_, _) {
+  not state.contest.is_under_way() or dialog.confirm returned true
 }
 
 view Page() {

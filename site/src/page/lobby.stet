@@ -23,7 +23,7 @@ live course = demo.race.setup.course
 action start() {
   skip if running
 
-  if state.race.is_under_way() {
+  if state.contest.is_under_way() {
     is_given_up = await dialog.confirm(
       "Give up the race that's under way?",
       accept: "Give it up",
@@ -33,7 +33,7 @@ action start() {
     if not is_given_up { return }
   }
 
-  state.start(Setup { course: @course, driver: @rival.driver, first: :red })
+  state.start(:one_race, Setup { course: @course, driver: @rival.driver, first: :red })
 }
 
 pub view Lobby() {
@@ -43,9 +43,9 @@ pub view Lobby() {
   // The whistle doesn't sound again for a race that's brought back.
   claim never uses sound.whistle
 
-  if state.race.is_under_way() {
+  if state.contest.is_under_way() {
     <button on.click={state.resume()}>"Back to your race"</button>
-  } else if state.race.is_over() {
+  } else if state.contest.is_over() {
     <button on.click={state.resume()}>"See the last race"</button>
   } else {
     <p class="pitch">

@@ -1,11 +1,12 @@
-// The race that's being played, and everything that can happen to it.
+// The contest that's being played, and everything that can happen to it.
 import random
 import storage
 import ../opponent/distances { Distances }
 import ../opponent/driver { Driver }
 import ../opponent/routes { find_route }
+import ../play/contest { Contest, Format }
 import ../play/playhead { Playhead }
-import ../play/race { Race, Setup }
+import ../play/race { Setup }
 import ../play/saving { SavedRace }
 import ../play/signals { Signal, signal }
 import ../rules/game { Side }
@@ -22,9 +23,10 @@ const thinking_time = 500ms
 live own_race = storage.slot("race", SavedRace {}, area: :session)
 live last_race = storage.slot("race", SavedRace {})
 
-pub var race = (@own_race.found else @last_race.value).restored()
+pub var contest = (@own_race.found else @last_race.value).restored()
+pub live race = @contest.race
 pub var playhead = Playhead { time: F64(@race.moves.size) }
-pub var is_in_lobby = not @race.is_under_way()
+pub var is_in_lobby = not @contest.is_under_way()
 
 // The move that's being pointed at, or that was just refused.
 pub var considered: Move? = none
@@ -53,8 +55,8 @@ pub fn route_of(side: Side) -> List<Piece>? { @routes[Int(side)] }
 
 pub fn signal_for(move: Move) -> Signal? { @choices.first_where(choice => choice.0 == move)?.1 }
 
-pub fn start(setup: Setup) {
-  @race = Race(setup)
+pub fn start(format: Format, setup: Setup) {
+  @contest = Contest(format, setup)
   save()
   resume()
 }
@@ -68,9 +70,9 @@ pub fn resume() {
 
 // Moving first is worth a good deal, so the sides take turns at it.
 pub fn rematch() {
-  if @race.is_under_way() { panic("a rematch is only offered at the finish") }
+  if @contest.is_under_way() { panic("a rematch is only offered at the finish") }
 
-  start(Setup { ..@race.setup, first: @race.setup.first.other() })
+  start(@contest.format, Setup { ..@contest.setup, first: @contest.setup.first.other() })
 }
 
 pub fn replay() { @playhead = Playhead { is_rolling: true } }
@@ -88,7 +90,7 @@ pub fn lay(move: Move) {
 }
 
 fn play(move: Move) {
-  if not @race.play(move) { panic("only legal moves are offered") }
+  if not @contest.play(move) { panic("only legal moves are offered") }
   sound.clack()
   if @race.is_over() { sound.whistle() }
   save()
@@ -97,17 +99,17 @@ fn play(move: Move) {
 }
 
 fn save() {
-  @own_race.set(SavedRace(@race))
-  @last_race.set(SavedRace(@race))
+  @own_race.set(SavedRace(@contest))
+  @last_race.set(SavedRace(@contest))
 }
 
 // A race that a new tab takes up is its own, even before anyone moves there.
 task take_up_the_race {
-  if not @race.moves.is_empty() { @own_race.set(SavedRace(@race)) }
+  if @contest.has_begun() { @own_race.set(SavedRace(@contest)) }
 }
 
 pub fn undo() {
-  @race = @race.undone() else return
+  if not @contest.undo() { return }
   save()
   resume()
 }

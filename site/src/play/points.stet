@@ -81,7 +81,7 @@ fn points_for_bridges(start: Game, moves: [Move], side: Side) -> Int {
       == earned_by_bridges(start, moves, side)
 
     if game.turn == side and is_at_a_bridge(game) { points += bridge_points }
-    game = game.after(move) else panic("a race has only legal moves")
+    if not game.play(move) { panic("a race has only legal moves") }
   }
 
   points

@@ -43,7 +43,6 @@ pub fn Race.play(edit self, move: Move) -> Bool {
 }
 
 pub fn Race.is_over(self) -> Bool { @game.outcome() is not none }
-pub fn Race.is_under_way(self) -> Bool { not @moves.is_empty() and not @is_over() }
 pub fn Race.is_person(self, side: Side) -> Bool { side == :red or @setup.driver is none }
 pub fn Race.awaits_person(self) -> Bool { not @is_over() and @is_person(@game.turn) }
 pub fn Race.awaits_page(self) -> Bool { not @is_over() and not @is_person(@game.turn) }

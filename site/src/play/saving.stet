@@ -5,24 +5,35 @@ import ../opponent/driver { Driver }
 import ../rules/atlas { Course }
 import ../rules/game { Side }
 import ../rules/track { Move }
-import ./race { Race, Setup }
+import ./contest { Contest, Format }
+import ./race { Setup }
 
+// In a match, `first` started the first leg, and `moves` are those of the leg that's on the board.
+// Points aren't saved, since the moves say what they are.
 pub data SavedRace {
   course: Course = :larch,
   driver: Driver? = none,
   first: Side = :red,
   moves: List<Move> = [],
+  format: Format = :one_race,
+  earlier_legs: List<List<Move>> = [],
 }
 
 SavedRace is Json
 
-pub fn SavedRace.new(race: Race) -> SavedRace {
-  setup = race.setup
-  SavedRace { course: setup.course, driver: setup.driver, first: setup.first, moves: race.moves }
+pub fn SavedRace.new(contest: Contest) -> SavedRace {
+  SavedRace {
+    course: contest.setup.course,
+    driver: contest.setup.driver,
+    first: contest.setup.first,
+    moves: contest.race.moves,
+    format: contest.format,
+    earlier_legs: contest.earlier.map(leg => leg.race.moves),
+  }
 }
 
-// If any move is illegal, the race starts afresh.
-pub fn SavedRace.restored(self) -> Race {
+// If it couldn't have been played, the contest starts afresh.
+pub fn SavedRace.restored(self) -> Contest {
   setup = Setup { course: @course, driver: @driver, first: @first }
-  Race.replayed(setup, @moves) else Race(setup)
+  Contest.replayed(@format, setup, @earlier_legs + [@moves]) else Contest(@format, setup)
 }
