@@ -15,14 +15,17 @@
 .standing.blue { --livery: #2260b3; }
 .standing.lit { background: var(--livery); color: white; }
 .standing strong { font-size: 1rem; }
+.points { font-weight: 700; }
 
 .gauge { border-radius: 3px; background: color-mix(in srgb, currentColor 25%, transparent); }
 .gauge div { height: 5px; border-radius: 3px; background: currentColor; transition: width 0.3s; }
 
+.report { display: grid; grid-template-columns: 1fr auto; align-items: baseline; }
 .report h2 { margin: 0 0 4px; font-size: 1.35rem; }
+.leg { color: var(--primary); font-size: 0.85rem; font-weight: 700; }
 
 /* There's always room for two lines, so that the buttons don't jump under the pointer. */
-.report p { margin: 0; min-height: 2lh; font-size: 0.92rem; line-height: 1.35; }
+.report p { grid-column: 1 / -1; margin: 0; min-height: 2lh; font-size: 0.92rem; line-height: 1.35; }
 
 .finish { display: grid; gap: 8px; }
 .finish button { height: 52px; font-weight: 600; }
@@ -36,6 +39,9 @@
 @media (max-width: 760px) and (orientation: portrait) {
   .standing { gap: 1px; padding: 5px 10px; font-size: 0.78rem; line-height: 1.25; }
   .standing strong { font-size: 0.88rem; }
+  .standing > * { grid-column: 1 / -1; }
+  .standing strong, .standing .points { grid-area: 1 / 1; }
+  .points { place-self: center end; }
   .gauge { display: none; }
   .tools { display: flex; gap: 6px; }
   .tools button { flex: auto; gap: 4px; padding-inline: 4px; font-size: 0.8rem; }

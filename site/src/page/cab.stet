@@ -1,6 +1,7 @@
 // The panel beside a race: how the two sides stand, and the controls.
 import icons { Icon }
-import ../play/wording { advice, headline, levels, player_name, prospects, situation }
+import ../play/contest { total }
+import ../play/wording { advice, leg_title, headline, levels, player_name, prospects, situation }
 import ../rules/game { Side }
 import ./pad { Pad }
 import ./profile { Profile }
@@ -18,6 +19,7 @@ pub view Cab() {
   </div>
   <div class="report" role="status">
     <h2>{headline(state.race)}</h2>
+    if state.contest.format.is_for_points() { <span class="leg">{leg_title(state.contest)}</span> }
     <p>{@message}</p>
   </div>
   if state.race.is_over() { <Finish/> } else { <Pad/> }
@@ -48,9 +50,13 @@ view Finish() {
     <button autofocus on.click={state.replay()}>
       <Icon name={icons.play}/>"Watch the race"
     </button>
-    <button class="primary" on.click={state.rematch()}>
-      "Rematch, {state.race.setup.first.other().label} first"
-    </button>
+    if state.contest.is_over() {
+      <button class="primary" on.click={state.rematch()}>
+        "Rematch, {state.contest.setup.first.other().label} first"
+      </button>
+    } else {
+      <button class="primary" on.click={state.start_next_leg()}>"Next leg"</button>
+    }
   </div>
 }
 
@@ -66,5 +72,8 @@ view Standing(side: Side) {
     <span class="prospects">
       {prospects(state.race.game, side, state.route_of(side)?.size, state.distances)}
     </span>
+    if state.contest.format.is_for_points() {
+      <span class="points">{total(state.legs, side).with_noun("point", "points")}</span>
+    }
   </div>
 }

@@ -2,7 +2,7 @@ import test_tabs { BrowserTab, css, wait }
 import ../scene/space { point }
 import ./steps {
   color_on, friends_after, play_round, shown_headline, heights, shown_message, see_whole_gorge,
-  start_race,
+  start_race, match_after, shown_leg, shown_points,
 }
 
 with test_tabs
@@ -185,4 +185,31 @@ test "a side that wins by stranding has no moves to go" {
   tab = friends_after(steps.to_a_stranding)
   expect shown_headline(tab) == "Blue wins"
   expect steps.prospects(tab) == ["Stranded", "Last train running"]
+}
+
+test "a bridge adds 2 points to its side's card, and Undo takes them back" {
+  tab = match_after("easdwd")
+  expect shown_leg(tab) == "Leg 1 of 2" and shown_points(tab) == ["0 points", "0 points"]
+  tab.press("d")
+  expect shown_points(tab) == ["2 points", "0 points"]
+  tab.click("Undo")
+  expect shown_points(tab) == ["0 points", "0 points"]
+}
+
+test "one race is chosen at first, and has no legs or points" {
+  expect steps.open_page().is_checked("One race")
+  tab = friends_after(each("easdwdd", steps.to_a_stranding))
+  expect not tab.screen().contains("points") and not tab.screen().contains("Leg ")
+}
+
+test "the cards count only bridges over the rival, and no more than 10 for a finish" {
+  (keys, red, blue_card) = each(
+    ("qeadqed", "0 points", "moves to go"),
+    ("wadsessa", "0 points", "moves to go"),
+    ("weddwesaeessqas", "2 points", "moves to go"),
+    ("qdaewsawqdseaseedaeqasqqsdqsdswadaesssqaaawssdwsd", "10 points", "13 moves short"),
+    ("edddwsdsedsdessswdadwsaswdsdesdswdsdwsasqesdeesss", "10 points", "No route in sight"),
+  )
+  tab = match_after(keys)
+  expect shown_points(tab) == [red, "0 points"] and steps.prospects(tab)[1].ends_with(blue_card)
 }

@@ -27,6 +27,13 @@ label:has(:checked) { box-shadow: inset 0 0 0 2px var(--primary); }
 label input { margin: 0; }
 label small { margin-left: auto; }
 
+/* A row of cards has no room for round buttons, so each card's button is its whole face. */
+.contests { grid-auto-flow: column; }
+.contests label { position: relative; display: grid; gap: 0; padding: 7px 2px; font-size: 0.82rem; text-align: center; }
+.contests label:has(:checked) { background: var(--primary); color: white; }
+.contests input { all: unset; position: absolute; inset: 0; border-radius: inherit; outline: revert; outline-offset: 2px; }
+.contests small { margin: 0; color: inherit; font-size: 0.72rem; }
+
 button { flex: none; height: 46px; font-weight: 600; }
 button.primary { position: sticky; bottom: 0; }
 

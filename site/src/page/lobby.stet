@@ -1,6 +1,7 @@
 // The panel in which a race is chosen.
 import widgets/dialog
 import ../opponent/driver { Driver }
+import ../play/contest { Format }
 import ../play/race { Setup }
 import ../play/wording { levels }
 import ../rules/atlas { Course }
@@ -16,7 +17,14 @@ table Rival | title: Str    | detail: Str              | driver: Driver? {
   friend    | "A friend"    | "On this screen"         | none
 }
 
+table detail_of(choice: Format) -> Str {
+  :one_race => "No points"
+  :two_legs => "2 legs, for points"
+  :cup      => "2 on each gorge"
+}
+
 var rival = Rival.local
+var format = Format.one_race
 
 live course = demo.race.setup.course
 
@@ -33,7 +41,7 @@ action start() {
     if not is_given_up { return }
   }
 
-  state.start(:one_race, Setup { course: @course, driver: @rival.driver, first: :red })
+  state.start(@format, Setup { course: @course, driver: @rival.driver, first: :red })
 }
 
 pub view Lobby() {
@@ -82,6 +90,22 @@ pub view Lobby() {
         />
         <strong>{choice.title}</strong>
         <small>{choice.detail}</small>
+      </label>
+    }
+  </fieldset>
+  <fieldset class="contests">
+    <legend>"Contest"</legend>
+    for choice in Format.all {
+      <label>
+        <input
+          type="radio"
+          name="contest"
+          aria-label={choice.title}
+          checked={choice == @format}
+          on.change={@format = choice}
+        />
+        <strong>{choice.title}</strong>
+        <small>{detail_of(choice)}</small>
       </label>
     }
   </fieldset>

@@ -4,7 +4,7 @@ import storage
 import ../opponent/distances { Distances }
 import ../opponent/driver { Driver }
 import ../opponent/routes { find_route }
-import ../play/contest { Contest, Format }
+import ../play/contest { Contest, Format, Leg }
 import ../play/playhead { Playhead }
 import ../play/race { Setup }
 import ../play/saving { SavedRace }
@@ -49,6 +49,10 @@ pub live choices: List<(Move, Signal)> = if @race.awaits_person() and not @is_in
 }
 
 pub live highlighted = if @considered is not none { @considered } else { @hint }
+
+// This is empty in one race, which has no points.
+pub live legs: List<Leg> = if @contest.format.is_for_points() { @contest.legs() } else { [] }
+
 pub live can_undo = @race.undone() is not none
 
 pub fn route_of(side: Side) -> List<Piece>? { @routes[Int(side)] }
@@ -66,6 +70,12 @@ pub fn resume() {
   @playhead = Playhead { time: F64(@race.moves.size) }
   @considered = none
   @hint = none
+}
+
+pub fn start_next_leg() {
+  if not @contest.start_next_leg() { panic("the next leg is only offered between legs") }
+  save()
+  resume()
 }
 
 // Moving first is worth a good deal, so the sides take turns at it.

@@ -2,7 +2,10 @@ import json
 import random
 import test_tabs { BrowserTab, css, open_tab, wait }
 import ../rules/helpers
-import ./steps { friends_after, heights, open_page, shown_headline, start_race, to_a_stranding }
+import ./steps {
+  friends_after, heights, open_page, shown_headline, start_race, to_a_stranding, match_after,
+  shown_leg, shown_points,
+}
 
 with test_tabs
 
@@ -168,4 +171,71 @@ test "a finished race comes back as it ended, whatever else is done in its tab o
     if shown_race(tab).is_empty() { tab.click("See the last race") }
     expect shown_race(tab) == finish
   }
+}
+
+test "a match is under way between its legs, and before the next leg's first move" {
+  question = "Give up the race that's under way?"
+  tab = match_after(to_a_stranding)
+  finish = shown_race(tab)
+  expect steps.prospects(tab)[0] == "Stranded" and shown_points(tab) == ["0 points", "10 points"]
+  tab.reload()
+  expect shown_race(tab) == finish and tab.texts(css(".finish .primary")) == ["Next leg"]
+
+  for button in ["New race", "Start the race"] { tab.click(button) }
+  expect tab.is_visible(question)
+  for button in ["Keep it", "Back to your race", "Next leg"] { tab.click(button) }
+  expect tab.is_disabled("Undo")
+
+  tab.reload()
+  for shown in [tab, open_page()] {
+    expect shown_leg(shown) == "Leg 2 of 2" and shown_headline(shown) == "Blue’s move"
+    expect shown_points(shown) == ["0 points", "10 points"]
+    for button in ["New race", "Start the race"] { shown.click(button) }
+    expect shown.is_visible(question)
+  }
+}
+
+test "a match that a new tab takes up before a leg's first move is its own" {
+  first = match_after(to_a_stranding)
+  first.click("Next leg")
+  second = open_page()
+  for button in ["New race", "Start the race", "Give it up"] { first.click(button) }
+  second.reload()
+  expect shown_leg(second) == "Leg 2 of 2" and shown_points(second) == ["0 points", "10 points"]
+}
+
+test "the page makes the first move of a leg that it starts, and that can't be undone" {
+  tab = open_page()
+  saved = SavedRace { driver: :express, format: :two_legs, moves: helpers.keyed(to_a_stranding) }
+  tab.store(:local, "race", json.encode(saved))
+  tab.reload()
+  wait(2s)
+  tab.click("Next leg")
+  expect shown_headline(tab) == "The Express’s move"
+  wait(1s)
+  expect shown_headline(tab) == "Your move" and tab.is_disabled("Undo")
+}
+
+// This is the text that was saved for the keys easdwdd, before there were matches.
+const saved_before_matches = """
+  \{"course":"larch","first":"red","moves":[\{"turn":"right","grade":"climb"},
+  \{"turn":"left","grade":"level"},\{"turn":"straight","grade":"level"},
+  \{"turn":"right","grade":"level"},\{"turn":"straight","grade":"climb"},
+  \{"turn":"right","grade":"level"},\{"turn":"right","grade":"level"}]}
+  """
+
+test "a race that was saved before there were matches opens as one race" {
+  tab = open_page()
+  tab.store(:local, "race", saved_before_matches)
+  tab.reload()
+  expect shown_headline(tab) == "Blue’s move" and heights(tab) == ["Level 1 of 6", "Level 0 of 6"]
+  expect shown_leg(tab) == "" and shown_points(tab).is_empty()
+}
+
+test "a saved match that couldn't have been played is dropped" {
+  tab = open_page()
+  saved = SavedRace { format: :cup, earlier_legs: [helpers.keyed("daaadddaa")] }
+  tab.store(:local, "race", json.encode(saved))
+  tab.reload()
+  expect tab.is_visible("Start the race") and not tab.is_visible("Back to your race")
 }

@@ -1,5 +1,6 @@
 // Steps and questions that the page's tests share.
 import test_tabs { BrowserTab, css, open_blank_tab, wait }
+import ../play/contest { Format }
 import ../rules/atlas { Course }
 import ../rules/gorge { Gorge }
 import ../scene/camera { Camera, Pixel }
@@ -15,18 +16,29 @@ pub fn open_page() -> BrowserTab {
   tab
 }
 
-pub fn start_race(rival: Str = "The Local", course: Course = :larch) -> BrowserTab {
+pub fn start_race(
+  rival: Str = "The Local",
+  course: Course = :larch,
+  format: Format = :one_race,
+) -> BrowserTab {
   tab = open_page()
   if course != :larch { tab.click(course.title) }
+  if format != :one_race { tab.click(format.title) }
   tab.click(rival)
   tab.click("Start the race")
   tab
 }
 
-pub fn friends_after(keys: Str, course: Course = :larch) -> BrowserTab {
-  tab = start_race(rival: "A friend", course: course)
-  for key in keys.chars { tab.press("{key}") }
+pub fn friends_after(keys: Str, course: Course = :larch, format: Format = :one_race) -> BrowserTab {
+  tab = start_race(rival: "A friend", course: course, format: format)
+  press_keys(tab, keys)
   tab
+}
+
+pub fn match_after(keys: Str) -> BrowserTab { friends_after(keys, format: :two_legs) }
+
+pub fn press_keys(tab: BrowserTab, keys: Str) {
+  for key in keys.chars { tab.press("{key}") }
 }
 
 // On Larch Gully, these keys leave Red stranded.
@@ -34,6 +46,8 @@ pub const to_a_stranding = "daaadddaaa"
 
 pub fn heights(tab: BrowserTab) -> List<Text> { tab.texts(css(".standing .height")) }
 pub fn prospects(tab: BrowserTab) -> List<Text> { tab.texts(css(".standing .prospects")) }
+pub fn shown_points(tab: BrowserTab) -> List<Text> { tab.texts(css(".standing .points")) }
+pub fn shown_leg(tab: BrowserTab) -> Text { tab.texts(css(".leg")).join("") }
 pub fn shown_headline(tab: BrowserTab) -> Text { tab.texts(css(".report h2")).join("") }
 pub fn shown_message(tab: BrowserTab) -> Text { tab.texts(css(".report p")).join("") }
 

@@ -2,6 +2,7 @@
 import ../opponent/distances { Distances, can_arrive, counts_the_fewest_moves, unreachable }
 import ../rules/game { Game, Refusal, Side, has_arrived, is_legal, is_stranded }
 import ../rules/track { Move, Piece }
+import ./contest { Contest }
 import ./race { Race }
 import ./signals { Signal, signal }
 
@@ -27,6 +28,10 @@ pub fn headline(race: Race) -> Text {
   }
 
   if is_you { "Your move" } else { "{name}’s move" }
+}
+
+pub fn leg_title(contest: Contest) -> Text {
+  "Leg {contest.earlier.size + 1} of {contest.format.legs}"
 }
 
 // What to say while no move is being pointed at.
