@@ -27,8 +27,15 @@
 /* There's always room for two lines, so that the buttons don't jump under the pointer. */
 .report p { grid-column: 1 / -1; margin: 0; min-height: 2lh; font-size: 0.92rem; line-height: 1.35; }
 
+.verdict { grid-column: 1 / -1; color: var(--primary); font: 700 1.25rem var(--font-heading); }
+
 .finish { display: grid; gap: 8px; }
 .finish button { height: 52px; font-weight: 600; }
+
+/* A scoreboard needs all the room that it can get. */
+:global(.panel:has(.scoreboard)) .report p { min-height: 0; }
+:global(.scoreboard) + .finish { grid-auto-flow: column; }
+:global(.scoreboard) + .finish button { height: 44px; padding-inline: 6px; }
 
 .tools { display: grid; grid-template-columns: 1fr 1fr; gap: 8px; }
 .tools button, .finish button:not(.primary) { background: #fffdf6; box-shadow: inset 0 0 0 1px #0002; }

@@ -1,10 +1,13 @@
 // The panel beside a race: how the two sides stand, and the controls.
 import icons { Icon }
 import ../play/contest { total }
-import ../play/wording { advice, leg_title, headline, levels, player_name, prospects, situation }
+import ../play/wording {
+  advice, leg_title, headline, levels, player_name, prospects, situation, verdict,
+}
 import ../rules/game { Side }
 import ./pad { Pad }
 import ./profile { Profile }
+import ./scoreboard { Scoreboard }
 import ./state
 
 live message = if state.highlighted is some(move) and state.signal_for(move) is some(signal) {
@@ -21,6 +24,9 @@ pub view Cab() {
     <h2>{headline(state.race)}</h2>
     if state.contest.format.is_for_points() { <span class="leg">{leg_title(state.contest)}</span> }
     <p>{@message}</p>
+    if state.contest.format.is_for_points() and state.contest.is_over() {
+      <strong class="verdict">{verdict(total(state.legs, :red), total(state.legs, :blue))}</strong>
+    }
   </div>
   if state.race.is_over() { <Finish/> } else { <Pad/> }
   <div class="tools">
@@ -46,6 +52,7 @@ pub view Cab() {
 }
 
 view Finish() {
+  if state.contest.format.is_for_points() { <Scoreboard/> }
   <div class="finish">
     <button autofocus on.click={state.replay()}>
       <Icon name={icons.play}/>"Watch the race"

@@ -1,6 +1,6 @@
 import test_tabs { BrowserTab, TestColor, css, wait }
 import ./steps {
-  friends_after, heights, open_page, play_round, prospects, shown_headline, start_race,
+  fits_a_phone, friends_after, heights, open_page, play_round, prospects, shown_headline, start_race,
   to_a_stranding,
 }
 
@@ -106,13 +106,6 @@ test "Start the race and Rematch replace a finished race at once" {
   expect shown_headline(tab) == headline and prospects(tab) == ["25 moves to go", "25 moves to go"]
   tab.reload()
   expect tab.is_visible("Start the race") and not tab.is_visible("See the last race")
-}
-
-fn fits_a_phone(tab: BrowserTab, target: Str) -> Bool {
-  box = tab.bounding_box(target)
-  0.0 <= box.x <= 360.0 - box.width
-    and 0.0 <= box.y <= 640.0 - box.height
-    and not tab.overflows_horizontally(target)
 }
 
 test "See the last race fits a phone, and works by keyboard" {

@@ -71,3 +71,10 @@ pub fn play_round(tab: BrowserTab, round: Int) {
   tab.press("{Char(red_route[round])}")
   tab.press(if round % 4 < 2 { "d" } else { "s" })
 }
+
+pub fn fits_a_phone(tab: BrowserTab, target: Str) -> Bool {
+  box = tab.bounding_box(target)
+  0.0 <= box.x <= 360.0 - box.width
+    and 0.0 <= box.y <= 640.0 - box.height
+    and not tab.overflows_horizontally(target)
+}

@@ -34,6 +34,17 @@ pub fn leg_title(contest: Contest) -> Text {
   "Leg {contest.earlier.size + 1} of {contest.format.legs}"
 }
 
+// How a match has ended, given each side's total.
+pub fn verdict(red: Int, blue: Int) -> Text {
+  claim if red > blue { result == "Match to Red, {red} to {blue}" }
+  claim if blue > red { result == "Match to Blue, {blue} to {red}" }
+  claim if red == blue { result == "Match drawn, {red} all" }
+
+  if red == blue { return "Match drawn, {red} all" }
+  winner: Side = if red > blue { :red } else { :blue }
+  "Match to {winner.label}, {max(red, blue)} to {min(red, blue)}"
+}
+
 // What to say while no move is being pointed at.
 pub fn situation(race: Race) -> Text {
   spec has_legal_climb = any move: Move { move.grade == :climb and is_legal(race.game, move) }

@@ -1,0 +1,19 @@
+.scoreboard { flex: none; font-size: 0.8rem; }
+.scoreboard :global(table) { width: 100%; table-layout: fixed; font-size: inherit; }
+
+.scoreboard :global(:is(th, td)) {
+  height: auto;
+  padding: 2px 0;
+  background: #fffdf6;
+  font-size: inherit;
+  line-height: 1.2;
+  text-align: center;
+  white-space: normal;
+}
+
+.scoreboard :global(:is(th, td):first-child) { width: 33%; padding-left: 8px; text-align: start; }
+.scoreboard :global(:is(th, td):is(:nth-child(2), :nth-child(3))) { color: #bd3223; }
+.scoreboard :global(:is(th, td):nth-child(n + 4)) { color: #2260b3; }
+
+.scoreboard .totals td { font-weight: 700; }
+.scoreboard .totals td:last-child { color: #2260b3; }

@@ -1,0 +1,92 @@
+import test_tabs { BrowserTab, css, wait }
+import ./steps {
+  fits_a_phone, friends_after, heights, match_after, press_keys, prospects, shown_headline,
+  shown_leg, shown_points, start_race, to_a_stranding,
+}
+
+with test_tabs
+
+// A leg's row has its gorge, Red's bridges and finish, and then Blue's.
+fn rows(tab: BrowserTab) -> List<Text> {
+  cells = tab.texts(css(".scoreboard td"))
+  List.filled_by(cells.size.ceil_div(5), i => cells[5 * i..min(5 * i + 5, cells.size)].join(" "))
+}
+
+fn shown_verdict(tab: BrowserTab) -> Text { tab.texts(css(".verdict")).join("") }
+
+test "the scoreboard has each side's bridges and finishes, whatever is undone or replayed" {
+  set_time_limit(120s)
+  tab = match_after("adqessqeaaweadeedaeqadqwsswedaweadqessqeadqqsawes")
+  expect shown_headline(tab) == "Red wins" and prospects(tab)[1] == "3 moves short"
+  expect tab.texts(css(".scoreboard th"))
+    == ["Gorge", "Red bridges", "Red finish", "Blue bridges", "Blue finish"]
+  expect rows(tab) == ["Larch Gully 0 3 4 0", "Total 3 4"] and shown_verdict(tab) == ""
+
+  tab.click("Undo")
+  expect shown_points(tab) == ["0 points", "4 points"] and rows(tab).is_empty()
+  tab.press("s")
+  expect shown_points(tab) == ["3 points", "4 points"]
+  tab.click("Watch the race")
+  wait(2s)
+  expect shown_points(tab) == ["3 points", "4 points"]
+  expect rows(tab) == ["Larch Gully 0 3 4 0", "Total 3 4"]
+
+  tab.click("Next leg")
+  expect shown_headline(tab) == "Blue’s move" and rows(tab).is_empty()
+  press_keys(tab, "daeqssewdaeqasqqsdeedaqwadeqssqwdaeqsseqdaewaaeea")
+  expect shown_headline(tab) == "Blue wins" and shown_verdict(tab) == "Match to Blue, 7 to 3"
+  expect rows(tab) == ["Larch Gully 0 3 4 0", "Larch Gully 0 0 0 3", "Total 3 7"]
+}
+
+test "a drawn match is kept with its scoreboard, and its rematch swaps who starts each leg" {
+  tab = match_after(to_a_stranding)
+  tab.click("Next leg")
+  press_keys(tab, "adddaaaddd")
+  expect shown_headline(tab) == "Red wins" and shown_verdict(tab) == "Match drawn, 10 all"
+
+  tab.reload()
+  tab.click("See the last race")
+  expect rows(tab) == ["Larch Gully 0 0 0 10", "Larch Gully 0 10 0 0", "Total 10 10"]
+  expect not tab.is_visible("Next leg")
+
+  tab.click("Rematch, Blue first")
+  expect shown_leg(tab) == "Leg 1 of 2" and shown_headline(tab) == "Blue’s move"
+  expect shown_points(tab) == ["0 points", "0 points"]
+  press_keys(tab, "adddaaaddd")
+  tab.click("Next leg")
+  expect shown_headline(tab) == "Red’s move"
+}
+
+test "one race has no scoreboard" {
+  tab = friends_after(to_a_stranding)
+  expect rows(tab).is_empty() and shown_verdict(tab) == "" and not tab.is_visible("Next leg")
+}
+
+test "the cup plays all six legs by keyboard, and its scoreboard fits a phone" {
+  set_time_limit(120s)
+  tab = start_race(rival: "A friend", course: :raven, format: :cup)
+  tab.resize(360, 640)
+  legs = ["ddsasaasd", "adddaaaddd", "dadasssdaad", "adadsssadda", "sddasasda", "ssadsdsd"]
+  for i, keys in legs {
+    expect shown_leg(tab) == "Leg {i + 1} of 6"
+      and heights(tab)[0] == "Level 0 of {[6, 8, 9][i / 2]}"
+    press_keys(tab, keys)
+    expect tab.is_focused("Watch the race")
+    if i < 5 {
+      for key in ["tab", "enter"] { tab.press(key) }
+    }
+  }
+
+  expect shown_verdict(tab) == "Match to Red, 50 to 10"
+  expect rows(tab) == [
+    "Larch Gully 0 10 0 0",
+    "Larch Gully 0 10 0 0",
+    "Raven Falls 0 10 0 0",
+    "Raven Falls 0 0 0 10",
+    "The Corkscrew 0 10 0 0",
+    "The Corkscrew 0 10 0 0",
+    "Total 50 10",
+  ]
+  parts = [css(".standings"), css(".scoreboard table"), css(".finish"), css(".tools")]
+  expect parts.all(part => fits_a_phone(tab, part))
+}
