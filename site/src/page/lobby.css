@@ -1,6 +1,7 @@
 .pitch { margin: 0; font-size: 0.95rem; line-height: 1.4; }
 
-fieldset { display: grid; gap: 4px; margin: 0; padding: 0; border: 0; }
+/* Each set of choices is one row of cards, so that they all show at once on a phone. */
+fieldset { display: grid; grid-auto-flow: column; grid-auto-columns: minmax(min-content, 1fr); gap: 4px; margin: 0; padding: 0; border: 0; }
 
 legend {
   margin-bottom: 5px;
@@ -12,32 +13,39 @@ legend {
 }
 
 label {
-  display: flex;
-  align-items: center;
-  gap: 10px;
+  position: relative;
+  display: grid;
+  place-content: start center;
+  gap: 2px;
   width: auto;
-  padding: 9px 12px;
+  padding: 12px 3px;
   border-radius: 9px;
   background: #fffdf6;
   box-shadow: inset 0 0 0 1px #0002;
+  font-size: 0.8rem;
+  line-height: 1.2;
+  text-align: center;
   cursor: pointer;
 }
 
-label:has(:checked) { box-shadow: inset 0 0 0 2px var(--primary); }
-label input { margin: 0; }
-label small { margin-left: auto; }
+label:has(:checked) { background: var(--brass); box-shadow: inset 0 0 0 2px var(--ink); }
+label:has(:focus-visible) { outline: 2px solid var(--primary); outline-offset: 1px; }
+label strong { white-space: nowrap; }
+label small { margin: 0; color: inherit; font-size: 0.72rem; line-height: inherit; }
 
-/* A row of cards has no room for round buttons, so each card's button is its whole face. */
-.contests { grid-auto-flow: column; }
-.contests label { position: relative; display: grid; gap: 0; padding: 7px 2px; font-size: 0.82rem; text-align: center; }
-.contests label:has(:checked) { background: var(--primary); color: white; }
-.contests input { all: unset; position: absolute; inset: 0; border-radius: inherit; outline: revert; outline-offset: 2px; }
-.contests small { margin: 0; color: inherit; font-size: 0.72rem; }
+/* A card has no room for a round button, so its whole face is the button. */
+label input { all: unset; position: absolute; inset: 0; scroll-margin-bottom: 60px; }
+label input::before { content: none; }
+
+@media (forced-colors: active) {
+  label:has(:checked) { border: 2px solid; }
+}
 
 button { flex: none; height: 46px; font-weight: 600; }
 button.primary { position: sticky; bottom: 0; }
 
 @media (max-width: 760px) and (orientation: portrait) {
-  .pitch { font-size: 0.85rem; }
-  label { min-height: 0; padding: 6px 12px; }
+  .pitch { font-size: 0.85rem; line-height: 1.25; }
+  legend { margin-bottom: 2px; line-height: 1.2; }
+  label { gap: 0; min-height: 0; padding: 6px 4px; }
 }

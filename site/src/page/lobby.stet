@@ -93,7 +93,7 @@ pub view Lobby() {
       </label>
     }
   </fieldset>
-  <fieldset class="contests">
+  <fieldset>
     <legend>"Contest"</legend>
     for choice in Format.all {
       <label>

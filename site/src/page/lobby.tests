@@ -1,7 +1,7 @@
 import test_tabs { BrowserTab, TestColor, css, wait }
 import ./steps {
-  fits_a_phone, friends_after, heights, open_page, play_round, prospects, shown_headline, start_race,
-  to_a_stranding,
+  fits_a_phone, friends_after, heights, open_page, play_round, prospects, shown_headline,
+  start_race, to_a_stranding,
 }
 
 with test_tabs
@@ -188,4 +188,30 @@ test "a double click doesn't answer the question, even where it lands on a butto
   tab.double_click("Start the race")
   wait(1s)
   expect tab.is_visible(question) and tab.is_focused("Keep it")
+}
+
+const choices = [
+  "Larch Gully", "Raven Falls", "The Corkscrew", "The Local", "The Mail", "The Express", "A friend",
+  "One race", "A match", "The Summit Cup",
+]
+
+test "every choice shows on a phone, clear of Start the race" {
+  tab = if each(false, true) { choosing_another() } else { open_page() }
+  tab.resize(360, 640)
+  start = tab.bounding_box("Start the race")
+  expect fits_a_phone(tab, "Start the race") and not tab.overflows_horizontally(css(".panel"))
+  for choice in choices {
+    box = tab.bounding_box(choice)
+    expect fits_a_phone(tab, choice) and box.y + box.height <= start.y
+  }
+}
+
+test "a contest can be chosen by keyboard" {
+  tab = open_page()
+  tab.press_in("The Local", "tab")
+  expect tab.is_focused("One race")
+  (presses, leg) = each((1, "Leg 1 of 2"), (2, "Leg 1 of 6"))
+  for _ in 0..presses { tab.press("right") }
+  for key in ["tab", "enter"] { tab.press(key) }
+  expect steps.shown_leg(tab) == leg and shown_headline(tab) == "Your move"
 }
