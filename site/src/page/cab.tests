@@ -213,3 +213,21 @@ test "the cards count only bridges over the rival, and no more than 10 for a fin
   tab = match_after(keys)
   expect shown_points(tab) == [red, "0 points"] and steps.prospects(tab)[1].ends_with(blue_card)
 }
+
+fn bonus_keys(tab: BrowserTab) -> Text { tab.texts(css(".pad .bonus + kbd")).join("") }
+
+test "each open move that would be a bridge shows +2, but only in a match" {
+  tab = match_after("easdw")
+  expect bonus_keys(tab) == ""
+  tab.press("d")
+  expect bonus_keys(tab) == "asd" and tab.texts(css(".pad .bonus")) == ["+2", "+2", "+2"]
+  expect tab.attribute("Level left", "aria-description") == "A bridge, for 2 points"
+
+  for button in ["New race", "One race", "Start the race", "Give it up"] { tab.click(button) }
+  steps.press_keys(tab, "easdwd")
+  expect open_keys(tab) == "asd" and bonus_keys(tab) == ""
+}
+
+test "a move over your own tail, or under your rival, shows no +2" {
+  expect bonus_keys(match_after(each("qeadqe", "wadsess"))) == ""
+}

@@ -35,6 +35,17 @@ button.caution::after {
   text-align: center;
 }
 
+.bonus {
+  position: absolute;
+  inset: calc(50% - 11px) 6px auto auto;
+  padding: 0 5px;
+  border-radius: 9px;
+  background: #1c7a43;
+  color: white;
+  font-weight: 700;
+  line-height: 17px;
+}
+
 .arrow { display: grid; }
 .arrow :global(svg) { width: 26px; height: 26px; stroke-width: 2.6; }
 

@@ -1,5 +1,6 @@
 // The six buttons that lay a piece of track.
 import icons { Icon }
+import ../play/points { bridge_points }
 import ../play/race { Setup }
 import ../play/wording { move_name }
 import ../rules/track { Move, all_moves }
@@ -29,12 +30,14 @@ fn is_meant(click: PointerEvent, setup: Setup) -> Bool {
 view MoveButton(move: Move, shortcut: Str) {
   live signal = state.signal_for(move)
   live is_open = @signal?.is_open() else false
+  live is_bridge = state.earns_points(move)
 
   <button
     class="plain {move.grade.name}"
     class.caution={@signal is some(:caution)}
     class.hinted={state.hint == move}
     aria-label={move_name(move)}
+    aria-description={if @is_bridge { some("A bridge, for {bridge_points} points") } else { none }}
     aria-disabled={not @is_open}
     on.click={if is_meant(event, state.race.setup) { state.lay(move) }}
     on.pointerenter={state.consider(move)}
@@ -51,6 +54,7 @@ view MoveButton(move: Move, shortcut: Str) {
       }
     </span>
     <span>{move_name(move)}</span>
+    if @is_bridge { <span class="bonus">"+{bridge_points}"</span> }
     <kbd>{shortcut}</kbd>
   </button>
 }

@@ -26,7 +26,10 @@ fn notes_on(side: Side) -> List<Note> {
 
 fn current_offers() -> List<Offer> {
   engine = state.race.game.mover.engine()
-  state.choices.map(((move, signal)) => offer(engine.then(move), signal, state.highlighted == move))
+  state.choices.map(((move, signal)) => Offer {
+    ..offer(engine.then(move), signal, state.highlighted == move),
+    earns_points: state.earns_points(move),
+  })
 }
 
 fn offer(piece: Piece, signal: Signal, is_considered: Bool) -> Offer {

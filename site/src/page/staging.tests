@@ -1,6 +1,9 @@
 import test_tabs { css, wait }
-import ../rules/helpers { line }
+import ../play/contest { Format }
+import ../rules/atlas { Course }
+import ../rules/helpers { line, move, played }
 import ../scene/camera { Pixel }
+import ../scene/markers { marker_place }
 import ../scene/space { point, step_height }
 import ./steps { color_on, play_round, see_whole_gorge, start_race }
 
@@ -63,4 +66,15 @@ test "track that a tail has left has no dark disc with a number" {
   camera = see_whole_gorge(tab)
   rims = [4.0, 3.0].map(y => camera.project(point(0.0, y, 0.3)).shifted(-6.0, 0.0))
   expect rims.map(rim => tab.color_at(css("canvas"), rim.x, rim.y).r < 90) == [false, true]
+}
+
+test "the markers for a bridge are tagged on the board, in a match" {
+  (format, is_tagged) = each((Format.two_legs, true), (Format.one_race, false))
+  tab = steps.friends_after("easdwd", format: format)
+  camera = see_whole_gorge(tab)
+  wait(2s)
+  engine = played(Course.larch.start(:red), "RlsrSr").mover.engine()
+  spot = marker_place(camera, engine.then(move("s"))).shifted(20.0, -5.5)
+  color = tab.color_at(css("canvas"), spot.x, spot.y)
+  expect (color.r < 70 and color.g > 100 and color.b < 100) == is_tagged
 }

@@ -6,6 +6,7 @@ import ../opponent/driver { Driver }
 import ../opponent/routes { find_route }
 import ../play/contest { Contest, Format, Leg }
 import ../play/playhead { Playhead }
+import ../play/points { is_at_a_bridge }
 import ../play/race { Setup }
 import ../play/saving { SavedRace }
 import ../play/signals { Signal, signal }
@@ -58,6 +59,12 @@ pub live can_undo = @race.undone() is not none
 pub fn route_of(side: Side) -> List<Piece>? { @routes[Int(side)] }
 
 pub fn signal_for(move: Move) -> Signal? { @choices.first_where(choice => choice.0 == move)?.1 }
+
+// Whether the move is open, and would earn points as a bridge.
+pub fn earns_points(move: Move) -> Bool {
+  shown = signal_for(move) else return false
+  shown.is_open() and @contest.format.is_for_points() and is_at_a_bridge(@race.game)
+}
 
 pub fn start(format: Format, setup: Setup) {
   @contest = Contest(format, setup)

@@ -1,4 +1,5 @@
 // The pieces that a player can lay next, and the round markers that choose them on the board.
+import ../play/points { bridge_points }
 import ../rules/gorge { Gorge }
 import ../rules/track { Move, Piece }
 import ./camera { Camera, Pixel }
@@ -9,9 +10,16 @@ import ./sketch { Sketch }
 import ./space { middle_of, point }
 
 const danger = hex(0xc0182b)
+const reward = hex(0x1c7a43)
 const rim = 1.5
 
-pub data Offer { piece: Piece, is_open: Bool, is_risky: Bool = false, is_considered: Bool = false }
+pub data Offer {
+  piece: Piece,
+  is_open: Bool,
+  is_risky: Bool = false,
+  is_considered: Bool = false,
+  earns_points: Bool = false,
+}
 
 pub fn draw_offers(edit sketch: Sketch, gorge: Gorge, offers: [Offer]) {
   first = offers.first() else return
@@ -26,6 +34,11 @@ pub fn draw_offers(edit sketch: Sketch, gorge: Gorge, offers: [Offer]) {
     if offer.is_open {
       sketch.line(path_of(offer.piece), 0.04, paint(offer).faded(0.9))
     }
+  }
+
+  // A tag goes under the markers, so that it never hides one.
+  for offer in offers {
+    if offer.earns_points { draw_bonus(edit sketch, offer) }
   }
 
   for offer in offers {
@@ -87,6 +100,15 @@ fn draw_marker(edit sketch: Sketch, offer: Offer) {
     (from, to) = (camera.project(end), camera.project(end.plus(direction(offer.piece.leaves()))))
     sketch.add(:polygon(arrowhead(middle, size, (to.y - from.y).atan2(to.x - from.x)), ink))
   }
+}
+
+fn draw_bonus(edit sketch: Sketch, offer: Offer) {
+  beside = face_radius(sketch.camera, offer) + 11.0
+  sketch.tag(
+    marker_place(sketch.camera, offer.piece).shifted(beside, 0.0),
+    "+{bridge_points}",
+    reward,
+  )
 }
 
 fn arrowhead(middle: Pixel, size: F64, angle: F64) -> List<Pixel> {

@@ -45,3 +45,14 @@ test "a click picks the marker that's painted on top there, in any view" (
     }
   }
 }
+
+test "only a marker that earns points is tagged +2" {
+  camera = Camera(point(0.0, 0.0, 0.0), Pixel { x: 0.0, y: 0.0 }, 0.0, 0.66, 56.0)
+  pieces =
+    all_moves.map(move => Piece { square: Square { x: 3, y: 1 }, enters: :north, base: 2, move })
+  offers =
+    pieces.map(piece => Offer { piece, is_open: true, earns_points: piece.move.grade == :level })
+  var sketch = Sketch(camera)
+  draw_offers(edit sketch, Gorge(Course.larch.map), offers)
+  expect sketch.shapes.count(shape => shape is :label(_, "+2", _, _)) == 3
+}

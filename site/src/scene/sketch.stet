@@ -4,7 +4,7 @@
 // the squares from back to front, and what's in each one from the bottom up.
 import ../rules/track { Square }
 import ./camera { Camera, Pixel }
-import ./color { Color, hex }
+import ./color { Color, cream, hex }
 import ./space { Point, middle_of, point }
 
 const sun = point(-0.25, -0.6, 0.76)
@@ -64,6 +64,15 @@ pub fn Sketch.line(edit self, path: [Point], width: F64, color: Color) {
 
 pub fn Sketch.ball(edit self, middle: Point, radius: F64, color: Color) {
   @add(:disc(@camera.project(middle), radius * @camera.scale, color))
+}
+
+// A character or two on a colored lozenge, which is the same size at any zoom.
+pub fn Sketch.tag(edit self, middle: Pixel, text: Str, color: Color) {
+  reach = 3.0 * F64(text.char_count() - 1) + 0.5
+  ends = [middle.shifted(-reach, 0.0), middle.shifted(reach, 0.0)]
+  @add(:lines([ends], 16.0, cream))
+  @add(:lines([ends], 13.5, color))
+  @add(:label(middle.shifted(0.0, 0.5), text, 11.0, cream))
 }
 
 fn Sketch.projected(self, points: [Point]) -> List<Pixel> {
