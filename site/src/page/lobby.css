@@ -1,7 +1,7 @@
 .pitch { margin: 0; font-size: 0.95rem; line-height: 1.4; }
 
 /* Each set of choices is one row of cards, so that they all show at once on a phone. */
-fieldset { display: grid; grid-auto-flow: column; grid-auto-columns: minmax(min-content, 1fr); gap: 4px; margin: 0; padding: 0; border: 0; }
+fieldset { display: flex; gap: 4px; margin: 0; padding: 0; border: 0; }
 
 legend {
   margin-bottom: 5px;
@@ -14,11 +14,13 @@ legend {
 
 label {
   position: relative;
-  display: grid;
-  place-content: start center;
+  display: flex;
+  flex: 1;
+  flex-direction: column;
   gap: 2px;
   width: auto;
-  padding: 12px 3px;
+  min-width: min-content;
+  padding: 12px 5px;
   border-radius: 9px;
   background: #fffdf6;
   box-shadow: inset 0 0 0 1px #0002;
@@ -47,5 +49,5 @@ button.primary { position: sticky; bottom: 0; }
 @media (max-width: 760px) and (orientation: portrait) {
   .pitch { font-size: 0.85rem; line-height: 1.25; }
   legend { margin-bottom: 2px; line-height: 1.2; }
-  label { gap: 0; min-height: 0; padding: 6px 4px; }
+  label { gap: 0; min-height: 0; padding: 6px 5px; }
 }

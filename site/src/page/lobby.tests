@@ -215,3 +215,13 @@ test "a contest can be chosen by keyboard" {
   for key in ["tab", "enter"] { tab.press(key) }
   expect steps.shown_leg(tab) == leg and shown_headline(tab) == "Your move"
 }
+
+test "no choice's name runs over the edge of its card" {
+  tab = open_page()
+  tab.resize(each(360, 1056), 640)
+  for choice in choices {
+    (card, name) = (tab.bounding_box(choice), tab.bounding_box(css("strong", text: choice)))
+    expect card.x < name.x and name.x + name.width < card.x + card.width
+    expect not tab.overflows_horizontally(css("strong", text: choice))
+  }
+}
