@@ -1,4 +1,6 @@
 import random
+import ../play/contest { Contest, total }
+import ../play/race { Setup }
 import ../rules/atlas { Course }
 import ../rules/game { Outcome }
 import ../rules/helpers { drawn_game, line, move, moves, played, position }
@@ -91,4 +93,37 @@ test "the Mail takes the quickest route round the trains, even where another loo
 test "a driver that's in trouble doesn't give up by taking a dead end" {
   game = played(Course.larch.start(:red), "rlRLsrlRrsLRlrrllLRrl")
   expect choice(each(Driver.local, Driver.mail, Driver.express), game, each(0..5)) == move("R")
+}
+
+// How many points the Express that plays for them wins a match by, against the one that doesn't.
+fn winning_margin(course: Course, seed: Int) -> Int {
+  var contest = Contest(:two_legs, Setup { course, driver: none, first: :red })
+  var rng = random.new(seed)
+  (distances, scorer) = (Distances(contest.race.game.gorge), Side.all[seed % 2])
+  while not contest.is_over() {
+    if contest.race.is_over() { expect contest.start_next_leg() }
+    game = contest.race.game
+    stakes: Stakes = if game.turn == scorer { :points } else { :race }
+    chosen = Driver.express.choose(game, distances, edit rng, stakes: stakes)
+    expect contest.play(chosen else panic("the driver gave up")) and contest.race.moves.size < 300
+  }
+
+  total(contest.legs(), scorer) - total(contest.legs(), scorer.other())
+}
+
+test "over two legs, the Express that plays for points wins at least two matches in three" {
+  set_time_limit(5m)
+  course = each(Course.all)
+  expect List.filled_by(24, seed => winning_margin(course, seed)).count(it => it > 0) >= 16
+}
+
+test "the Local and the Mail drive a match just as they do one race" {
+  (driver, course) = (each(Driver.local, Driver.mail), each(Course.all))
+  distances = Distances(course.start(:red).gorge)
+  for seed in 0..40 {
+    game = drawn_game(course, seed)
+    var for_points = random.new(seed), for_the_race = random.new(seed)
+    expect driver.choose(game, distances, edit for_points, stakes: :points)
+      == driver.choose(game, distances, edit for_the_race)
+  }
 }

@@ -1,4 +1,8 @@
+import json
 import test_tabs { BrowserTab, css, wait }
+import ../play/contest { Format }
+import ../play/saving { SavedRace }
+import ../rules/helpers { keyed }
 import ../scene/space { point }
 import ./steps {
   color_on, friends_after, play_round, shown_headline, heights, shown_message, see_whole_gorge,
@@ -230,4 +234,16 @@ test "each open move that would be a bridge shows +2, but only in a match" {
 
 test "a move over your own tail, or under your rival, shows no +2" {
   expect bonus_keys(match_after(each("qeadqe", "wadsess"))) == ""
+}
+
+// Blue's best climb here is to the right in one race, but straight on in a match.
+test "in a match, the hint and the Express play for points" {
+  (format, key) = each((Format.one_race, "e"), (Format.two_legs, "w"))
+  tab = friends_after("qdaewsaweda", format: format)
+  tab.press("h")
+  expect tab.texts(css(".hinted kbd")) == [key]
+  hand_blue_to(tab, "express")
+  wait(1s)
+  saved = json.decode<SavedRace>(tab.stored(:session, "race") else panic("nothing was saved"))
+  expect saved.moves[11..] == keyed(key)
 }

@@ -3,6 +3,7 @@ import random
 import storage
 import ../opponent/distances { Distances }
 import ../opponent/driver { Driver }
+import ../opponent/lookahead { Stakes }
 import ../opponent/routes { find_route }
 import ../play/contest { Contest, Format, Leg }
 import ../play/playhead { Playhead }
@@ -36,6 +37,7 @@ pub var shows_forecast = false
 
 live course = @race.setup.course
 pub live distances = Distances(Gorge(@course.map))
+live stakes: Stakes = if @contest.format.is_for_points() { :points } else { :race }
 live routes = Side.all.map(side => find_route(@race.game, side, @distances))
 
 // The piece under the engine that a person will move next, or else under the one that ended the
@@ -135,7 +137,7 @@ pub fn undo() {
 pub fn give_hint() {
   if @choices.is_empty() { return }
   var rng = random.new(@race.moves.size)
-  @hint = Driver.express.choose(@race.game, @distances, edit rng)
+  @hint = Driver.express.choose(@race.game, @distances, edit rng, stakes: @stakes)
   @considered = none
 }
 
@@ -149,5 +151,5 @@ task reply {
   await sleep(thinking_time)
   driver = @race.setup.driver else return
   var rng = random.new(Random.below(1_000_000))
-  if driver.choose(@race.game, @distances, edit rng) is some(move) { play(move) }
+  if driver.choose(@race.game, @distances, edit rng, stakes: @stakes) is some(move) { play(move) }
 }

@@ -4,7 +4,7 @@
 // Undo or a reload to get out of step.
 import ../opponent/distances { Distances, can_arrive, counts_the_fewest_moves }
 import ../rules/game { Game, Side, can_play, has_arrived, is_stranded }
-import ../rules/track { Move }
+import ../rules/track { Move, Piece }
 import ./race { Race }
 
 pub const bridge_points = 2
@@ -20,9 +20,12 @@ pub fn is_at_a_bridge(game: Game) -> Bool {
     if can_play(game, move) { result == is_bridge(game, move) }
   }
 
-  engine = game.mover.engine()
-  square = engine.ahead()
-  game.waiter.pieces.any(car => car.square == square and car.top() < engine.top())
+  is_about_to_go_over(game.mover.engine(), game.waiter.pieces)
+}
+
+pub fn is_about_to_go_over(engine: Piece, cars: [Piece]) -> Bool {
+  (square, height) = (engine.ahead(), engine.top())
+  cars.any(car => car.square == square and car.top() < height)
 }
 
 // A bridge is a piece that's laid a full level or more over one of the rival's cars.

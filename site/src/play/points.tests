@@ -1,7 +1,6 @@
 import random
 import ../rules/atlas { Course }
 import ../rules/helpers { keyed }
-import ../rules/track { Piece }
 import ./race { Setup }
 import ./signals { open_moves }
 
