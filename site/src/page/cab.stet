@@ -45,7 +45,7 @@ pub view Cab() {
   </div>
   if state.shows_forecast and not state.race.is_over() {
     <p class="key">
-      "The dots are a quick route for each train. A car’s number is how many moves it will take to free that track."
+      "The dots are quick routes, tagged with their levels. A car’s number is how many moves until its track is free."
     </p>
   }
   <Profile/>

@@ -1,4 +1,5 @@
 // A gradient profile, such as railways print: each engine's height against the track it has laid.
+import ../play/wording { levels }
 import ../rules/game { Side }
 import ./state
 
@@ -20,12 +21,15 @@ pub view Profile() {
   <figure>
     <figcaption>"Gradient profile"</figcaption>
     <svg
-      viewBox="-3 -3 {width + 6} {height + 6}"
+      viewBox="-22 -6 {width + 25} {height + 12}"
       role="img"
       aria-label="Each engine’s height after each move"
     >
       for steps in 0..=@summit by 2 {
-        <line x2={width} y1={y_of(steps)} y2={y_of(steps)}/>
+        // The numbers are staggered, since nine levels are too close for one column.
+        x = if steps % 4 == 0 { -16 } else { -7 }
+        <line x1={x + 4} x2={width} y1={y_of(steps)} y2={y_of(steps)}/>
+        <text x={x} y={y_of(steps)}>{levels(steps)}</text>
       }
       for side in Side.all {
         <polyline class="profile-{side.name}" points={points(side)}/>

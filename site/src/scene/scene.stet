@@ -29,7 +29,7 @@ pub fn Scene.sketch(self, camera: Camera) -> Sketch {
   draw_station(edit sketch, @gorge, @winner.map(livery) else brass, @seconds)
   for run in @runs { draw_run(edit sketch, @gorge, run, @seconds) }
   draw_levels(edit sketch, @gorge)
-  for note in @notes { draw_note(edit sketch, note) }
+  for note in @notes { draw_note(edit sketch, @gorge, note) }
   draw_offers(edit sketch, @gorge, @offers)
   sketch
 }

@@ -33,9 +33,9 @@ pub fn Sketch.move_to(edit self, square: Square, height: F64) {
   @layers.push(Layer { nearness, height, start: @shapes.size })
 }
 
-// What's drawn next is in front of the whole model.
-pub fn Sketch.move_to_front(edit self) {
-  @layers.push(Layer { nearness: F64.infinity(), height: 0.0, start: @shapes.size })
+// What's drawn next is in front of the whole model, and of whatever is there with a lower `height`.
+pub fn Sketch.move_to_front(edit self, height: F64 = 0.0) {
+  @layers.push(Layer { nearness: F64.infinity(), height, start: @shapes.size })
 }
 
 pub fn Sketch.add(edit self, take shape: Shape) { @shapes.push(shape) }
