@@ -46,7 +46,27 @@ view Rules() {
     <p class="muted">
       "Click a gold marker to climb, or a white one to stay level. Left and right are the driver’s. Drag the board to turn it, and scroll or pinch to zoom."
     </p>
+    <Matches/>
   </div>
+}
+
+view Matches() {
+  <h3>"Matches"</h3>
+  <p>
+    <strong>"The most points after the last leg wins. "</strong>
+    "A match is two legs on one gorge, and the Summit Cup is two on each. The sides take turns to start, and every leg is played."
+  </p>
+  <p>
+    <strong>"A bridge earns 2 points. "</strong>
+    "That’s a piece laid with a car of your rival’s beneath it, and “+2” marks the moves that would be one. Going under your rival, over only yourself or over empty track earns nothing."
+  </p>
+  <p>
+    <strong>"A leg’s winner earns the loser’s moves short, up to 10. "</strong>
+    "It earns 10 if the loser is stranded or has no route in sight. The loser keeps its bridges."
+  </p>
+  <p class="muted">
+    "Undo takes back a move’s points too, but never goes back into an earlier leg."
+  </p>
 }
 
 // A side view of the least climbing that clears a train.

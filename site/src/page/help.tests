@@ -11,3 +11,9 @@ test "keys lay no track while the rules are open" with test_tabs {
   tab.press("e")
   expect shown_headline(tab) == "Blue’s move"
 }
+
+test "the rules explain matches" with test_tabs {
+  tab = start_race()
+  tab.click("Rules")
+  expect tab.is_visible("Matches") and tab.is_visible("A bridge earns 2 points.")
+}
