@@ -60,10 +60,32 @@ pub fn Contest.new(format: Format, setup: Setup) -> Contest {
 
 // Returns none unless the legs could have been played with these moves, one after another.
 pub fn Contest.replayed(format: Format, setup: Setup, legs: [List<Move>]) -> Contest? {
+  require not legs.is_empty()
+  claim if result is some(made) {
+    made.format == format
+      and made.setup == setup
+      and made.earlier.size == legs.size - 1
+      and (every i in 0..made.earlier.size { made.earlier[i].race.moves == legs[i] })
+      and made.race.moves == legs[legs.size - 1]
+  }
+
   var contest = Contest(format, setup)
   for number, moves in legs {
+    invariant contest.format == format and contest.setup == setup
+    invariant contest.earlier.size == max(number - 1, 0)
+    invariant every i in 0..contest.earlier.size { contest.earlier[i].race.moves == legs[i] }
+    invariant if number == 0 {
+      contest.race.moves.is_empty()
+    } else {
+      contest.race.moves == legs[number - 1]
+    }
+
     if number > 0 and not contest.start_next_leg() { return none }
-    for move in moves {
+    for at, move in moves {
+      invariant contest.format == format and contest.setup == setup
+      invariant contest.earlier.size == number and contest.race.moves == moves[..at]
+      invariant every i in 0..number { contest.earlier[i].race.moves == legs[i] }
+
       // One race has only ever been checked for legal moves.
       if format.is_for_points() and not signal(contest.race.game, move).is_open() { return none }
       if not contest.play(move) { return none }
@@ -87,6 +109,8 @@ pub fn Contest.play(edit self, move: Move) -> Bool {
 
 // Returns false, and changes nothing, if no person has moved in this leg.
 pub fn Contest.undo(edit self) -> Bool {
+  claim result == (old @race.undone() is not none)
+
   // It never goes back into an earlier leg.
   claim identical(self, Contest { ..old self, race: @race })
   claim if result { identical(some(@race), old @race.undone()) } else { identical(self, old self) }
