@@ -44,11 +44,10 @@
 .key { margin: 0; font-size: 0.82rem; line-height: 1.35; }
 
 @media (max-width: 760px) and (orientation: portrait) {
-  .standing { gap: 1px; padding: 5px 10px; font-size: 0.78rem; line-height: 1.25; }
+  .standing { grid-template-columns: 1fr auto; gap: 1px; padding: 5px 10px; font-size: 0.78rem; line-height: 1.25; }
   .standing strong { font-size: 0.88rem; }
-  .standing > * { grid-column: 1 / -1; }
-  .standing strong, .standing .points { grid-area: 1 / 1; }
-  .points { place-self: center end; }
+  .standing strong, .prospects { grid-column: span 2; }
+  .points { grid-area: 2 / 2; }
   .gauge { display: none; }
   .tools { display: flex; gap: 6px; }
   .tools button { flex: auto; gap: 4px; padding-inline: 4px; font-size: 0.8rem; }
