@@ -71,9 +71,7 @@ pub fn Contest.replayed(format: Format, setup: Setup, legs: [List<Move>]) -> Con
 
   var contest = Contest(format, setup)
   for number, moves in legs {
-    invariant contest.format == format and contest.setup == setup
     invariant contest.earlier.size == max(number - 1, 0)
-    invariant every i in 0..contest.earlier.size { contest.earlier[i].race.moves == legs[i] }
     invariant if number == 0 {
       contest.race.moves.is_empty()
     } else {
@@ -82,9 +80,7 @@ pub fn Contest.replayed(format: Format, setup: Setup, legs: [List<Move>]) -> Con
 
     if number > 0 and not contest.start_next_leg() { return none }
     for at, move in moves {
-      invariant contest.format == format and contest.setup == setup
       invariant contest.earlier.size == number and contest.race.moves == moves[..at]
-      invariant every i in 0..number { contest.earlier[i].race.moves == legs[i] }
 
       // One race has only ever been checked for legal moves.
       if format.is_for_points() and not signal(contest.race.game, move).is_open() { return none }
