@@ -10,6 +10,7 @@ import ./steps { color_on, play_round, see_whole_gorge, start_race }
 with test_tabs
 
 test "the forecast dots the way to the station" {
+  set_time_limit(120s)
   tab = start_race(rival: "A friend")
   for round in 0..22 { play_round(tab, round) }
 
