@@ -15,12 +15,20 @@ pub table Format | title: Str       | legs: Int {
 pub fn Format.is_for_points(self) -> Bool { self != :one_race }
 
 // Legs are numbered from 0.
-fn Format.setup_of_leg(self, chosen: Setup, number: Int) -> Setup {
+fn Format.setup_of_leg(self, chosen: Setup, number: Int, first: Side) -> Setup {
   Setup {
     course: if self == :cup { Course.all[number / 2] } else { chosen.course },
     driver: chosen.driver,
-    first: if number % 2 == 0 { chosen.first } else { chosen.first.other() },
+    first,
   }
+}
+
+// Whether `leg` can come after the `earlier` ones. Either side may start on a new gorge, and then
+// the other starts the second leg there.
+spec fn can_follow(format: Format, chosen: Setup, earlier: [Leg], leg: Setup) -> Bool {
+  leg == format.setup_of_leg(chosen, earlier.size, leg.first)
+    and (if earlier.is_empty() { leg.first == chosen.first })
+    and (if earlier.size % 2 == 1 { leg.first != earlier[earlier.size - 1].race.setup.first })
 }
 
 // A race, with what each side has earned in it.
@@ -37,8 +45,8 @@ pub fn Leg.score(self, side: Side) -> Score {
   if side == :red { @red } else { @blue }
 }
 
-// `setup` is what was chosen at the start. `race` is the leg that's on the board, which stays there
-// after its finish until the next is started.
+// `setup` is what was chosen at the start, and its `first` is the side that really started. `race`
+// is the leg that's on the board, which stays there after its finish until the next is started.
 pub type Contest {
   pub readonly format: Format,
   pub readonly setup: Setup,
@@ -48,14 +56,16 @@ pub type Contest {
   claim @earlier.size < @format.legs
   // No leg is skipped or left unfinished.
   claim every leg in @earlier { leg.race.is_over() }
-  claim every i in 0..@earlier.size { @earlier[i].race.setup == @format.setup_of_leg(@setup, i) }
-  claim @race.setup == @format.setup_of_leg(@setup, @earlier.size)
+  claim every i in 0..@earlier.size {
+    can_follow(@format, @setup, @earlier[..i], @earlier[i].race.setup)
+  }
+  claim can_follow(@format, @setup, @earlier, @race.setup)
 
 pub fn Contest.new(format: Format, setup: Setup) -> Contest {
   claim result.format == format and result.setup == setup
   claim result.earlier.is_empty() and result.race.moves.is_empty()
 
-  Contest { format, setup, earlier: [], race: Race(format.setup_of_leg(setup, 0)) }
+  Contest { format, setup, earlier: [], race: Race(format.setup_of_leg(setup, 0, setup.first)) }
 }
 
 // Returns none unless the legs could have been played with these moves, one after another.
@@ -103,6 +113,35 @@ pub fn Contest.play(edit self, move: Move) -> Bool {
   @race.play(move)
 }
 
+// A gorge's second leg can't be handed over, or one side would start both of the legs there.
+pub fn Contest.can_hand_over(self) -> Bool {
+  @race.moves.is_empty() and @race.awaits_person() and @earlier.size % 2 == 0
+}
+
+// Gives the first move of the race or leg to the other side. Returns false if it can't be given.
+pub fn Contest.hand_over(edit self) -> Bool {
+  spec before = old self
+  claim result == before.can_hand_over()
+  claim if result {
+    @race.setup == Setup { ..before.race.setup, first: before.race.game.turn.other() }
+  }
+
+  claim if result { @race.game.turn != before.race.game.turn } else { identical(self, before) }
+
+  // Nobody skips a turn once a piece has been laid.
+  claim if not before.race.moves.is_empty() { identical(self, before) }
+
+  // It lays no piece, and leaves the earlier legs alone.
+  claim @race.moves == before.race.moves
+  claim @format == before.format and identical(@earlier, before.earlier)
+
+  if not @can_hand_over() { return false }
+  first = @race.setup.first.other()
+  @race = Race(Setup { ..@race.setup, first })
+  if @earlier.is_empty() { @setup.first = first }
+  true
+}
+
 // Returns false, and changes nothing, if no person has moved in this leg.
 pub fn Contest.undo(edit self) -> Bool {
   claim result == (old @race.undone() is not none)
@@ -130,9 +169,12 @@ pub fn Contest.start_next_leg(edit self) -> Bool {
       and @race.moves.is_empty()
   }
 
+  // The side that didn't start that leg has the move.
+  claim if result { @race.game.turn != before.race.setup.first }
+
   if not @race.is_over() or @is_over() { return false }
   @earlier.push(Leg(@race))
-  @race = Race(@format.setup_of_leg(@setup, @earlier.size))
+  @race = Race(@format.setup_of_leg(@setup, @earlier.size, @race.setup.first.other()))
   true
 }
 

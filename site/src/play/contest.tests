@@ -51,3 +51,55 @@ test "a match can't have too many legs, or an earlier one that's unfinished" {
 test "a match can't have a move that was closed as a dead end, though one race still may" {
   expect after(:two_legs, ["wds"]) is none and after(:one_race, ["wds"]) is not none
 }
+
+fn play_leg(edit contest: Contest, keys: Str) {
+  for move in keyed(keys) {
+    if not contest.play(move) { panic("a move was refused") }
+  }
+}
+
+test "handing over changes who starts and nothing else, and can be handed back" {
+  format = each(Format.all)
+  setup = Setup { course: each(Course.all), driver: none, first: each(Side.all) }
+  var contest = Contest(format, setup)
+  expect contest.hand_over() and not contest.has_begun() and totals(contest) == [0, 0]
+  expect contest == Contest(format, Setup { ..setup, first: setup.first.other() })
+  expect contest.hand_over() and contest == Contest(format, setup)
+}
+
+test "only a person can hand over, and only while no piece is laid" {
+  var against_the_page = Contest(:one_race, Setup { ..friends, driver: :mail })
+  expect against_the_page.hand_over() and not against_the_page.hand_over()
+
+  var contest = Contest(:one_race, friends)
+  expect contest.hand_over()
+  play_leg(edit contest, "s")
+  expect not contest.hand_over()
+  expect contest.undo() and not contest.undo() and contest.race.game.turn == :blue
+  expect contest.hand_over()
+}
+
+// Each gorge has keys for a leg that Red starts, and for one that Blue does.
+const cup_keys = [
+  ["ddsasaasd", "adddaaaddd"],
+  ["dadasssdaad", "adadsssadda"],
+  ["sddasasda", "ssadsdsd"],
+]
+
+test "each side starts once on each gorge, whichever legs it tries to hand over" {
+  var cup = Contest(:cup, friends), starter = Side.red
+  tries = each(0..64)
+  for number in 0..6 {
+    before = totals(cup)
+    if (tries >> number) % 2 == 1 and cup.hand_over() { starter = starter.other() }
+    expect cup.race.game.turn == starter and totals(cup) == before
+    expect cup.can_hand_over() == (number is 0 | 2 | 4)
+    play_leg(edit cup, cup_keys[number / 2][Int(starter)])
+    expect cup.start_next_leg() == (number < 5)
+    starter = starter.other()
+  }
+
+  starters = cup.legs().map(leg => leg.race.setup.first)
+  expect cup.is_over() and cup.setup.first == starters[0]
+  expect starters.chunks(2).all(pair => pair[0] != pair[1])
+}
