@@ -239,3 +239,24 @@ test "a saved match that couldn't have been played is dropped" {
   tab.reload()
   expect tab.is_visible("Start the race") and not tab.is_visible("Back to your race")
 }
+
+// Writes moves as they're saved, without the page's own encoder.
+fn level_moves(keys: Str) -> Text {
+  moves = helpers.keyed(keys).map(move => `{"turn":"` + move.turn.name + `","grade":"level"}`)
+  "[{moves.join(",")}]"
+}
+
+test "a cup that was saved before there was After you opens where it was" {
+  saved = `{"course":"larch","first":"red","moves":`
+    + level_moves("d")
+    + `,"format":"cup","earlier_legs":[`
+    + level_moves("ddsasaasd")
+    + ","
+    + level_moves("adddaaaddd")
+    + `]}`
+  tab = open_page()
+  tab.store(:local, "race", saved)
+  tab.reload()
+  expect shown_leg(tab) == "Leg 3 of 6" and shown_headline(tab) == "Blue’s move"
+  expect shown_points(tab) == ["20 points", "0 points"]
+}

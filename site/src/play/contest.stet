@@ -69,7 +69,13 @@ pub fn Contest.new(format: Format, setup: Setup) -> Contest {
 }
 
 // Returns none unless the legs could have been played with these moves, one after another.
-pub fn Contest.replayed(format: Format, setup: Setup, legs: [List<Move>]) -> Contest? {
+// `later_starters` has who started each leg after the first. If it's empty, the sides alternated.
+pub fn Contest.replayed(
+  format: Format,
+  setup: Setup,
+  legs: [List<Move>],
+  later_starters: [Side] = [],
+) -> Contest? {
   require not legs.is_empty()
   claim if result is some(made) {
     made.format == format
@@ -78,6 +84,8 @@ pub fn Contest.replayed(format: Format, setup: Setup, legs: [List<Move>]) -> Con
       and (every i in 0..made.earlier.size { made.earlier[i].race.moves == legs[i] })
       and made.race.moves == legs[legs.size - 1]
   }
+
+  if not later_starters.is_empty() and later_starters.size != legs.size - 1 { return none }
 
   var contest = Contest(format, setup)
   for number, moves in legs {
@@ -88,7 +96,12 @@ pub fn Contest.replayed(format: Format, setup: Setup, legs: [List<Move>]) -> Con
       contest.race.moves == legs[number - 1]
     }
 
-    if number > 0 and not contest.start_next_leg() { return none }
+    if number > 0 {
+      if not contest.start_next_leg() { return none }
+      was_handed_over = later_starters.get(number - 1) == contest.race.setup.first.other()
+      if was_handed_over and not contest.hand_over() { return none }
+    }
+
     for at, move in moves {
       invariant contest.earlier.size == number and contest.race.moves == moves[..at]
 
@@ -187,6 +200,11 @@ pub fn Contest.legs(self) -> List<Leg> {
   var legs = @earlier
   legs.push(Leg(@race))
   legs
+}
+
+// Who started each leg so far, or has the first move in it.
+pub fn Contest.starters(self) -> List<Side> {
+  @earlier.map(leg => leg.race.setup.first) + [@race.setup.first]
 }
 
 pub fn total(legs: [Leg], side: Side) -> Int {

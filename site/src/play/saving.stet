@@ -17,6 +17,9 @@ pub data SavedRace {
   moves: List<Move> = [],
   format: Format = :one_race,
   earlier_legs: List<List<Move>> = [],
+
+  // Who started each leg after the first. Older saves have none, and there the sides alternated.
+  later_starters: List<Side> = [],
 }
 
 SavedRace is Json
@@ -29,11 +32,13 @@ pub fn SavedRace.new(contest: Contest) -> SavedRace {
     moves: contest.race.moves,
     format: contest.format,
     earlier_legs: contest.earlier.map(leg => leg.race.moves),
+    later_starters: contest.starters()[1..],
   }
 }
 
 // If it couldn't have been played, the contest starts afresh.
 pub fn SavedRace.restored(self) -> Contest {
   setup = Setup { course: @course, driver: @driver, first: @first }
-  Contest.replayed(@format, setup, @earlier_legs + [@moves]) else Contest(@format, setup)
+  Contest.replayed(@format, setup, @earlier_legs + [@moves], later_starters: @later_starters)
+    else Contest(@format, setup)
 }

@@ -4,6 +4,7 @@ import ./signals { open_moves }
 
 test "any race comes back from its saved text just as it was" (setup: Setup, tries: List<Move>) {
   var contest = Contest(:one_race, setup)
+  if each(false, true) { _ = contest.hand_over() }
   for move in tries { _ = contest.play(move) }
   expect json.decode<SavedRace>(json.encode(SavedRace(contest))).restored() == contest
 }
@@ -15,6 +16,8 @@ test "a match comes back just as it was, wherever it has got to" (setup: Setup, 
       _ = contest.undo()
     } else if contest.race.is_over() {
       _ = contest.start_next_leg()
+    } else if rng.below(2) == 0 and contest.can_hand_over() {
+      expect contest.hand_over()
     } else {
       open = open_moves(contest.race.game)
       expect contest.play(open[rng.below(open.size)])
@@ -33,4 +36,36 @@ test "a saved match that couldn't have been played starts afresh" {
     SavedRace { ..saved, moves: keyed("qeq") },
   )
   expect damaged.restored() == Contest(:two_legs, saved.restored().setup)
+}
+
+// Red has won both legs on Larch Gully, and has the move on Raven Falls.
+const two_legs_played = SavedRace {
+  format: :cup,
+  earlier_legs: [keyed("ddsasaasd"), keyed("adddaaaddd")],
+}
+
+test "a saved cup says who started each leg, or else the sides alternated" {
+  expect two_legs_played.restored().starters() == [:red, :blue, :red]
+  handed_over = SavedRace { ..two_legs_played, later_starters: [:blue, :blue] }
+  expect handed_over.restored().starters() == [:red, :blue, :blue]
+  expect SavedRace(handed_over.restored()) == handed_over
+}
+
+test "a saved match starts afresh if its legs couldn't have had those starters" {
+  damaged = each(
+    // Red would start both legs on one gorge.
+    SavedRace { format: :two_legs, earlier_legs: [keyed("ddsasaasd")], later_starters: [:red] },
+    // The page would have handed over.
+    SavedRace {
+      format: :cup,
+      driver: :mail,
+      first: :blue,
+      earlier_legs: [keyed("adddaaaddd"), keyed("ddsasaasd")],
+      later_starters: [:red, :red],
+    },
+    SavedRace { ..two_legs_played, later_starters: [:blue] },
+    SavedRace { ..two_legs_played, later_starters: [:blue, :red, :blue] },
+  )
+  expect not damaged.restored().has_begun()
+  expect SavedRace { ..damaged, later_starters: [] }.restored().is_under_way()
 }
