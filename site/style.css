@@ -44,8 +44,8 @@ dialog.confirm { background: var(--paper); color: var(--ink); }
 @media (max-width: 760px) and (orientation: portrait) {
   .corner { inset: 8px auto auto 8px; flex-direction: column; align-items: start; }
   main { grid-template: minmax(36dvh, 1fr) auto / 100%; }
-  .panel { gap: 8px; padding: 10px 12px; border: 0; border-top: 4px double var(--primary); }
-  h1 { font-size: 1.15rem; }
+  .panel { position: relative; gap: 8px; padding: 10px 12px; border: 0; border-top: 4px double var(--primary); }
+  h1 { width: fit-content; font-size: 1.15rem; }
 
   /* The board gives up some height, so that six legs and the buttons all show at once. */
   main:has(.scoreboard) { grid-template-rows: minmax(24dvh, 1fr) auto; }

@@ -41,6 +41,7 @@
 .tools button, .finish button:not(.primary) { background: #fffdf6; box-shadow: inset 0 0 0 1px #0002; }
 .tools button:hover, .finish button:not(.primary):hover { box-shadow: inset 0 0 0 1px var(--primary); }
 .tools button[aria-pressed="true"] { background: var(--primary); color: white; }
+.after-you { grid-column: 1 / -1; }
 .key { margin: 0; font-size: 0.82rem; line-height: 1.35; }
 
 @media (max-width: 760px) and (orientation: portrait) {
@@ -52,4 +53,7 @@
   .tools { display: flex; gap: 6px; }
   .tools button { flex: auto; gap: 4px; padding-inline: 4px; font-size: 0.8rem; }
   .report h2 { margin: 0; font-size: 1.1rem; }
+
+  /* There's room beside the title, where it can come and go without moving anything. */
+  .tools .after-you { position: absolute; inset: 4px 12px auto auto; padding-inline: 12px; }
 }

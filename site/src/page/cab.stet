@@ -5,7 +5,7 @@ import ../play/wording {
   advice, leg_title, headline, levels, player_name, prospects, situation, verdict,
 }
 import ../rules/game { Side }
-import ./pad { Pad }
+import ./pad { Pad, is_meant }
 import ./profile { Profile }
 import ./scoreboard { Scoreboard }
 import ./state
@@ -42,6 +42,12 @@ pub view Cab() {
     <button on.click={state.go_to_lobby()}>
       <Icon name={icons.flag}/>"New race"
     </button>
+    if state.can_hand_over {
+      // Between friends, a double click would hand the move straight back.
+      <button class="after-you" on.click={if is_meant(event, state.race.setup) { state.hand_over() }}>
+        <Icon name={icons.arrow_right_left}/>"After you"
+      </button>
+    }
   </div>
   if state.shows_forecast and not state.race.is_over() {
     <p class="key">

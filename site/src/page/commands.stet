@@ -8,6 +8,7 @@ import ./state
 
 pub type Order =
   | lay(Move)
+  | hand_over
   | undo
   | hint
   | forecast
@@ -17,6 +18,7 @@ pub type Order =
   | zoom
 
 const others: List<Command<Order>> = [
+  Command { id: Order.hand_over, label: "After you", keys: "y" },
   Command { id: Order.undo, label: "Undo", keys: "u" },
   Command { id: Order.hint, label: "Hint", keys: "h" },
   Command { id: Order.forecast, label: "Forecast", keys: "f" },
@@ -48,6 +50,7 @@ pub fn press(event: KeyEvent) {
     :zoom => lookout.toggle_zoom()
     _ if state.is_in_lobby => return
     :lay(move) => state.lay(move)
+    :hand_over => state.hand_over()
     :undo => state.undo()
     :hint => state.give_hint()
     :forecast => state.toggle_forecast()

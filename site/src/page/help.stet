@@ -43,6 +43,10 @@ view Rules() {
       <strong>"You can’t stop. "</strong>
       "A train with nowhere to go is stranded, and loses. Dead ends are closed while there’s another way, and “!” marks a move that could leave you trapped."
     </p>
+    <p>
+      <strong>"“After you” gives your rival the first move. "</strong>
+      "Click it or press Y on your move, before any piece is laid. A friend may hand it back, but Undo won’t. Whoever lays the first piece has started, and the other side starts the rematch."
+    </p>
     <p class="muted">
       "Click a gold marker to climb, or a white one to stay level. Left and right are the driver’s. Drag the board to turn it, and scroll or pinch to zoom."
     </p>
@@ -54,7 +58,11 @@ view Matches() {
   <h3>"Matches"</h3>
   <p>
     <strong>"The most points after the last leg wins. "</strong>
-    "A match is two legs on one gorge, and the Summit Cup is two on each. The sides take turns to start, and every leg is played."
+    "A match is two legs on one gorge, and the Summit Cup is two on each. Every leg is played."
+  </p>
+  <p>
+    <strong>"Each side starts once on each gorge. "</strong>
+    "The side that didn’t start a leg has the first move in the next. It can say “After you” in a gorge’s first leg, but not in its second."
   </p>
   <p>
     <strong>"A bridge earns 2 points. "</strong>

@@ -1,4 +1,4 @@
-import test_tabs
+import test_tabs { css }
 import ./steps { shown_headline, start_race }
 
 test "keys lay no track while the rules are open" with test_tabs {
@@ -16,4 +16,12 @@ test "the rules explain matches" with test_tabs {
   tab = start_race()
   tab.click("Rules")
   expect tab.is_visible("Matches") and tab.is_visible("A bridge earns 2 points.")
+}
+
+test "the rules explain After you, and list its key" with test_tabs {
+  tab = start_race()
+  tab.click("Rules")
+  expect tab.is_visible("“After you” gives your rival the first move.")
+  expect tab.is_visible("Each side starts once on each gorge.")
+  expect tab.texts(css(".rules dt")).has("After you")
 }

@@ -22,7 +22,7 @@ pub view Pad() {
 
 // Between friends, any later click in a run would make the other side's move. Against the page, a
 // long run is just someone who's waiting for their turn.
-fn is_meant(click: PointerEvent, setup: Setup) -> Bool {
+pub fn is_meant(click: PointerEvent, setup: Setup) -> Bool {
   if setup.driver is none { click.click_count < 2 } else { click.click_count != 2 }
 }
 

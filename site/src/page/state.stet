@@ -57,6 +57,7 @@ pub live highlighted = if @considered is not none { @considered } else { @hint }
 pub live legs: List<Leg> = if @contest.format.is_for_points() { @contest.legs() } else { [] }
 
 pub live can_undo = @race.undone() is not none
+pub live can_hand_over = @contest.can_hand_over()
 
 pub fn route_of(side: Side) -> List<Piece>? { @routes[Int(side)] }
 
@@ -83,6 +84,12 @@ pub fn resume() {
 
 pub fn start_next_leg() {
   if not @contest.start_next_leg() { panic("the next leg is only offered between legs") }
+  save()
+  resume()
+}
+
+pub fn hand_over() {
+  if not @contest.hand_over() { return }
   save()
   resume()
 }

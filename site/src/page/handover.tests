@@ -1,0 +1,161 @@
+// After you, from its button and its key through to the next leg and the rematch.
+import json
+import test_tabs { BrowserTab, css, wait }
+import ../play/saving { SavedRace }
+import ./steps {
+  fits_a_phone, friends_after, match_after, open_page, press_keys, prospects, shown_headline,
+  shown_leg, shown_message, shown_points, start_race, to_a_stranding,
+}
+
+with test_tabs
+
+fn saved(tab: BrowserTab) -> SavedRace {
+  json.decode<SavedRace>(tab.stored(:session, "race") else panic("nothing was saved"))
+}
+
+fn finish_button(tab: BrowserTab) -> Text { tab.texts(css(".finish .primary")).join("") }
+
+test "the first move can be handed to and fro, which doesn't put a race under way" {
+  tab = friends_after("")
+  tab.click("After you")
+  expect shown_headline(tab) == "Blue’s move" and tab.is_disabled("Undo")
+  expect prospects(tab) == ["25 moves to go", "25 moves to go"]
+  tab.press("y")
+  expect shown_headline(tab) == "Red’s move"
+  tab.press("y")
+  tab.click("New race")
+  expect not tab.is_visible("Back to your race")
+  tab.click("Start the race")
+  expect shown_headline(tab) == "Red’s move"
+}
+
+test "After you goes with the first piece, and comes back when that's undone" {
+  tab = friends_after("ys")
+  expect shown_headline(tab) == "Red’s move" and not tab.is_visible("After you")
+  before = (tab.screen(), saved(tab))
+  tab.press("y")
+  expect (tab.screen(), saved(tab)) == before
+  tab.reload()
+  expect shown_headline(tab) == "Red’s move"
+  tab.click("Undo")
+  expect shown_headline(tab) == "Blue’s move" and tab.is_disabled("Undo")
+  expect tab.is_visible("After you")
+}
+
+test "the rematch goes to the side that didn't start, even after a replay or a reload" {
+  tab = friends_after("yadddaaaddd")
+  for step in 0..3 {
+    if step == 1 {
+      tab.click("Watch the race")
+      wait(2s)
+    } else if step == 2 {
+      tab.reload()
+      tab.click("See the last race")
+    }
+
+    expect prospects(tab)[1] == "Stranded" and shown_headline(tab) == "Red wins"
+    expect finish_button(tab) == "Rematch, Red first"
+  }
+
+  tab.click("Rematch, Red first")
+  expect shown_headline(tab) == "Red’s move" and tab.is_visible("After you")
+}
+
+test "the page lays the first piece that it's handed, and Undo leaves that there" {
+  tab = start_race(rival: "The Express")
+  tab.click("After you")
+  tab.press("y")
+  expect shown_headline(tab) == "The Express’s move" and not tab.is_visible("After you")
+  wait(2s)
+  opening = saved(tab)
+  expect opening.first == :blue and opening.moves.size == 1
+  expect shown_headline(tab) == "Your move" and not tab.is_visible("After you")
+  expect tab.is_disabled("Undo")
+
+  tab.press("d")
+  wait(2s)
+  expect saved(tab).moves.size == 3
+  tab.click("Undo")
+  expect saved(tab) == opening and shown_headline(tab) == "Your move"
+}
+
+test "when a match's first leg is handed over, Red starts the second and the rematch" {
+  set_time_limit(120s)
+  tab = match_after("ydaeqssewdaeqasqqsdeedaqwadeqssqwdaeqsseqdaewaaeea")
+  expect shown_headline(tab) == "Blue wins"
+  expect shown_message(tab) == "Blue reached the summit in 25 moves."
+  expect shown_points(tab) == ["0 points", "3 points"]
+  tab.click("Next leg")
+  expect shown_headline(tab) == "Red’s move"
+  press_keys(tab, to_a_stranding)
+  expect tab.is_visible("Match to Blue, 13 to 0") and finish_button(tab) == "Rematch, Red first"
+}
+
+test "a cup's later leg can be handed over, and the legs after it follow from that" {
+  set_time_limit(120s)
+  tab = friends_after("ddsasaasd", format: :cup)
+  tab.click("Next leg")
+  press_keys(tab, "adddaaaddd")
+  tab.click("Next leg")
+  expect shown_leg(tab) == "Leg 3 of 6" and shown_headline(tab) == "Red’s move"
+  tab.press("y")
+  tab.reload()
+  for shown in [tab, open_page()] {
+    expect shown_leg(shown) == "Leg 3 of 6" and shown_headline(shown) == "Blue’s move"
+    expect shown_points(shown) == ["20 points", "0 points"]
+  }
+
+  press_keys(tab, "adadsssadda")
+  expect shown_headline(tab) == "Blue wins"
+  tab.click("Next leg")
+  expect shown_headline(tab) == "Red’s move"
+  press_keys(tab, "dadasssdaad")
+  tab.click("Next leg")
+  expect shown_leg(tab) == "Leg 5 of 6" and shown_headline(tab) == "Blue’s move"
+  expect shown_points(tab) == ["30 points", "10 points"]
+
+  // The rematch goes by the first leg, which Red started.
+  press_keys(tab, "ssadsdsd")
+  tab.click("Next leg")
+  press_keys(tab, "sddasasda")
+  expect finish_button(tab) == "Rematch, Blue first"
+}
+
+test "a gorge's second leg can't be handed over, or one side would start both" {
+  tab = match_after(to_a_stranding)
+  tab.click("Next leg")
+  tab.press("y")
+  expect shown_headline(tab) == "Blue’s move" and not tab.is_visible("After you")
+}
+
+test "Y does nothing in the lobby, in Rules or at a finish" {
+  (keys, button) = each(("", "New race"), ("", "Rules"), (to_a_stranding, "Forecast"))
+  tab = friends_after(keys)
+  tab.click(button)
+  before = (tab.screen(), saved(tab))
+  tab.press("y")
+  expect (tab.screen(), saved(tab)) == before
+}
+
+test "a double click hands over once, and a hint doesn't go with the move" {
+  tab = friends_after("h")
+  expect tab.count(css(".hinted")) == 1
+  tab.double_click("After you")
+  expect shown_headline(tab) == "Blue’s move" and tab.count(css(".hinted")) == 0
+}
+
+test "After you fits a phone clear of the title and the cards, and moves no other button" {
+  tab = start_race(rival: "The Express", format: :cup)
+  tab.resize(360, 640)
+  (button, title) = (tab.bounding_box("After you"), tab.bounding_box(css("h1")))
+  expect fits_a_phone(tab, "After you") and fits_a_phone(tab, css(".tools"))
+  expect title.x + title.width < button.x
+  expect button.y + button.height < tab.bounding_box(css(".standings")).y
+
+  if each(false, true) { tab.resize(1056, 700) }
+  others = ["Climb left", "Undo", "New race"]
+  before = others.map(other => tab.bounding_box(other))
+  tab.click("After you")
+  wait(1s)
+  expect not tab.is_visible("After you") and others.map(other => tab.bounding_box(other)) == before
+}
