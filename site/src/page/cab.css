@@ -34,6 +34,7 @@
 
 /* A scoreboard needs all the room that it can get. */
 :global(.panel:has(.scoreboard)) .report p { min-height: 0; }
+:global(.panel:has(.scoreboard)) .report h2 { font-size: 1.1rem; }
 :global(.scoreboard) + .finish { grid-auto-flow: column; }
 :global(.scoreboard) + .finish button { height: 44px; padding-inline: 6px; }
 

@@ -21,7 +21,7 @@ pub view Cab() {
     for side in Side.all { <Standing side={side}/> }
   </div>
   <div class="report" role="status">
-    <h2>{headline(state.race)}</h2>
+    <h2>{headline(state.race, state.contest.format)}</h2>
     if state.contest.format.is_for_points() { <span class="leg">{leg_title(state.contest)}</span> }
     <p>{@message}</p>
     if state.contest.format.is_for_points() and state.contest.is_over() {

@@ -82,7 +82,7 @@ test "the page lays the first piece that it's handed, and Undo leaves that there
 test "when a match's first leg is handed over, Red starts the second and the rematch" {
   set_time_limit(120s)
   tab = match_after("ydaeqssewdaeqasqqsdeedaqwadeqssqwdaeqsseqdaewaaeea")
-  expect shown_headline(tab) == "Blue wins"
+  expect shown_headline(tab) == "Blue wins the leg"
   expect shown_message(tab) == "Blue reached the summit in 25 moves."
   expect shown_points(tab) == ["0 points", "3 points"]
   tab.click("Next leg")
@@ -106,7 +106,7 @@ test "a cup's later leg can be handed over, and the legs after it follow from th
   }
 
   press_keys(tab, "adadsssadda")
-  expect shown_headline(tab) == "Blue wins"
+  expect shown_headline(tab) == "Blue wins the leg"
   tab.click("Next leg")
   expect shown_headline(tab) == "Red’s move"
   press_keys(tab, "dadasssdaad")

@@ -1,14 +1,16 @@
+import json
 import random
 import test_tabs { BrowserTab, css, wait }
 import ../play/contest { Contest }
 import ../play/race { Setup }
+import ../play/saving { SavedRace }
 import ../play/signals { open_moves }
 import ../play/wording { move_name }
 import ../rules/helpers { keyed }
 import ../rules/track { Move }
 import ./steps {
-  fits_a_phone, friends_after, heights, match_after, press_keys, prospects, shown_headline,
-  shown_leg, shown_points, start_race, to_a_stranding,
+  fits_a_phone, friends_after, heights, match_after, open_page, press_keys, prospects,
+  shown_headline, shown_leg, shown_points, start_race, to_a_stranding,
 }
 
 with test_tabs
@@ -24,7 +26,7 @@ fn shown_verdict(tab: BrowserTab) -> Text { tab.texts(css(".verdict")).join("") 
 test "the scoreboard has each side's bridges and finishes, whatever is undone or replayed" {
   set_time_limit(120s)
   tab = match_after("adqessqeaaweadeedaeqadqwsswedaweadqessqeadqqsawes")
-  expect shown_headline(tab) == "Red wins" and prospects(tab)[1] == "3 moves short"
+  expect shown_headline(tab) == "Red wins the leg" and prospects(tab)[1] == "3 moves short"
   expect tab.texts(css(".scoreboard th"))
     == ["Gorge", "Red bridges", "Red finish", "Blue bridges", "Blue finish"]
   expect rows(tab) == ["Larch Gully 0 3 4 0", "Total 3 4"] and shown_verdict(tab) == ""
@@ -41,7 +43,8 @@ test "the scoreboard has each side's bridges and finishes, whatever is undone or
   tab.click("Next leg")
   expect shown_headline(tab) == "Blue’s move" and rows(tab).is_empty()
   press_keys(tab, "daeqssewdaeqasqqsdeedaqwadeqssqwdaeqsseqdaewaaeea")
-  expect shown_headline(tab) == "Blue wins" and shown_verdict(tab) == "Match to Blue, 7 to 3"
+  expect shown_headline(tab) == "Blue wins the leg"
+    and shown_verdict(tab) == "Match to Blue, 7 to 3"
   expect rows(tab) == ["Larch Gully 0 3 4 0", "Larch Gully 0 0 0 3", "Total 3 7"]
 }
 
@@ -49,7 +52,7 @@ test "a drawn match is kept with its scoreboard, and its rematch swaps who start
   tab = match_after(to_a_stranding)
   tab.click("Next leg")
   press_keys(tab, "adddaaaddd")
-  expect shown_headline(tab) == "Red wins" and shown_verdict(tab) == "Match drawn, 10 all"
+  expect shown_headline(tab) == "Red wins the leg" and shown_verdict(tab) == "Match drawn, 10 all"
 
   tab.reload()
   tab.click("See the last race")
@@ -95,6 +98,29 @@ test "the cup plays all six legs by keyboard, and its scoreboard fits a phone" {
     "Total 50 10",
   ]
   parts = [css(".standings"), css(".scoreboard table"), css(".finish"), css(".tools")]
+  expect parts.all(part => fits_a_phone(tab, part))
+}
+
+test "the longest heading leaves a phone room for six legs" {
+  set_time_limit(120s)
+  legs = ["adddaaaddd", "ddsasaasd", "adadsssadda", "dadasssdaad", "ssadsdsd"]
+  saved = SavedRace {
+    driver: :express,
+    first: :blue,
+    format: :cup,
+    earlier_legs: legs.map(keys => keyed(keys)),
+    moves: keyed("ssdasasa"),
+  }
+
+  tab = open_page()
+  tab.resize(360, 640)
+  tab.store(:local, "race", json.encode(saved))
+  tab.reload()
+  tab.click("See the last race")
+  expect shown_headline(tab) == "The Express wins the leg"
+  parts = [
+    css(".standings"), css(".report"), css(".scoreboard table"), css(".finish"), css(".tools"),
+  ]
   expect parts.all(part => fits_a_phone(tab, part))
 }
 

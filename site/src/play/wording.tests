@@ -1,7 +1,8 @@
 import random
+import ../opponent/driver { Driver }
 import ../opponent/routes { find_route }
 import ../rules/gorge { Gorge }
-import ../rules/helpers { line, move, position }
+import ../rules/helpers { keyed, line, move, position }
 import ../rules/track { all_moves }
 import ./race { Setup }
 import ./signals { open_moves }
@@ -100,4 +101,17 @@ test "the cards say how any race ended" (setup: Setup, seed: u32) {
 
   cards = sides.map(it => prospects(game, it, find_route(game, it, distances)?.size, distances))
   expect cards.join(", ") == expected
+}
+
+test "in a match the heading says that a leg was won, and in one race it doesn't" {
+  (driver, winner, in_one_race, in_a_match): (Driver?, Side, Str, Str) = each(
+    (none, :red, "Red wins", "Red wins the leg"),
+    (none, :blue, "Blue wins", "Blue wins the leg"),
+    (some(:express), :red, "You win!", "You win the leg"),
+    (some(:express), :blue, "The Express wins", "The Express wins the leg"),
+  )
+  keys = if winner == :red { "adddaaaddd" } else { "daaadddaaa" }
+  race = Race.replayed(Setup { course: :larch, driver, first: winner.other() }, keyed(keys))
+    else panic("a move was refused")
+  expect Format.all.map(format => headline(race, format)) == [in_one_race, in_a_match, in_a_match]
 }
