@@ -10,7 +10,7 @@ figcaption {
 }
 
 line { stroke: #0002; stroke-width: 0.7; }
-text { fill: var(--ink); font-size: 11px; text-anchor: middle; dominant-baseline: central; }
+text { fill: var(--ink); font-size: 10px; text-anchor: middle; dominant-baseline: central; }
 polyline { fill: none; stroke-linecap: round; stroke-linejoin: round; }
 
 /* Red's line is wider, so that it still shows where Blue's lies on it. */

@@ -6,6 +6,9 @@ import ./state
 const width = 300
 const height = 72
 
+// This is the room that a number needs, at the size that profile.css gives it.
+const number_height = 12
+
 // The chart has room for this many moves, or more in a race that takes longer.
 live span = max(40, (state.race.moves.size + 1) / 2)
 live summit = state.race.game.gorge.summit()
@@ -17,19 +20,29 @@ fn points(side: Side) -> Text {
 
 fn y_of(steps: Int) -> Int { height - height * steps / @summit }
 
+// How many levels apart the numbers are. They're spaced evenly from 0 to the station's level, as
+// closely as they can be without touching.
+fn number_spacing(top_level: Int) -> Int {
+  for spacing in 1..top_level {
+    if top_level % spacing == 0 and height * spacing >= number_height * top_level { return spacing }
+  }
+
+  top_level
+}
+
 pub view Profile() {
   <figure>
     <figcaption>"Gradient profile"</figcaption>
     <svg
-      viewBox="-22 -6 {width + 25} {height + 12}"
+      viewBox="-14 -6 {width + 17} {height + 12}"
       role="img"
       aria-label="Each engine’s height after each move"
     >
       for steps in 0..=@summit by 2 {
-        // The numbers are staggered, since nine levels are too close for one column.
-        x = if steps % 4 == 0 { -16 } else { -7 }
-        <line x1={x + 4} x2={width} y1={y_of(steps)} y2={y_of(steps)}/>
-        <text x={x} y={y_of(steps)}>{levels(steps)}</text>
+        <line x1="-3" x2={width} y1={y_of(steps)} y2={y_of(steps)}/>
+        if steps / 2 % number_spacing(@summit / 2) == 0 {
+          <text x="-9" y={y_of(steps)}>{levels(steps)}</text>
+        }
       }
       for side in Side.all {
         <polyline class="profile-{side.name}" points={points(side)}/>
