@@ -44,7 +44,10 @@ pub view Cab() {
     </button>
     if state.can_hand_over {
       // Between friends, a double click would hand the move straight back.
-      <button class="after-you" on.click={if is_meant(event, state.race.setup) { state.hand_over() }}>
+      <button
+        class="after-you"
+        on.click={if is_meant(event, state.race.setup) { state.hand_over() }}
+      >
         <Icon name={icons.arrow_right_left}/>"After you"
       </button>
     }

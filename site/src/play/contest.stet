@@ -85,6 +85,12 @@ pub fn Contest.replayed(
       and made.race.moves == legs[legs.size - 1]
   }
 
+  // Each leg has the starter that it's said to have had.
+  claim if result is some(made) and not later_starters.is_empty() {
+    made.starters()[0] == setup.first
+      and every i in 1..legs.size { made.starters()[i] == later_starters[i - 1] }
+  }
+
   if not later_starters.is_empty() and later_starters.size != legs.size - 1 { return none }
 
   var contest = Contest(format, setup)
@@ -96,6 +102,12 @@ pub fn Contest.replayed(
       contest.race.moves == legs[number - 1]
     }
 
+    invariant if not later_starters.is_empty() {
+      (every i in 1..contest.earlier.size {
+        contest.earlier[i].race.setup.first == later_starters[i - 1]
+      }) and (if number > 1 { contest.race.setup.first == later_starters[number - 2] })
+    }
+
     if number > 0 {
       if not contest.start_next_leg() { return none }
       was_handed_over = later_starters.get(number - 1) == contest.race.setup.first.other()
@@ -104,6 +116,9 @@ pub fn Contest.replayed(
 
     for at, move in moves {
       invariant contest.earlier.size == number and contest.race.moves == moves[..at]
+      invariant if number > 0 and not later_starters.is_empty() {
+        contest.race.setup.first == later_starters[number - 1]
+      }
 
       // One race has only ever been checked for legal moves.
       if format.is_for_points() and not signal(contest.race.game, move).is_open() { return none }
@@ -120,7 +135,7 @@ pub fn Contest.is_under_way(self) -> Bool { @has_begun() and not @is_over() }
 
 pub fn Contest.play(edit self, move: Move) -> Bool {
   claim result == can_play(old @race.game, move)
-  claim identical(self, Contest { ..old self, race: @race })
+  claim identical(self, Contest { ..old self, race: @race }) and @race.setup == old @race.setup
   claim @race.moves == if result { old @race.moves + [move] } else { old @race.moves }
 
   @race.play(move)
@@ -134,7 +149,10 @@ pub fn Contest.can_hand_over(self) -> Bool {
 // Gives the first move of the race or leg to the other side. Returns false if it can't be given.
 pub fn Contest.hand_over(edit self) -> Bool {
   spec before = old self
-  claim result == before.can_hand_over()
+  claim result
+    == (before.race.moves.is_empty()
+      and before.race.awaits_person()
+      and before.earlier.size is 0 | 2 | 4)
   claim if result {
     @race.setup == Setup { ..before.race.setup, first: before.race.game.turn.other() }
   }
@@ -147,6 +165,16 @@ pub fn Contest.hand_over(edit self) -> Bool {
   // It lays no piece, and leaves the earlier legs alone.
   claim @race.moves == before.race.moves
   claim @format == before.format and identical(@earlier, before.earlier)
+
+  // It changes nobody's points. That no gorge starts with its race already over is only tested,
+  // since a proof can't read the maps.
+  claim every side: Side {
+    if before.legs() returns legs_before {
+      if @legs() returns legs {
+        @race.is_over() or total(legs, side) == total(legs_before, side)
+      }
+    }
+  }
 
   if not @can_hand_over() { return false }
   first = @race.setup.first.other()
@@ -162,6 +190,9 @@ pub fn Contest.undo(edit self) -> Bool {
   // It never goes back into an earlier leg.
   claim identical(self, Contest { ..old self, race: @race })
   claim if result { identical(some(@race), old @race.undone()) } else { identical(self, old self) }
+
+  // It never takes back a handover.
+  claim @starters() == (old self).starters()
 
   @race = @race.undone() else return false
   true
@@ -196,6 +227,13 @@ pub fn Contest.legs(self) -> List<Leg> {
   claim result.size == @earlier.size + 1
   claim identical(result[..@earlier.size], @earlier[..])
   claim identical(result[@earlier.size].race, @race)
+
+  // A leg adds nothing to a total before its first piece.
+  claim every side: Side {
+    if @race.moves.is_empty() and not @race.is_over() {
+      total(result, side) == total(@earlier, side)
+    }
+  }
 
   var legs = @earlier
   legs.push(Leg(@race))

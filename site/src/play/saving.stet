@@ -42,3 +42,10 @@ pub fn SavedRace.restored(self) -> Contest {
   Contest.replayed(@format, setup, @earlier_legs + [@moves], later_starters: @later_starters)
     else Contest(@format, setup)
 }
+
+// Unless it has to start afresh, a contest comes back with the sides that really started its legs.
+pub proof fn keeps_its_starters(contest: Contest) {
+  claim if SavedRace(contest).restored() returns loaded {
+    loaded.starters() == contest.starters() or not loaded.has_begun()
+  }
+}
