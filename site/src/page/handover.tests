@@ -1,7 +1,9 @@
 // After you, from its button and its key through to the next leg and the rematch.
 import json
+import random
 import test_tabs { BrowserTab, css, wait }
 import ../play/saving { SavedRace }
+import ../rules/game { Side }
 import ./steps {
   fits_a_phone, friends_after, match_after, open_page, press_keys, prospects, shown_headline,
   shown_leg, shown_message, shown_points, start_race, to_a_stranding,
@@ -158,4 +160,40 @@ test "After you fits a phone clear of the title and the cards, and moves no othe
   tab.click("After you")
   wait(1s)
   expect not tab.is_visible("After you") and others.map(other => tab.bounding_box(other)) == before
+}
+
+type Deed = hand_over | move | undo | reload
+
+// The model knows only who started, and how many pieces stand.
+test "the turn follows from who really started, whatever is handed over, undone or reloaded" {
+  set_time_limit(120s)
+  var rng = random.new(each(0..3))
+  tab = friends_after("ddsasaasd", format: :cup)
+  tab.click("Next leg")
+  press_keys(tab, "adddaaaddd")
+  tab.click("Next leg")
+  var starter = Side.red, pieces = 0
+  for _ in 0..16 {
+    match Deed.all[rng.below(Deed.all.size)] {
+      :hand_over => {
+        tab.press("y")
+        if pieces == 0 { starter = starter.other() }
+      }
+      :move if pieces < 2 => {
+        // Each side turns in from its own wall.
+        tab.press(if shown_headline(tab) == "Red’s move" { "d" } else { "a" })
+        pieces += 1
+      }
+      :move | :undo => {
+        tab.press("u")
+        pieces = max(pieces - 1, 0)
+      }
+      :reload => tab.reload()
+    }
+
+    turn = if pieces % 2 == 0 { starter } else { starter.other() }
+    expect shown_headline(tab) == "{turn.label}’s move"
+    expect tab.is_visible("After you") == (pieces == 0) and tab.is_disabled("Undo") == (pieces == 0)
+    expect shown_points(tab) == ["20 points", "0 points"]
+  }
 }
