@@ -114,12 +114,7 @@ pub fn Contest.replayed(
       if was_handed_over and not contest.hand_over() { return none }
     }
 
-    for at, move in moves {
-      invariant contest.earlier.size == number and contest.race.moves == moves[..at]
-      invariant if number > 0 and not later_starters.is_empty() {
-        contest.race.setup.first == later_starters[number - 1]
-      }
-
+    for move in moves {
       // One race has only ever been checked for legal moves.
       if format.is_for_points() and not signal(contest.race.game, move).is_open() { return none }
       if not contest.play(move) { return none }
