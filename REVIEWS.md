@@ -1,0 +1,62 @@
+# Reviews
+
+## 2027-01-08, at 38e7b0e
+
+Both bugs were seen in the built page, in Chromium. "A phone" is Chromium with an emulated touch
+screen. No wrong move, score, starter or route was found.
+
+### Bugs, worst first
+
+**1. Tapping a move while the page thinks can press Rematch, and the finished match is lost.**
+
+- Input: on a phone of 360 by 640, play "A match" against the Express. In leg 2, when it's your move
+  and its card says "1 move to go", tap **Level right** four times, 0.3 seconds apart, without
+  moving the finger.
+- A shorter way there: in one race against a friend on Larch Gully, press `daaaddda`. Add
+  `"driver":"express"` to the tab's saved race (session storage, key `race`), and reload. Then tap
+  **Level left** in the same way. A mouse does it too, at 1280 by 800, on the button's upper third.
+- Right answer: the finish stays until the player chooses to leave it. The page accepts such a run
+  of presses from someone who's waiting for their turn (pad.tests), and README.md keeps a finished
+  race so that it can be seen, watched and undone.
+- What it did: the Express won between the second tap and the third. The fourth, about a third of a
+  second after the finish appeared, pressed **Rematch**, which was now under the finger. The page
+  showed "Leg 1 of 2" with no points. The result, the scoreboard, the replay and Undo were gone, and
+  a reload didn't bring them back.
+
+**2. On a touch screen, the panel covers the Sound button.** This one is small.
+
+- Input: open the page on a phone of 375 by 553, about what a small phone has left inside its
+  browser's bars, and start a race. Or, at 360 by 640, start the Summit Cup against the Express and
+  turn on **Forecast**. Tap the middle of **Sound**.
+- Right answer: the sound is turned on. The button is the only way to do that.
+- What it did: nothing. At 375 by 553 the button is wholly behind the panel, in the lobby and in a
+  race, and in a race it's hidden at 360 by 560 and 320 by 568 too. At 360 by 640 its lower half is.
+
+### For the owner to decide
+
+- **After you** isn't offered in legs 2, 4 and 6, though TICKET.md asks for it in every leg. In "A
+  match" between friends, after `daaadddaaa` and **Next leg**, there's no button and Y does nothing.
+  README.md gives the reason, and asks the question.
+- A closed tab's match is lost with no question, even if no piece is laid elsewhere. Open two tabs,
+  play a cup into leg 2 in one, and close it. A new tab would now take it up. But click **Start the
+  race** in the older tab, or just press Y there before a first piece, and it's gone. README.md
+  gives this limit for a tab that's "played in".
+- On a phone of 360 by 640, **After you** overlaps the top of Blue's card by 9 pixels, and grazes
+  the name "The Express". It's still within reach. No test of a phone's layout has a touch screen,
+  on which the buttons are taller.
+
+### What was tried, and held
+
+- Twelve drawn Summit Cups between friends, about 5,500 steps with handovers, closed moves, Undo and
+  reloads. After each step, the heading, cards, points, open moves and "+2" agreed with a separately
+  written model.
+- A cup against the Express and a match against each other driver, by the hints, with Undo, a reload
+  or **New race** while the page was thinking. Each finish came back in a second tab, and outlasted
+  a rematch there.
+- Double and triple clicks and taps on a move, a winning move, **After you**, **Next leg**,
+  **Rematch**, **New race** and **Start the race**. Held Y, Enter and Space, capitals, and keys with
+  Ctrl, Alt or Meta.
+- Saves that were older, cut short or impossible, and full storage, which the page reports. A leg of
+  2,000 moves, which loaded in under a second. Windows from 300 by 200 to 1280 by 800.
+- The gap in the search for routes, in that model and not in the page. In 26 million positions, no
+  detour was over 16 moves, against the limit of 24, and no search took over 4,214 steps.
