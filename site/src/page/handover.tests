@@ -1,19 +1,13 @@
 // After you, from its button and its key through to the next leg and the rematch.
-import json
 import random
 import test_tabs { BrowserTab, css, wait }
-import ../play/saving { SavedRace }
 import ../rules/game { Side }
 import ./steps {
-  fits_a_phone, friends_after, match_after, open_page, press_keys, prospects, shown_headline,
+  fits_a_phone, friends_after, match_after, open_page, press_keys, prospects, saved, shown_headline,
   shown_leg, shown_message, shown_points, start_race, to_a_stranding,
 }
 
 with test_tabs
-
-fn saved(tab: BrowserTab) -> SavedRace {
-  json.decode<SavedRace>(tab.stored(:session, "race") else panic("nothing was saved"))
-}
 
 fn finish_button(tab: BrowserTab) -> Text { tab.texts(css(".finish .primary")).join("") }
 

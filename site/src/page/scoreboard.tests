@@ -10,7 +10,7 @@ import ../rules/helpers { keyed }
 import ../rules/track { Move }
 import ./steps {
   fits_a_phone, friends_after, heights, match_after, open_page, press_keys, prospects,
-  shown_headline, shown_leg, shown_points, start_race, to_a_stranding,
+  shown_headline, shown_leg, shown_points, shown_verdict, start_race, to_a_stranding,
 }
 
 with test_tabs
@@ -20,8 +20,6 @@ fn rows(tab: BrowserTab) -> List<Text> {
   cells = tab.texts(css(".scoreboard td"))
   List.filled_by(cells.size.ceil_div(5), i => cells[5 * i..min(5 * i + 5, cells.size)].join(" "))
 }
-
-fn shown_verdict(tab: BrowserTab) -> Text { tab.texts(css(".verdict")).join("") }
 
 test "the scoreboard has each side's bridges and finishes, whatever is undone or replayed" {
   set_time_limit(120s)

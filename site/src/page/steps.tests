@@ -1,6 +1,8 @@
 // Steps and questions that the page's tests share.
+import json
 import test_tabs { BrowserTab, css, open_blank_tab, wait }
 import ../play/contest { Format }
+import ../play/saving { SavedRace }
 import ../rules/atlas { Course }
 import ../rules/gorge { Gorge }
 import ../scene/camera { Camera, Pixel }
@@ -14,6 +16,43 @@ pub fn open_page() -> BrowserTab {
   tab.resize(1056, 700)
   tab.visit("/")
   tab
+}
+
+// A phone has a touch screen, on which the buttons are taller.
+pub data Device { width: Int, height: Int, is_phone: Bool = true }
+
+pub const phone = Device { width: 360, height: 640 }
+pub const desktop = Device { width: 1280, height: 800, is_phone: false }
+
+pub fn Device.open(self, saved: SavedRace = SavedRace {}) -> BrowserTab {
+  tab = open_blank_tab()
+  tab.set_frame_rate(3)
+  tab.resize(@width, @height)
+  if @is_phone { tab.add_touch_screen() }
+  tab.store(:local, "race", json.encode(saved))
+  tab.visit("/")
+  tab
+}
+
+// Taps or clicks whatever is at that spot of the window.
+pub fn Device.press(self, tab: BrowserTab, spot: Pixel) {
+  if @is_phone {
+    tab.finger_down(css("html"), spot.x, spot.y)
+    tab.finger_up()
+  } else {
+    tab.point_at(css("html"), spot.x, spot.y)
+    tab.pointer_down()
+    tab.pointer_up()
+  }
+}
+
+pub fn spot_on(tab: BrowserTab, target: Str, across: F64 = 0.5, down: F64 = 0.5) -> Pixel {
+  box = tab.bounding_box(target)
+  Pixel { x: box.x + across * box.width, y: box.y + down * box.height }
+}
+
+pub fn saved(tab: BrowserTab) -> SavedRace {
+  json.decode<SavedRace>(tab.stored(:session, "race") else panic("nothing was saved"))
 }
 
 pub fn start_race(
@@ -49,6 +88,7 @@ pub fn prospects(tab: BrowserTab) -> List<Text> { tab.texts(css(".standing .pros
 pub fn shown_points(tab: BrowserTab) -> List<Text> { tab.texts(css(".standing .points")) }
 pub fn shown_leg(tab: BrowserTab) -> Text { tab.texts(css(".leg")).join("") }
 pub fn shown_headline(tab: BrowserTab) -> Text { tab.texts(css(".report h2")).join("") }
+pub fn shown_verdict(tab: BrowserTab) -> Text { tab.texts(css(".verdict")).join("") }
 pub fn shown_message(tab: BrowserTab) -> Text { tab.texts(css(".report p")).join("") }
 
 // Zooms out, and returns the camera that the page should then have for Larch Gully.
