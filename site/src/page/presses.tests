@@ -1,11 +1,12 @@
 // Runs of clicks and taps, on a page that changes under the finger.
-import test_tabs { BrowserTab, css, wait }
+import random
+import test_tabs { BoundingBox, BrowserTab, css, wait }
 import ../play/saving { SavedRace }
 import ../rules/helpers { keyed }
 import ../scene/camera { Pixel }
 import ./steps {
-  Device, desktop, phone, press_keys, saved, shown_headline, shown_leg, shown_points, shown_verdict,
-  spot_on, to_a_stranding,
+  Device, desktop, move_mouse, phone, press_keys, saved, shown_headline, shown_leg, shown_points,
+  shown_verdict, spot_on, to_a_stranding,
 }
 
 with test_tabs
@@ -81,4 +82,63 @@ test "a run on Undo takes back a piece with each tap" {
   tab = phone.open(SavedRace { moves: keyed("daaa") })
   keep_pressing(phone, tab, spot_on(tab, "Undo"), 4)
   expect saved(tab).moves.is_empty()
+}
+
+// Each is a saved race, the buttons that lead on from it, and the control that a run then begins
+// on.
+const beginnings: List<(SavedRace, List<Text>, Text)> = [
+  (match_nearly_lost, [], "Level straight"),
+  (leg_nearly_lost, [], "Level right"),
+  (leg_nearly_lost, [], "Rules"),
+  (leg_nearly_lost, ["Rules"], "Close"),
+  (leg_nearly_lost, ["New race"], "Start the race"),
+  (leg_nearly_lost, ["New race", "Start the race"], "Keep it"),
+  (SavedRace { format: :two_legs, moves: keyed(to_a_stranding) }, [], "Next leg"),
+  (SavedRace { moves: keyed(to_a_stranding) }, [], "See the last race"),
+  (SavedRace { moves: keyed(to_a_stranding) }, ["See the last race"], "New race"),
+  (SavedRace { moves: keyed(to_a_stranding) }, ["See the last race"], "Undo"),
+  (SavedRace {}, [], "The Mail"),
+  (SavedRace {}, ["Start the race"], "Undo"),
+]
+
+// A browser gives a tap to a button that it only just misses.
+fn is_by(tab: BrowserTab, target: Str, spot: Pixel) -> Bool {
+  near = BoundingBox { x: spot.x - 4.0, y: spot.y - 4.0, width: 8.0, height: 8.0 }
+  tab.is_visible(target) and tab.bounding_box(target).overlaps(near)
+}
+
+fn all_that_shows(tab: BrowserTab) -> (Text, Text?, List<Text>) {
+  (tab.screen(), tab.stored(:session, "race"), tab.texts(css("button:focus")))
+}
+
+test "wherever a run wanders, its presses change nothing unless they're on its own control" {
+  set_time_limit(120s)
+  device = each(phone, desktop)
+  seed = each(0..beginnings.size)
+  (race, buttons, own) = beginnings[seed]
+  var rng = random.new(seed + device.width)
+  tab = device.open(race)
+  for button in buttons { tab.press_in(button, "enter") }
+  wait(1s)
+  dialogs = tab.count(css("dialog"))
+  var spot = spot_on(tab, own, 0.2 + 0.6 * rng.float(), 0.2 + 0.6 * rng.float())
+  device.press(tab, spot)
+
+  // It heads up or down the window, so that it always comes to something else.
+  step = if spot.y > F64(device.height) / 2.0 { -1.0 } else { 1.0 }
+  var strays = 0
+  while strays < 5 {
+    wait(Duration.from_ms(100 + rng.below(900)))
+    spot = spot.shifted(4.0 * rng.float() - 2.0, step * (5.0 + 14.0 * rng.float()))
+    is_own = tab.count(css("dialog")) == dialogs and is_by(tab, own, spot)
+
+    // A mouse describes a move by pointing at it, with no press.
+    if not device.is_phone { move_mouse(tab, spot) }
+    before = all_that_shows(tab)
+    device.press(tab, spot)
+    if not is_own {
+      expect all_that_shows(tab) == before
+      strays += 1
+    }
+  }
 }

@@ -27,6 +27,7 @@ pub const desktop = Device { width: 1280, height: 800, is_phone: false }
 pub fn Device.open(self, saved: SavedRace = SavedRace {}) -> BrowserTab {
   tab = open_blank_tab()
   tab.set_frame_rate(3)
+  tab.set_reduced_motion(true)  // The scenery is then still, and is painted only once.
   tab.resize(@width, @height)
   if @is_phone { tab.add_touch_screen() }
   tab.store(:local, "race", json.encode(saved))
@@ -34,13 +35,26 @@ pub fn Device.open(self, saved: SavedRace = SavedRace {}) -> BrowserTab {
   tab
 }
 
+// A step needs a target, and while a dialog is open that's the only one that it can reach.
+fn target_at(tab: BrowserTab, spot: Pixel) -> (Text, Pixel) {
+  if tab.count(css("dialog")) == 0 { return (css("html"), spot) }
+  box = tab.bounding_box(css("dialog"))
+  (css("dialog"), spot.shifted(-box.x, -box.y))
+}
+
+pub fn move_mouse(tab: BrowserTab, spot: Pixel) {
+  (target, within) = target_at(tab, spot)
+  tab.point_at(target, within.x, within.y)
+}
+
 // Taps or clicks whatever is at that spot of the window.
 pub fn Device.press(self, tab: BrowserTab, spot: Pixel) {
   if @is_phone {
-    tab.finger_down(css("html"), spot.x, spot.y)
+    (target, within) = target_at(tab, spot)
+    tab.finger_down(target, within.x, within.y)
     tab.finger_up()
   } else {
-    tab.point_at(css("html"), spot.x, spot.y)
+    move_mouse(tab, spot)
     tab.pointer_down()
     tab.pointer_up()
   }
