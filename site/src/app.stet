@@ -6,6 +6,7 @@ import ./page/commands
 import ./page/help { Help }
 import ./page/lobby { Lobby }
 import ./page/lookout { ViewButtons }
+import ./page/presses
 import ./page/sound { SoundButton }
 import ./page/state
 
@@ -15,7 +16,12 @@ claim before state.start(_, _) {
 }
 
 view Page() {
-  <main class="light" on.keydown={commands.press(event)}>
+  <main
+    class="light"
+    on.pointerdown={presses.begin(event)}
+    on.pointerup={presses.end(event)}
+    on.keydown={commands.press(event)}
+  >
     <div class="stage">
       <Board/>
       <div class="corner"><Help/><ViewButtons/><SoundButton/></div>

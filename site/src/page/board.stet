@@ -8,6 +8,7 @@ import ../scene/scene { Scene }
 import ./demo
 import ./lookout
 import ./painter { paint }
+import ./presses
 import ./staging
 import ./state
 
@@ -46,6 +47,11 @@ fn move_under(event: PointerEvent) -> Move? {
   marker_at(camera, staging.offers, Pixel { x: event.x, y: event.y })
 }
 
+fn press_pointer(event: PointerEvent) {
+  @pointers.press(event)
+  presses.begin_on(if move_under(event) is some(move) { :marker(move) } else { :nothing }, event)
+}
+
 fn move_pointer(event: PointerEvent) {
   if @pointers.move(event) is some(motion) { lookout.follow(motion.dx, motion.dy, motion.scale) }
   if @pointers.count() == 0 { state.consider(move_under(event)) }
@@ -53,7 +59,13 @@ fn move_pointer(event: PointerEvent) {
 
 fn lift_pointer(event: PointerEvent) {
   is_tap = @pointers.lift(event)
-  if is_tap and event.button == 0 and move_under(event) is some(move) { state.lay(move) }
+  if not is_tap {
+    presses.cancel()
+  } else if event.button == 0
+      and move_under(event) is some(move)
+      and presses.allows(:marker(move)) {
+    state.lay(move)
+  }
 }
 
 pub view Board() {
@@ -62,7 +74,7 @@ pub view Board() {
     aria-label="A model of the gorge, with a red train and a blue one"
     class.pointing={state.considered is not none}
     on.mount={await animate(element)}
-    on.pointerdown={@pointers.press(event)}
+    on.pointerdown={press_pointer(event)}
     on.pointermove={move_pointer(event)}
     on.pointerup={lift_pointer(event)}
     on.pointerleave={state.consider(none)}

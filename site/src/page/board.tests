@@ -103,6 +103,36 @@ test "a drag that starts and ends on a marker lays nothing" {
   expect shown_headline(tab) == "Your move" and heights(tab)[0] == "Level 0 of 6"
 }
 
+// A climb's marker is just above the level one's.
+test "a run that begins beside a marker, or on another, doesn't press it" {
+  tab = start_race(rival: "A friend")
+  marker = point_at_climb_right(tab)
+  (from, to) = each((-28.0, -10.0), (24.0, 6.0))
+  tab.point_at(css("canvas"), marker.x, marker.y + from)
+  tab.pointer_down()
+  tab.pointer_up()
+  tab.press("u")
+  for (pause, height) in [(900ms, "Level 0 of 6"), (1s, "Level ½ of 6")] {
+    wait(pause)
+    tab.point_at(css("canvas"), marker.x, marker.y + to)
+    tab.pointer_down()
+    tab.pointer_up()
+    expect heights(tab)[0] == height
+  }
+}
+
+test "a marker can be clicked straight after a drag that ended on it" {
+  tab = start_race()
+  marker = point_at_climb_right(tab)
+  tab.point_at(css("canvas"), marker.x + 60.0, marker.y)
+  tab.pointer_down()
+  tab.point_at(css("canvas"), marker.x, marker.y)
+  tab.pointer_up()
+  tab.pointer_down()
+  tab.pointer_up()
+  expect heights(tab)[0] == "Level ½ of 6"
+}
+
 test "each train is painted in its own color, and a move takes its tail off the last square" {
   tab = start_race()
   camera = see_whole_gorge(tab)

@@ -67,7 +67,7 @@ view Finish() {
       <Icon name={icons.play}/>"Watch the race"
     </button>
     if state.contest.is_over() {
-      <button class="primary" on.click={state.rematch()}>
+      <button id="rematch" class="primary" on.click={state.rematch()}>
         "Rematch, {state.contest.setup.first.other().label} first"
       </button>
     } else {

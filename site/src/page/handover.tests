@@ -13,6 +13,7 @@ fn finish_button(tab: BrowserTab) -> Text { tab.texts(css(".finish .primary")).j
 
 test "the first move can be handed to and fro, which doesn't put a race under way" {
   tab = friends_after("")
+  wait(1s)  // After you appears where Start the race was clicked.
   tab.click("After you")
   expect shown_headline(tab) == "Blue’s move" and tab.is_disabled("Undo")
   expect prospects(tab) == ["25 moves to go", "25 moves to go"]
@@ -59,6 +60,7 @@ test "the rematch goes to the side that didn't start, even after a replay or a r
 
 test "the page lays the first piece that it's handed, and Undo leaves that there" {
   tab = start_race(rival: "The Express")
+  wait(1s)
   tab.click("After you")
   tab.press("y")
   expect shown_headline(tab) == "The Express’s move" and not tab.is_visible("After you")
@@ -136,6 +138,7 @@ test "Y does nothing in the lobby, in Rules or at a finish" {
 test "a double click hands over once, and a hint doesn't go with the move" {
   tab = friends_after("h")
   expect tab.count(css(".hinted")) == 1
+  wait(1s)
   tab.double_click("After you")
   expect shown_headline(tab) == "Blue’s move" and tab.count(css(".hinted")) == 0
 }
@@ -151,6 +154,7 @@ test "After you fits a phone clear of the title and the cards, and moves no othe
   if each(false, true) { tab.resize(1056, 700) }
   others = ["Climb left", "Undo", "New race"]
   before = others.map(other => tab.bounding_box(other))
+  wait(1s)
   tab.click("After you")
   wait(1s)
   expect not tab.is_visible("After you") and others.map(other => tab.bounding_box(other)) == before

@@ -67,7 +67,13 @@ pub view ViewButtons() {
   >
     <Icon name={icons.rotate_ccw}/>
   </button>
-  <button class="icon" aria-label={@zoom_label} data-tip={@zoom_label} on.click={toggle_zoom()}>
+  <button
+    id="zoom"
+    class="icon"
+    aria-label={@zoom_label}
+    data-tip={@zoom_label}
+    on.click={toggle_zoom()}
+  >
     <Icon name={if @is_close { icons.zoom_out } else { icons.zoom_in }}/>
   </button>
 }

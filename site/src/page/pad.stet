@@ -5,6 +5,7 @@ import ../play/race { Setup }
 import ../play/wording { move_name }
 import ../rules/track { Move, all_moves }
 import ./lookout
+import ./presses
 import ./state
 
 // These keys are in the same order as the moves, and have the same layout as the buttons.
@@ -40,7 +41,7 @@ view MoveButton(move: Move, shortcut: Str) {
     aria-description={if @is_bridge { some("A bridge, for {bridge_points} points") } else { none }}
     aria-disabled={not @is_open}
     on.click={if is_meant(event, state.race.setup) { state.lay(move) }}
-    on.pointerenter={state.consider(move)}
+    on.pointerenter={if not presses.is_stray_finger(event) { state.consider(move) }}
     on.pointerleave={if not event.touch { state.consider(none) }}
     on.focus={state.consider(move)}
     on.blur={state.consider(none)}

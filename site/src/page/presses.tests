@@ -84,6 +84,60 @@ test "a run on Undo takes back a piece with each tap" {
   expect saved(tab).moves.is_empty()
 }
 
+test "a run's control is still its own when it's drawn again, or its words change" {
+  tab = phone.open(SavedRace { moves: keyed("daaadddaa") })
+  spot = spot_on(tab, "Level left")
+  phone.press(tab, spot)
+  tab.press("u")
+  phone.press(tab, spot)
+  expect shown_headline(tab) == "Blue wins"
+
+  for label in ["Follow the engine", "See the whole gorge", "Follow the engine"] { tab.tap(label) }
+  expect tab.is_visible("See the whole gorge")
+}
+
+test "a quick tap counts if it's over 20 pixels away, and a key always does" {
+  tab = phone.open(SavedRace { moves: keyed(to_a_stranding) })
+  tab.press_in("See the last race", "enter")
+  spot = spot_on(tab, "New race")
+  phone.press(tab, spot)
+  wait(200ms)
+  phone.press(tab, spot.shifted(-19.0, 0.0))
+  expect tab.is_visible("See the last race")
+  wait(200ms)
+  if each(false, true) {
+    phone.press(tab, spot.shifted(-40.0, 0.0))
+  } else {
+    tab.press_in("Start the race", "enter")
+  }
+
+  expect shown_headline(tab) == "Your move"
+}
+
+test "a run that begins on Dismiss doesn't press what the notice covered" {
+  tab = phone.open(SavedRace { moves: keyed("da") })
+  tab.set_storage_full(true)
+  tab.press("a")
+  spot = spot_on(tab, "Dismiss")
+  tab.tap("Dismiss")
+  wait(700ms)
+  phone.press(tab, spot)
+  expect shown_headline(tab) == "Blue’s move" and not tab.is_visible("Dismiss")
+  wait(1s)
+  phone.press(tab, spot)
+  expect tab.is_visible("Back to your race")
+}
+
+test "clicking on at Rules doesn't close them by their backdrop, but a click after a pause does" {
+  tab = desktop.open()
+  spot = spot_on(tab, "Rules")
+  for (pause, dialogs) in [(0ms, 1), (900ms, 1), (900ms, 1), (1s, 0)] {
+    wait(pause)
+    desktop.press(tab, spot)
+    expect tab.count(css("dialog")) == dialogs
+  }
+}
+
 // Each is a saved race, the buttons that lead on from it, and the control that a run then begins
 // on.
 const beginnings: List<(SavedRace, List<Text>, Text)> = [
