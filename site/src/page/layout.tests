@@ -1,0 +1,78 @@
+// What has to be in sight, on the phones that the page is meant to fit.
+import test_tabs { BoundingBox, BrowserTab, css, wait }
+import ../play/saving { SavedRace }
+import ../rules/helpers { keyed }
+import ./steps { Device, phone, spot_on }
+
+with test_tabs
+
+const upright: List<Device> = [
+  Device { width: 320, height: 568 },
+  Device { width: 360, height: 560 },
+  Device { width: 375, height: 553 },
+  phone,
+]
+
+const sideways: List<Device> = [
+  Device { width: 640, height: 360 },
+  Device { width: 844, height: 330 },
+  Device { width: 844, height: 390 },
+]
+
+const phones = upright + sideways
+
+// Level right ends this cup, 50 to 10.
+const cup_nearly_won = SavedRace {
+  format: :cup,
+  earlier_legs: [
+    keyed("ddsasaasd"), keyed("adddaaaddd"), keyed("dadasssdaad"), keyed("adadsssadda"),
+    keyed("sddasasda"),
+  ],
+  moves: keyed("ssadsds"),
+}
+
+fn lies_within(inner: BoundingBox, outer: BoundingBox) -> Bool {
+  outer.x <= inner.x
+    and inner.x + inner.width <= outer.x + outer.width
+    and outer.y <= inner.y
+    and inner.y + inner.height <= outer.y + outer.height
+}
+
+fn start_the_cup(tab: BrowserTab) {
+  for choice in ["The Express", "The Summit Cup"] { tab.press_in(choice, "space") }
+  tab.press_in("Start the race", "enter")
+}
+
+fn expect_buttons_on_the_board(tab: BrowserTab) {
+  (board, buttons) = (tab.bounding_box(css("canvas")), tab.bounding_boxes(css(".corner > button")))
+  expect buttons.size == 5 and not board.overlaps(tab.bounding_box(css(".panel")))
+  for button in buttons {
+    expect lies_within(button, board) and button.width >= 44.0 and button.height >= 44.0
+    expect buttons.count(other => other.overlaps(button)) == 1
+  }
+}
+
+fn expect_sound_in_reach(device: Device, tab: BrowserTab) {
+  expect_buttons_on_the_board(tab)
+  before = tab.attribute("Sound", "aria-pressed")
+  wait(1s)
+  device.press(tab, spot_on(tab, "Sound"))
+  expect tab.attribute("Sound", "aria-pressed") != before
+}
+
+test "Sound is on the board and answers a tap, in the lobby, in the cup and at its finish" {
+  set_time_limit(120s)
+  device = phones[each(0..phones.size)]
+  tab = device.open()
+  expect_sound_in_reach(device, tab)
+  start_the_cup(tab)
+  expect_sound_in_reach(device, tab)
+  tab.press("f")
+  expect_sound_in_reach(device, tab)
+  tab.close()
+
+  finish = device.open(cup_nearly_won)
+  finish.tap("Level right")
+  expect finish.is_visible("Red wins the leg")
+  expect_sound_in_reach(device, finish)
+}
