@@ -1,8 +1,9 @@
 // What has to be in sight, on the phones that the page is meant to fit.
+import random
 import test_tabs { BoundingBox, BrowserTab, css, wait }
 import ../play/saving { SavedRace }
 import ../rules/helpers { keyed }
-import ./steps { Device, phone, spot_on }
+import ./steps { Device, phone, spot_on, to_a_stranding }
 
 with test_tabs
 
@@ -75,4 +76,50 @@ test "Sound is on the board and answers a tap, in the lobby, in the cup and at i
   finish.tap("Level right")
   expect finish.is_visible("Red wins the leg")
   expect_sound_in_reach(device, finish)
+}
+
+// The named phones, and as many again of drawn sizes, either way up.
+fn windows(seed: Int) -> List<Device> {
+  var rng = random.new(seed)
+  var all = phones
+  for i in 0..phones.size {
+    (short, long) = (320 + rng.below(110), 550 + rng.below(380))
+    all.push(
+      if i % 2 == 0 {
+        Device { width: short, height: long }
+      } else {
+        Device { width: max(long, 640), height: short }
+      }
+    )
+  }
+
+  all
+}
+
+// Each is a saved race, and the buttons that lead from it to one of the panel's screens.
+const screens: List<(SavedRace, List<Text>)> = [
+  (SavedRace {}, []),
+  (SavedRace {}, ["Start the race"]),
+  (SavedRace { moves: keyed(to_a_stranding) }, ["See the last race"]),
+  (SavedRace { format: :two_legs, moves: keyed(to_a_stranding) }, []),
+  (cup_nearly_won, ["Forecast"]),
+  (cup_nearly_won, ["New race"]),
+  (cup_nearly_won, ["Level right"]),
+]
+
+fn open_screen(number: Int) -> BrowserTab {
+  (race, buttons) = screens[number]
+  tab = phone.open(race)
+  for button in buttons { tab.press_in(button, "enter") }
+  tab
+}
+
+test "the board's buttons lie on it, whatever the panel shows and whatever the phone's size" {
+  set_time_limit(120s)
+  screen = each(0..screens.size)
+  tab = open_screen(screen)
+  for window in windows(screen) {
+    tab.resize(window.width, window.height)
+    expect_buttons_on_the_board(tab)
+  }
 }
