@@ -22,7 +22,17 @@ main { display: grid; grid-template: 100% / 1fr 356px; height: 100dvh; }
 canvas { position: absolute; width: 100%; height: 100%; touch-action: none; cursor: grab; }
 canvas.pointing { cursor: pointer; }
 
-.corner { position: absolute; inset: 12px auto auto 12px; display: flex; gap: 6px; pointer-events: none; }
+/* The buttons wrap within the board, however little room the panel leaves it. */
+.corner {
+  position: absolute;
+  inset: 12px;
+  display: flex;
+  flex-wrap: wrap;
+  align-content: start;
+  gap: 6px;
+  pointer-events: none;
+}
+
 .corner > * { pointer-events: auto; }
 .corner > button { border: 0; border-radius: 99px; background: #fffdf6d9; color: var(--ink); }
 
@@ -42,14 +52,13 @@ h1 { margin: 0; color: var(--primary); font-size: 1.7rem; }
 dialog.confirm { background: var(--paper); color: var(--ink); }
 
 @media (max-width: 760px) and (orientation: portrait) {
-  .corner { inset: 8px auto auto 8px; flex-direction: column; align-items: start; }
+  .corner { inset: 8px; flex-direction: column; align-items: start; }
   main { grid-template: minmax(36dvh, 1fr) auto / 100%; }
   .panel { position: relative; gap: 8px; padding: 10px 12px; border: 0; border-top: 4px double var(--primary); }
   h1 { width: fit-content; font-size: 1.15rem; }
 
   /* The board gives up some height, so that six legs and the buttons all show at once. */
   main:has(.scoreboard) { grid-template-rows: minmax(24dvh, 1fr) auto; }
-  main:has(.scoreboard) .corner { bottom: 8px; flex-wrap: wrap; }
 }
 
 @media (max-height: 560px) {
