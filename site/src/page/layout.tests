@@ -1,6 +1,6 @@
 // What has to be in sight, on the phones that the page is meant to fit.
 import random
-import test_tabs { BoundingBox, BrowserTab, css, wait }
+import test_tabs { BoundingBox, BrowserTab, css, role, wait }
 import ../play/saving { SavedRace }
 import ../rules/helpers { keyed }
 import ./steps { Device, phone, spot_on, to_a_stranding }
@@ -55,10 +55,11 @@ fn expect_buttons_on_the_board(tab: BrowserTab) {
 
 fn expect_sound_in_reach(device: Device, tab: BrowserTab) {
   expect_buttons_on_the_board(tab)
-  before = tab.attribute("Sound", "aria-pressed")
+  sound = role(:button, "Sound")  // Its tooltip says the same.
+  before = tab.attribute(sound, "aria-pressed")
   wait(1s)
-  device.press(tab, spot_on(tab, "Sound"))
-  expect tab.attribute("Sound", "aria-pressed") != before
+  device.press(tab, spot_on(tab, sound))
+  expect tab.attribute(sound, "aria-pressed") != before
 }
 
 test "Sound is on the board and answers a tap, in the lobby, in the cup and at its finish" {
