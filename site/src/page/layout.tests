@@ -124,3 +124,21 @@ test "the board's buttons lie on it, whatever the panel shows and whatever the p
     expect_buttons_on_the_board(tab)
   }
 }
+
+fn is_in_sight(tab: BrowserTab, device: Device, target: Str) -> Bool {
+  window = BoundingBox { x: 0.0, y: 0.0, width: F64(device.width), height: F64(device.height) }
+  box = tab.bounding_box(target)
+  lies_within(box, window) and lies_within(box, tab.bounding_box(css(".panel")))
+}
+
+test "the cup's heading and result are in sight at its finish, and when that's seen again" {
+  set_time_limit(120s)
+  device = phones[each(0..phones.size)]
+  tab = device.open(cup_nearly_won)
+  tab.tap("Level right")
+  result = [css("h2", text: "Red wins the leg"), css(".verdict", text: "Match to Red, 50 to 10")]
+  expect result.all(part => is_in_sight(tab, device, part))
+  tab.reload()
+  tab.tap("See the last race")
+  expect result.all(part => is_in_sight(tab, device, part))
+}
