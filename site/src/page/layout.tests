@@ -3,7 +3,7 @@ import random
 import test_tabs { BoundingBox, BrowserTab, css, role, wait }
 import ../play/saving { SavedRace }
 import ../rules/helpers { keyed }
-import ./steps { Device, phone, spot_on, to_a_stranding }
+import ./steps { Device, phone, shown_headline, spot_on, to_a_stranding }
 
 with test_tabs
 
@@ -141,4 +141,48 @@ test "the cup's heading and result are in sight at its finish, and when that's s
   tab.reload()
   tab.tap("See the last race")
   expect result.all(part => is_in_sight(tab, device, part))
+}
+
+// Each is a saved race, and the key after which it ends, at once or with the page's reply.
+const endings: List<(SavedRace, Text)> = [
+  (SavedRace { moves: keyed("daaadddaa") }, "a"),
+  (SavedRace { driver: :express, format: :two_legs, moves: keyed("daaaddda") }, "d"),
+  (
+    SavedRace {
+      driver: :express,
+      format: :two_legs,
+      earlier_legs: [keyed(to_a_stranding)],
+      moves: keyed("aasdsdd"),
+    },
+    "s",
+  ),
+  (cup_nearly_won, "d"),
+]
+
+fn expect_winner_in_sight(tab: BrowserTab, window: Device) {
+  expect shown_headline(tab).contains("win") and is_in_sight(tab, window, css(".report h2"))
+  expect tab.count(css(".verdict")) == 0 or is_in_sight(tab, window, css(".verdict"))
+  expect tab.is_focused("Watch the race") or tab.is_focused("Rules")
+}
+
+test "who won is in sight whenever a finish appears, however the panel was scrolled" {
+  set_time_limit(120s)
+  ending = each(0..endings.size)
+  (race, key) = endings[ending]
+  tab = phone.open(race)
+  for i, window in windows(ending) {
+    tab.resize(window.width, window.height)
+    scroll = if (i + ending) % 2 == 0 { 1000.0 } else { -1000.0 }
+    tab.scroll_by(css(".panel"), 0.0, scroll)
+    tab.press(key)
+    if i % 3 == 0 { tab.press_in("Rules", "enter") }
+    wait(600ms)
+    tab.press("escape")
+    expect_winner_in_sight(tab, window)
+
+    tab.press_in("New race", "enter")
+    tab.press_in(css(".panel > button:first-of-type"), "enter")
+    expect_winner_in_sight(tab, window)
+    tab.press("u")
+  }
 }
