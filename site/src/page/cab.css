@@ -20,7 +20,7 @@
 .gauge { border-radius: 3px; background: color-mix(in srgb, currentColor 25%, transparent); }
 .gauge div { height: 5px; border-radius: 3px; background: currentColor; transition: width 0.3s; }
 
-.report { display: grid; grid-template-columns: 1fr auto; align-items: baseline; }
+.report { display: grid; grid-template-columns: 1fr auto; align-items: baseline; scroll-margin: 8px; }
 .report h2 { margin: 0 0 4px; font-size: 1.35rem; }
 .leg { color: var(--primary); font-size: 0.85rem; font-weight: 700; }
 

@@ -20,7 +20,7 @@ pub view Cab() {
   <div class="standings">
     for side in Side.all { <Standing side={side}/> }
   </div>
-  <div class="report" role="status">
+  <div id="report" class="report" role="status">
     <h2>{headline(state.race, state.contest.format)}</h2>
     if state.contest.format.is_for_points() { <span class="leg">{leg_title(state.contest)}</span> }
     <p>{@message}</p>
@@ -62,7 +62,8 @@ pub view Cab() {
 
 view Finish() {
   if state.contest.format.is_for_points() { <Scoreboard/> }
-  <div class="finish">
+  // The panel follows the focus to the first button, which in a low window would hide who won.
+  <div class="finish" on.mount={Window.scroll_into_view("report")}>
     <button autofocus on.click={state.replay()}>
       <Icon name={icons.play}/>"Watch the race"
     </button>
