@@ -3,7 +3,7 @@ import random
 import test_tabs { BoundingBox, BrowserTab, css, role, wait }
 import ../play/saving { SavedRace }
 import ../rules/helpers { keyed }
-import ./steps { Device, phone, shown_headline, spot_on, to_a_stranding }
+import ./steps { Device, phone, saved, shown_headline, spot_on, to_a_stranding }
 
 with test_tabs
 
@@ -185,4 +185,18 @@ test "who won is in sight whenever a finish appears, however the panel was scrol
     expect_winner_in_sight(tab, window)
     tab.press("u")
   }
+}
+
+test "After you is in sight and clear of the cards and the title, and goes without moving the pad" {
+  device = upright[each(0..upright.size)]
+  tab = device.open()
+  start_the_cup(tab)
+  button = tab.bounding_box("After you")
+  expect is_in_sight(tab, device, "After you")
+  expect not tab.bounding_boxes(css(".standing, h1")).any(other => other.overlaps(button))
+
+  before = tab.bounding_boxes(css(".pad button"))
+  tab.tap("After you")
+  wait(1s)
+  expect saved(tab).moves.size == 1 and tab.bounding_boxes(css(".pad button")) == before
 }
