@@ -200,3 +200,17 @@ test "After you is in sight and clear of the cards and the title, and goes witho
   wait(1s)
   expect saved(tab).moves.size == 1 and tab.bounding_boxes(css(".pad button")) == before
 }
+
+// Start the race is left out, since it stays at the foot of a lobby that scrolls beneath it.
+const parts = "h1, .pitch, legend, label, .standing, .report, .scoreboard, .key, figure, .panel button:not(.panel > .primary)"
+
+test "no part of the panel covers another, whatever it shows and whatever the phone's size" {
+  set_time_limit(120s)
+  screen = each(0..screens.size)
+  tab = open_screen(screen)
+  for window in windows(screen) {
+    tab.resize(window.width, window.height)
+    boxes = tab.bounding_boxes(css(parts))
+    expect boxes.filter(box => boxes.count(other => other.overlaps(box)) > 1) == []
+  }
+}
