@@ -57,6 +57,10 @@ dialog.confirm { background: var(--paper); color: var(--ink); }
   .panel { position: relative; gap: 8px; padding: 10px 12px; border: 0; border-top: 4px double var(--primary); }
   h1 { width: fit-content; font-size: 1.15rem; }
 
+  /* All through a race, the board gives up enough height to keep a place for After you. */
+  main:has(.pad) { grid-template-rows: minmax(34dvh, 1fr) auto; }
+  main:has(.pad) .panel > header { flex: none; align-content: center; min-height: 2rem; padding-right: 6rem; }
+
   /* The board gives up some height, so that six legs and the buttons all show at once. */
   main:has(.scoreboard) { grid-template-rows: minmax(24dvh, 1fr) auto; }
 }

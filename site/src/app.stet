@@ -26,7 +26,7 @@ view Page() {
       <Board/>
       <div class="corner"><Help/><ViewButtons/><SoundButton/></div>
     </div>
-    <div class="panel">
+    <div id="panel" class="panel">
       <header><h1>"Over Your Own Tail"</h1></header>
       if state.is_in_lobby { <Lobby/> } else { <Cab/> }
     </div>

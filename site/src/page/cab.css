@@ -55,6 +55,6 @@
   .tools button { flex: auto; gap: 4px; padding-inline: 4px; font-size: 0.8rem; }
   .report h2 { margin: 0; font-size: 1.1rem; }
 
-  /* There's room beside the title, where it can come and go without moving anything. */
-  .tools .after-you { position: absolute; inset: 4px 12px auto auto; padding-inline: 12px; }
+  /* style.css keeps room beside the title, where it can come and go without moving anything. */
+  .tools .after-you { position: absolute; inset: 3px 12px auto auto; padding-inline: 12px; }
 }

@@ -201,6 +201,14 @@ test "After you is in sight and clear of the cards and the title, and goes witho
   expect saved(tab).moves.size == 1 and tab.bounding_boxes(css(".pad button")) == before
 }
 
+test "After you is in sight in a rematch, though the panel was scrolled to reach Rematch" {
+  device = upright[0]
+  tab = device.open(SavedRace { ..cup_nearly_won, moves: keyed("ssadsdsd") })
+  for button in ["See the last race", "Forecast"] { tab.press_in(button, "enter") }
+  tab.tap("Rematch, Blue first")
+  expect is_in_sight(tab, device, "After you")
+}
+
 // Start the race is left out, since it stays at the foot of a lobby that scrolls beneath it.
 const parts = "h1, .pitch, legend, label, .standing, .report, .scoreboard, .key, figure, .panel button:not(.panel > .primary)"
 
