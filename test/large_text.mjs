@@ -1,0 +1,126 @@
+#!/usr/bin/env node
+// The panel fits its width when the browser's font size is large. A page test can't set that size,
+// so this drives Chromium itself, over the built site.
+import { spawn } from "node:child_process"
+import { once } from "node:events"
+import { existsSync, mkdtempSync, readFileSync, rmSync } from "node:fs"
+import { createServer } from "node:http"
+import { tmpdir } from "node:os"
+import { extname, join } from "node:path"
+import { setTimeout as sleep } from "node:timers/promises"
+
+const fontSizes = [20, 24]
+
+const turns = { a: "left", s: "straight", d: "right" }
+const keyed = keys => [...keys].map(key => ({ turn: turns[key], grade: "level" }))
+const cup = {
+  format: "cup",
+  earlier_legs: ["ddsasaasd", "adddaaaddd", "dadasssdaad", "adadsssadda", "sddasasda"].map(keyed),
+  moves: keyed("ssadsds"),
+}
+
+// Each is some words that it shows, a saved race, and the buttons that lead to it from there.
+const screens = [
+  ["A friend", {}, []],
+  ["Leg 6 of 6", cup, []],
+  ["Match to Red, 50 to 10", cup, ["Level right"]],
+]
+
+// This runs in the page, and lists what's wrong there.
+function faults(words, fontSize) {
+  const panel = document.querySelector(".panel")
+  const found = []
+  if (getComputedStyle(document.documentElement).fontSize != `${fontSize}px`) found.push("the font size wasn't set")
+  if (!panel.innerText.includes(words)) found.push("it's the wrong screen")
+  if (panel.scrollWidth > panel.clientWidth) found.push("the panel scrolls sideways")
+  for (const choice of panel.querySelectorAll("label")) {
+    const isCut = choice.getBoundingClientRect().right > innerWidth || choice.scrollWidth > choice.clientWidth
+    if (isCut) found.push(`"${choice.control.ariaLabel}" is cut off`)
+  }
+
+  return found
+}
+
+// So does this.
+function press(name) {
+  const buttons = [...document.querySelectorAll("button, input")]
+  buttons.find(button => (button.ariaLabel ?? button.textContent) == name).click()
+}
+
+const types = { ".html": "text/html", ".css": "text/css", ".js": "text/javascript" }
+const server = createServer((request, response) => {
+  const file = join(process.env.SITE, request.url == "/" ? "index.html" : request.url)
+  if (!existsSync(file)) return response.writeHead(404).end()
+  response.writeHead(200, { "content-type": types[extname(file)] ?? "text/plain" }).end(readFileSync(file))
+})
+await once(server.listen(process.env.PORT, "127.0.0.1"), "listening")
+
+// Chromium's sandbox won't start as root, and it's only shown our own page.
+const profile = mkdtempSync(join(tmpdir(), "large-text-"))
+const chromium = spawn(
+  process.env.CHROME_PATH ?? process.env.CHROME ?? "chromium",
+  ["--headless", "--no-sandbox", "--remote-debugging-pipe", `--user-data-dir=${profile}`],
+  { stdio: ["ignore", "ignore", "ignore", "pipe", "pipe"] },
+)
+process.on("exit", () => chromium.kill())
+setTimeout(() => { throw Error("it took over five minutes") }, 300_000).unref()
+
+const waiting = new Map()
+let lastId = 0, unread = "", sessionId
+chromium.stdio[4].setEncoding("utf8").on("data", text => {
+  const messages = (unread + text).split("\0")
+  unread = messages.pop()
+  for (const message of messages.map(text => JSON.parse(text))) waiting.get(message.id ?? message.method)?.(message)
+})
+
+async function send(method, params = {}) {
+  const id = ++lastId
+  chromium.stdio[3].write(JSON.stringify({ id, method, params, sessionId }) + "\0")
+  const { result, error } = await new Promise(resolve => waiting.set(id, resolve))
+  if (error || result.exceptionDetails) throw Error(`${method}: ${JSON.stringify(error ?? result)}`)
+  return result
+}
+
+async function inPage(code, ...values) {
+  const expression = `(${code})(...${JSON.stringify(values)})`
+  return (await send("Runtime.evaluate", { expression, returnByValue: true, awaitPromise: true })).result.value
+}
+
+async function load() {
+  const loaded = new Promise(resolve => waiting.set("Page.loadEventFired", resolve))
+  await send("Page.navigate", { url: `http://127.0.0.1:${process.env.PORT}/` })
+  await loaded
+  while (!await inPage(() => document.querySelector(".panel") != null)) await sleep(50)
+}
+
+const settle = () => inPage(() => new Promise(done => requestAnimationFrame(() => setTimeout(done))))
+
+const { targetId } = await send("Target.createTarget", { url: "about:blank" })
+sessionId = (await send("Target.attachToTarget", { targetId, flatten: true })).sessionId
+await send("Page.enable")
+await send("Emulation.setDeviceMetricsOverride", { width: 1280, height: 800, deviceScaleFactor: 1, mobile: false })
+await send("Emulation.setEmulatedMedia", { features: [{ name: "prefers-reduced-motion", value: "reduce" }] })
+await load()
+
+for (const [words, race, buttons] of screens) {
+  await inPage(race => sessionStorage.setItem("race", JSON.stringify(race)), race)
+  await load()
+  for (const button of buttons) {
+    await inPage(press, button)
+    await settle()
+  }
+
+  for (const size of fontSizes) {
+    await send("Page.setFontSizes", { fontSizes: { standard: size } })
+    await settle()
+    for (const fault of await inPage(faults, words, size)) {
+      console.log(`At font size ${size}, with "${words}": ${fault}`)
+      process.exitCode = 1
+    }
+  }
+}
+
+chromium.kill()
+await once(chromium, "exit")
+rmSync(profile, { recursive: true, force: true, maxRetries: 5 })
+server.close()
