@@ -9,7 +9,7 @@ import { tmpdir } from "node:os"
 import { extname, join } from "node:path"
 import { setTimeout as sleep } from "node:timers/promises"
 
-const fontSizes = [20, 24]
+const fontSizes = [16, 17, 18, 19, 20, 21, 22, 23, 24]
 
 const turns = { a: "left", s: "straight", d: "right" }
 const keyed = keys => [...keys].map(key => ({ turn: turns[key], grade: "level" }))
@@ -22,7 +22,12 @@ const cup = {
 // Each is some words that it shows, a saved race, and the buttons that lead to it from there.
 const screens = [
   ["A friend", {}, []],
+  ["Back to your race", cup, ["New race"]],
+  ["See the last race", cup, ["Level right", "New race"]],
+  ["After you", {}, ["The Express", "The Summit Cup", "Start the race", "Forecast"]],
   ["Leg 6 of 6", cup, []],
+  ["The Express wins", { driver: "express", moves: keyed("daaadddaaa") }, ["See the last race"]],
+  ["Next leg", { driver: "express", format: "two_legs", moves: keyed("daaadddaaa") }, []],
   ["Match to Red, 50 to 10", cup, ["Level right"]],
 ]
 
@@ -33,9 +38,21 @@ function faults(words, fontSize) {
   if (getComputedStyle(document.documentElement).fontSize != `${fontSize}px`) found.push("the font size wasn't set")
   if (!panel.innerText.includes(words)) found.push("it's the wrong screen")
   if (panel.scrollWidth > panel.clientWidth) found.push("the panel scrolls sideways")
-  for (const choice of panel.querySelectorAll("label")) {
-    const isCut = choice.getBoundingClientRect().right > innerWidth || choice.scrollWidth > choice.clientWidth
-    if (isCut) found.push(`"${choice.control.ariaLabel}" is cut off`)
+
+  // Every piece of text has to be within the window, and within each box that's round it.
+  const texts = document.createTreeWalker(panel, NodeFilter.SHOW_TEXT)
+  while (texts.nextNode()) {
+    const range = new Range()
+    range.selectNode(texts.currentNode)
+    const text = range.getBoundingClientRect()
+    if (text.width == 0 || texts.currentNode.parentElement.closest(".sr-only")) continue
+    for (let holder = texts.currentNode.parentElement; holder; holder = holder.parentElement) {
+      const box = holder.getBoundingClientRect()
+      if (box.width > 0 && (text.left < box.left - 0.5 || text.right > box.right + 0.5)) {
+        found.push(`"${texts.currentNode.data}" runs out of its <${holder.localName}>`)
+        break
+      }
+    }
   }
 
   return found

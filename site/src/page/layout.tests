@@ -222,3 +222,14 @@ test "no part of the panel covers another, whatever it shows and whatever the ph
     expect boxes.filter(box => boxes.count(other => other.overlaps(box)) > 1) == []
   }
 }
+
+// test/large_text.mjs asks the same of larger font sizes.
+test "the panel never scrolls sideways, whatever it shows and whatever the phone's size" {
+  set_time_limit(120s)
+  screen = each(0..screens.size)
+  tab = open_screen(screen)
+  for window in windows(screen) {
+    tab.resize(window.width, window.height)
+    expect not tab.overflows_horizontally(css(".panel, .panel button"))
+  }
+}
