@@ -10,7 +10,8 @@
   --font-heading: "Iowan Old Style", "Palatino Linotype", Georgia, serif;
 }
 
-main { display: grid; grid-template: 100% / 1fr 356px; height: 100dvh; }
+/* The panel grows with the font size, so long as that leaves the board most of the window. */
+main { display: grid; grid-template: 100% / 1fr clamp(356px, 22.25rem, 45vw); height: 100dvh; }
 
 .stage {
   position: relative;

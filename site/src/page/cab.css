@@ -35,8 +35,8 @@
 /* A scoreboard needs all the room that it can get. */
 :global(.panel:has(.scoreboard)) .report p { min-height: 0; }
 :global(.panel:has(.scoreboard)) .report h2 { font-size: 1.1rem; }
-:global(.scoreboard) + .finish { grid-auto-flow: column; }
-:global(.scoreboard) + .finish button { height: 44px; padding-inline: 6px; }
+:global(.scoreboard) + .finish { display: flex; flex-wrap: wrap; }
+:global(.scoreboard) + .finish button { flex: auto; height: 44px; padding-inline: 6px; }
 
 .tools { display: grid; grid-template-columns: 1fr 1fr; gap: 8px; }
 .tools button, .finish button:not(.primary) { background: #fffdf6; box-shadow: inset 0 0 0 1px #0002; }

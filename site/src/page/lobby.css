@@ -1,7 +1,7 @@
 .pitch { margin: 0; font-size: 0.95rem; line-height: 1.4; }
 
 /* Each set of choices is one row of cards, so that they all show at once on a phone. */
-fieldset { display: flex; gap: 4px; margin: 0; padding: 0; border: 0; }
+fieldset { display: flex; flex-wrap: wrap; gap: 4px; margin: 0; padding: 0; border: 0; }
 
 legend {
   margin-bottom: 5px;
