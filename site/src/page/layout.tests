@@ -125,6 +125,17 @@ test "the board's buttons lie on it, whatever the panel shows and whatever the p
   }
 }
 
+test "on an upright phone, the board's buttons leave its middle to the engine's markers" {
+  tab = phone.open(cup_nearly_won)
+  tab.press("f")
+  for device in upright {
+    tab.resize(device.width, device.height)
+    board = tab.bounding_box(css("canvas"))
+    middle = BoundingBox { ..board, x: board.width / 3.0, width: board.width / 3.0 }
+    expect not tab.bounding_boxes(css(".corner > button")).any(button => button.overlaps(middle))
+  }
+}
+
 fn is_in_sight(tab: BrowserTab, device: Device, target: Str) -> Bool {
   window = BoundingBox { x: 0.0, y: 0.0, width: F64(device.width), height: F64(device.height) }
   box = tab.bounding_box(target)
