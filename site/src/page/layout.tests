@@ -154,6 +154,24 @@ test "the cup's heading and result are in sight at its finish, and when that's s
   expect result.all(part => is_in_sight(tab, device, part))
 }
 
+test "at 360 by 640 the cup's whole finish shows at once, even under the longest heading" {
+  lost_to_the_express = SavedRace {
+    driver: :express,
+    first: :blue,
+    format: :cup,
+    earlier_legs: ["adddaaaddd", "ddsasaasd", "adadsssadda", "dadasssdaad", "ssadsdsd"].map(
+      keys => keyed(keys)
+    ),
+    moves: keyed("ssdasasa"),
+  }
+
+  cups = [SavedRace { ..cup_nearly_won, moves: keyed("ssadsdsd") }, lost_to_the_express]
+  tab = phone.open(cups[each(0, 1)])
+  tab.tap("See the last race")
+  all = ["h1", ".standings", ".report", ".scoreboard table", ".finish", ".tools"]
+  expect all.all(part => is_in_sight(tab, phone, css(part)))
+}
+
 // Each is a saved race, and the key after which it ends, at once or with the page's reply.
 const endings: List<(SavedRace, Text)> = [
   (SavedRace { moves: keyed("daaadddaa") }, "a"),
