@@ -70,7 +70,7 @@ const server = createServer((request, response) => {
   if (!existsSync(file)) return response.writeHead(404).end()
   response.writeHead(200, { "content-type": types[extname(file)] ?? "text/plain" }).end(readFileSync(file))
 })
-await once(server.listen(process.env.PORT, "127.0.0.1"), "listening")
+await once(server.listen(0, "127.0.0.1"), "listening")
 
 // Chromium's sandbox won't start as root, and it's only shown our own page.
 const profile = mkdtempSync(join(tmpdir(), "large-text-"))
@@ -105,7 +105,7 @@ async function inPage(code, ...values) {
 
 async function load() {
   const loaded = new Promise(resolve => waiting.set("Page.loadEventFired", resolve))
-  await send("Page.navigate", { url: `http://127.0.0.1:${process.env.PORT}/` })
+  await send("Page.navigate", { url: `http://127.0.0.1:${server.address().port}/` })
   await loaded
   while (!await inPage(() => document.querySelector(".panel") != null)) await sleep(50)
 }
