@@ -62,6 +62,7 @@ pub view Cab() {
 
 view Finish() {
   if state.contest.format.is_for_points() { <Scoreboard/> }
+
   // The panel follows the focus to the first button, which in a low window would hide who won.
   <div class="finish" on.mount={Window.scroll_into_view("report")}>
     <button autofocus on.click={state.replay()}>
