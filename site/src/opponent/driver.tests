@@ -3,7 +3,7 @@ import ../play/contest { Contest, total }
 import ../play/race { Setup }
 import ../rules/atlas { Course }
 import ../rules/game { Outcome }
-import ../rules/helpers { drawn_game, line, move, moves, played, position }
+import ../rules/helpers { drawn_game, line, move, keyed, played, position }
 
 fn choice(driver: Driver, game: Game, seed: Int) -> Move? {
   var rng = random.new(seed)
@@ -37,22 +37,22 @@ test "the Express usually beats the Local, even when it moves second" {
 // Red needs one more climb. At (2, 4) it has to climb at once, but at (1, 4) it may also turn right
 // and climb next.
 test "a driver that doesn't dawdle climbs when that's quickest" {
-  (x, quickest) = each((2, "S"), (1, "SRr"))
+  (x, quickest) = each((2, "w"), (1, "wed"))
   game = position(line(x, 3, :north, "s", base: 3), line(4, 0, :north, "s"))
   chosen = choice(each(Driver.mail, Driver.express), game, each(0..5))
-  expect chosen is some(taken) and moves(quickest).has(taken)
+  expect chosen is some(taken) and keyed(quickest).has(taken)
 }
 
 // Of Red's five open moves, one is quickest at (2, 4), and three tie at (1, 4). The Local dawdles
 // three times in ten, and even then takes the quickest one time in five.
 test "the Local sometimes dawdles, and a tie can go any way" {
-  (driver, x, letter, expected) =
-    each((Driver.local, 2, "S", 760), (Driver.mail, 1, "S", 333), (Driver.mail, 1, "r", 333))
+  (driver, x, key, expected) =
+    each((Driver.local, 2, "w", 760), (Driver.mail, 1, "w", 333), (Driver.mail, 1, "d", 333))
   game = position(line(x, 3, :north, "s", base: 3), line(4, 0, :north, "s"))
   distances = Distances(game.gorge)
   var rng = random.new(1), times = 0
   for _ in 0..1000 {
-    if driver.choose(game, distances, edit rng) == move(letter) { times += 1 }
+    if driver.choose(game, distances, edit rng) == move(key) { times += 1 }
   }
 
   expect (times - expected).abs() < 50
@@ -91,8 +91,8 @@ test "the Mail takes the quickest route round the trains, even where another loo
 
 // Blue can be stranded whatever it does, but every move except climbing right makes that certain.
 test "a driver that's in trouble doesn't give up by taking a dead end" {
-  game = played(Course.larch.start(:red), "rlRLsrlRrsLRlrrllLRrl")
-  expect choice(each(Driver.local, Driver.mail, Driver.express), game, each(0..5)) == move("R")
+  game = played(Course.larch.start(:red), "daeqsdaedsqeaddaaqeda")
+  expect choice(each(Driver.local, Driver.mail, Driver.express), game, each(0..5)) == move("e")
 }
 
 // How many points the Express that plays for them wins a match by, against the one that doesn't.

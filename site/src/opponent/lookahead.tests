@@ -81,8 +81,8 @@ test "skipping moves never changes the lead in points" {
 
 // After these moves Red is about to go over Blue, and before the last, Blue can't get away in time.
 test "a bridge is worth two moves to the side that lays it, and costs its rival as much" {
-  (letters, worth) = each(("RlsrSr", 2), ("RlsrS", -2))
-  game = played(Course.larch.start(:red), letters)
+  (keys, worth) = each(("easdwd", 2), ("easdw", -2))
+  game = played(Course.larch.start(:red), keys)
   distances = Distances(game.gorge)
   expect lead(game, distances, 0, stakes: :points) - lead(game, distances, 0) == worth
 }

@@ -20,13 +20,13 @@ test "a cutting is used if the rival's tail will just have left it" {
 }
 
 test "a cutting isn't used if the tail will be one move late" {
-  game = position(line(1, 0, :north, "s"), line(0, 2, :east, "sls"), map: cutting)
+  game = position(line(1, 0, :north, "s"), line(0, 2, :east, "sas"), map: cutting)
   expect red_route(game) is none
 }
 
 test "with room to turn, a route loops until the cutting is clear" {
   yard = "00000\n99099\n00000\n00000\n00000"
-  game = position(line(2, 0, :north, "s"), line(0, 2, :east, "ssls"), map: yard)
+  game = position(line(2, 0, :north, "s"), line(0, 2, :east, "ssas"), map: yard)
   expect red_route(game)?.size == 6
 }
 
@@ -39,18 +39,18 @@ test "each course has a route, of the same length from either side" {
 
 // In each of these, two routes meet, and only the second has left its own cars out of the way.
 test "a route isn't given up because a similar one ran into its own tail" {
-  (course, letters, expected) = each(
-    (Course.larch, "sSRrrRRssRlrLLrssrLr", 19),
-    (Course.raven, "RLrlRLsrRRrlsRSsssSRrlrllsllssLssLsr", 30),
+  (course, keys, expected) = each(
+    (Course.larch, "sweddeesseadqqdssdqd", 19),
+    (Course.raven, "eqdaeqsdeedasewssswedadaasaassqssqsd", 30),
   )
-  game = played(course.start(:red), letters)
+  game = played(course.start(:red), keys)
   expect find_route(game, :blue, Distances(game.gorge))?.size == expected
 }
 
 test "a long way round isn't counted if it meets the rival's next piece" {
   game = played(
     Course.corkscrew.start(:red),
-    "lRLrsSSslRRlrrRrsSssSRrlLSssSSrrSLslSsrRlrLLsllLSrlRrlSsslsl",
+    "aeqdswwsaeeaddedswsswedaqwsswwddwqsawsdeadqqsaaqwdaedawssasa",
   )
   distances = Distances(game.gorge)
   expect distances.from(game.train(:blue).engine()) == 14
@@ -58,7 +58,7 @@ test "a long way round isn't counted if it meets the rival's next piece" {
 }
 
 // On The Corkscrew, these leave Red with a long way round.
-const hemmed_in = "rRRrsSlrrssLRsrRlrRlsRsrRsllrRsrrslrL"
+const hemmed_in = "deedswaddssqesdeadeasesdesaadesddsadq"
 
 test "a race can need a detour that's longer than a train" {
   (reply, expected) = each(("", 39), ("s", 41))
@@ -75,9 +75,9 @@ test "a cutting isn't used if the rival's engine has to go into it first" {
 
 // Straight on is closed, since it points at the square that Red has to take next.
 test "the forecast doesn't begin with a move that's closed" {
-  game = played(Course.larch.start(:red), "lRLrsSLrrlLRs")
+  game = played(Course.larch.start(:red), "aeqdswqddaqes")
   route = find_route(game, :blue, Distances(game.gorge)) else panic("Blue has a way round")
-  expect route[0].move == move("r")
+  expect route[0].move == move("d")
 }
 
 // Whether every way on from `route` comes to a stop short of the station. Unlike the search, this

@@ -20,16 +20,16 @@ test "the side that moves second gives its rival one more move to clear" {
   blue = line(0, 2, :east, "s")
   route = line(1, 2, :east, "sss")
   expect can_run(position(line(3, 0, :north, "sss"), blue), :blue, route)
-  expect not can_run(position(line(2, 0, :east, "slss"), blue), :blue, route)
+  expect not can_run(position(line(2, 0, :east, "sass"), blue), :blue, route)
 }
 
 test "a route can block itself, unless the train is short or climbs over" {
   blue = line(4, 0, :north, "s")
-  four_cars = position(line(3, 0, :west, "ssrs"), blue)
-  five_cars = position(line(3, 1, :south, "srsrs"), blue)
-  expect can_run(four_cars, :red, line(1, 2, :north, "srrrs"))
-  expect not can_run(five_cars, :red, line(1, 2, :north, "srrrs"))
-  expect can_run(five_cars, :red, line(1, 2, :north, "sRrRs"))
+  four_cars = position(line(3, 0, :west, "ssds"), blue)
+  five_cars = position(line(3, 1, :south, "sdsds"), blue)
+  expect can_run(four_cars, :red, line(1, 2, :north, "sddds"))
+  expect not can_run(five_cars, :red, line(1, 2, :north, "sddds"))
+  expect can_run(five_cars, :red, line(1, 2, :north, "sedes"))
 }
 
 test "a route has to begin at the engine" {

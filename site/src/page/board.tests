@@ -79,7 +79,7 @@ test "the whole gorge leaves sky along the top, and the close view doesn't" {
 }
 
 fn point_at_climb_right(tab: BrowserTab) -> Pixel {
-  marker = marker_place(see_whole_gorge(tab), line(1, 3, :north, "R")[0])
+  marker = marker_place(see_whole_gorge(tab), line(1, 3, :north, "e")[0])
   tab.point_at(css("canvas"), marker.x, marker.y)
   marker
 }

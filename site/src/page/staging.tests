@@ -74,7 +74,7 @@ test "the markers for a bridge are tagged on the board, in a match" {
   tab = steps.friends_after("easdwd", format: format)
   camera = see_whole_gorge(tab)
   wait(2s)
-  engine = played(Course.larch.start(:red), "RlsrSr").mover.engine()
+  engine = played(Course.larch.start(:red), "easdwd").mover.engine()
   spot = marker_place(camera, engine.then(move("s"))).shifted(20.0, -5.5)
   color = tab.color_at(css("canvas"), spot.x, spot.y)
   expect (color.r < 70 and color.g > 100 and color.b < 100) == is_tagged

@@ -84,7 +84,7 @@ test "a finished race that a new tab has taken up is its own, whatever the first
 
 test "a finished race against the page comes back with its driver, and can be undone" {
   tab = open_page()
-  moves = helpers.moves("rlllrrrlll")
+  moves = helpers.keyed("daaadddaaa")
   saved = SavedRace { course: :larch, driver: :mail, first: :red, moves }
   tab.store(:local, "race", json.encode(saved))
   tab.reload()

@@ -1,10 +1,10 @@
-import ../rules/helpers { moves }
+import ../rules/helpers { keyed }
 import ../rules/track { Move }
 import ./race { Setup }
 
 test "the side that went first is shown moving first" {
   setup = Setup { course: :larch, driver: none, first: :blue }
-  race = Race.replayed(setup, moves("lr")) else panic("both moves are legal")
+  race = Race.replayed(setup, keyed("ad")) else panic("both moves are legal")
   (time, expected) = each((0.5, [7.0, 7.5]), (1.0, [7.0, 8.0]), (1.5, [7.5, 8.0]))
   expect Side.all.map(side => (Playhead { time }).run(race, side).engine_at) == expected
 }

@@ -1,7 +1,7 @@
-import ../rules/helpers { moves }
+import ../rules/helpers { keyed }
 
-fn after(letters: Str, driver: Driver?, first: Side = :red) -> Race? {
-  Race.replayed(Setup { course: :larch, driver, first }, moves(letters))
+fn after(keys: Str, driver: Driver?, first: Side = :red) -> Race? {
+  Race.replayed(Setup { course: :larch, driver, first }, keyed(keys))
 }
 
 test "each train stands on the end of its own line" (setup: Setup, tries: List<Move>) {
@@ -14,15 +14,15 @@ test "each train stands on the end of its own line" (setup: Setup, tries: List<M
 }
 
 test "undo takes back a friend's move, or yours and the page's reply" {
-  expect after("rlSS", none)?.undone()?.moves == moves("rlS")
-  expect after(each("rlS", "rlSS"), :mail)?.undone()?.moves == moves("rl")
+  expect after("daww", none)?.undone()?.moves == keyed("daw")
+  expect after(each("daw", "daww"), :mail)?.undone()?.moves == keyed("da")
 }
 
 test "the page's opening move can't be undone" {
-  expect after("l", :mail, first: :blue) is some(race) and race.undone() is none
+  expect after("a", :mail, first: :blue) is some(race) and race.undone() is none
 }
 
-expect after("SsS", none) is none
+expect after("wsw", none) is none
 
 test "undo always brings back the race as it was before a person's last move" (
   setup: Setup,

@@ -3,15 +3,15 @@ import ../rules/game { Side }
 import ../rules/helpers { drawn_game, line, move, played, position }
 import ../rules/track { all_moves }
 
-fn with_red_at(x: Int, y: Int, letters: Str) -> Game {
-  position(line(x, y, :north, letters), line(4, 0, :north, "s"))
+fn with_red_at(x: Int, y: Int, keys: Str) -> Game {
+  position(line(x, y, :north, keys), line(4, 0, :north, "s"))
 }
 
 test "a piece that points at the wall or a cliff is a dead end" {
   game = with_red_at(0, 3, "s")
-  expect signal(game, move("l")) == :dead_end(:terrain(:wall))
-  expect signal(game, move("S")) == :dead_end(:terrain(:rock))
-  expect signal(game, move("r")).is_open()
+  expect signal(game, move("a")) == :dead_end(:terrain(:wall))
+  expect signal(game, move("w")) == :dead_end(:terrain(:rock))
+  expect signal(game, move("d")).is_open()
 }
 
 test "a piece may point at a tail that's about to leave" {
@@ -25,7 +25,7 @@ test "a blind alley gets a caution" {
   alley = "22222\n09000\n09000\n00000\n00000\n00000"
   game = position(line(0, 1, :north, "s"), line(4, 2, :north, "s"), map: alley)
   expect signal(game, move("s")) == :caution
-  expect signal(game, move("r")) == :clear
+  expect signal(game, move("d")) == :clear
 }
 
 test "the last move may point at the wall behind the station" {
@@ -46,7 +46,7 @@ test "signals leave a legal move open until the race is over" (course: Course, p
 // Blue's next piece has to go in the station, so Red never gets another turn.
 test "nothing is a dead end if the rival will have arrived first" {
   game = position(line(0, 1, :north, "s"), line(2, 4, :north, "s", base: 4))
-  expect signal(game, move("l")) == :clear
+  expect signal(game, move("a")) == :clear
 }
 
 // Whether the rival can strand `side` within so many moves, counting both sides'.

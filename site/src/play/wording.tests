@@ -7,15 +7,15 @@ import ../rules/track { all_moves }
 import ./race { Setup }
 import ./signals { open_moves }
 
-fn told(red: [Piece], blue: [Piece], letter: Str) -> Text {
+fn told(red: [Piece], blue: [Piece], key: Str) -> Text {
   game = position(red, blue)
-  advice(game, move(letter), signal(game, move(letter)))
+  advice(game, move(key), signal(game, move(key)))
 }
 
 expect [0, 1, 2, 5].map(levels) == ["0", "½", "1", "2½"]
 
 test "a cliff's height is compared with the end of the piece" {
-  expect told(line(0, 3, :north, "s", base: 2), line(4, 0, :north, "s"), "S")
+  expect told(line(0, 3, :north, "s", base: 2), line(4, 0, :north, "s"), "w")
     == "Dead end: the rock there is at level 2, and you’d be at 1½."
 }
 
@@ -24,7 +24,7 @@ test "a blocked way says how much too soon the engine would be" {
     == "Dead end: you’d meet Blue’s train, 2 moves too soon."
 
   // Four cars would just fit round the ring, and this train has five.
-  expect told(line(0, 0, :north, "sssrr"), line(4, 0, :north, "s"), "r")
+  expect told(line(0, 0, :north, "sssdd"), line(4, 0, :north, "s"), "d")
     == "Dead end: you’d meet your own train, 1 move too soon."
 }
 

@@ -1,27 +1,27 @@
 import ./helpers { basin, line, move, played, position }
 
 test "the sides take turns, and only the mover's train moves" {
-  game = played(position(line(0, 0, :north, "sss"), line(4, 0, :north, "sss")), "R")
+  game = played(position(line(0, 0, :north, "sss"), line(4, 0, :north, "sss")), "e")
   expect game.turn == :blue
-  expect game.train(:red).pieces == line(0, 1, :north, "ssR")
+  expect game.train(:red).pieces == line(0, 1, :north, "sse")
   expect game.train(:blue).pieces == line(4, 0, :north, "sss")
 }
 
 test "a second climb has to wait for a level piece" {
-  game = position(line(0, 0, :north, "sS"), line(4, 0, :north, "ss"))
-  expect game.refusal(move("S")) == :too_steep
-  expect played(game, "ss").refusal(move("S")) is none
+  game = position(line(0, 0, :north, "sw"), line(4, 0, :north, "ss"))
+  expect game.refusal(move("w")) == :too_steep
+  expect played(game, "ss").refusal(move("w")) is none
 }
 
 test "a train may chase its own tail round a ring, but not its last car but one" {
   blue = line(4, 0, :north, "s")
-  expect position(line(0, 1, :north, "rrrr"), blue).refusal(move("r")) is none
-  expect position(line(0, 0, :north, "ssrrr"), blue).refusal(move("r")) == :blocked(:red, 2)
+  expect position(line(0, 1, :north, "dddd"), blue).refusal(move("d")) is none
+  expect position(line(0, 0, :north, "ssddd"), blue).refusal(move("d")) == :blocked(:red, 2)
 }
 
 test "a bridge over the other train needs a full level" {
   blue = line(2, 0, :north, "sss")
-  expect position(line(1, 1, :east, "s", base: 1), blue).refusal(move("S")) == :blocked(:blue, 2)
+  expect position(line(1, 1, :east, "s", base: 1), blue).refusal(move("w")) == :blocked(:blue, 2)
   expect position(line(1, 1, :east, "s", base: 2), blue).refusal(move("s")) is none
 }
 
@@ -41,8 +41,8 @@ test "the first engine into the station wins, and nothing moves after that" {
 
 test "a train with nowhere to go loses when its turn comes" {
   start = position(line(0, 0, :north, "s"), line(4, 0, :north, "s"))
-  expect played(start, "l").outcome() is none
-  expect played(start, "ls").outcome() == Outcome { winner: :blue, ending: :stranded }
+  expect played(start, "a").outcome() is none
+  expect played(start, "as").outcome() == Outcome { winner: :blue, ending: :stranded }
 }
 
 test "a game can't begin with one train inside the other" {

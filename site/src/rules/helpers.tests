@@ -6,30 +6,18 @@ import ./gorge { Gorge }
 import ./track { Heading, Move, Piece, Square, Turn, all_moves }
 import ./train { Train }
 
-// Reads moves such as "sLr". The letters are left, straight and right, and a capital climbs.
-pub fn moves(letters: Str) -> List<Move> {
-  letters.bytes.map(letter => {
-    turn: Turn = match letter {
-      'l' | 'L' => :left
-      'r' | 'R' => :right
-      else => :straight
-    }
-
-    Move { turn, grade: if letter is 'A'..='Z' { :climb } else { :level } }
-  })
-}
-
-// Reads moves as the keys that a player presses for them.
+// Reads moves as the keys that a player presses for them. From left to right, "qwe" climb and "asd"
+// stay level.
 pub fn keyed(keys: Str) -> List<Move> {
   keys.bytes.map(key => all_moves["qweasd".bytes.find(key) else panic("that key lays no track")])
 }
 
-pub fn move(letter: Str) -> Move { moves(letter)[0] }
+pub fn move(key: Str) -> Move { keyed(key)[0] }
 
-// The pieces that `letters` lay, of which the first is at `x` and `y`.
-pub fn line(x: Int, y: Int, enters: Heading, letters: Str, base: Int = 0) -> List<Piece> {
-  var pieces: List<Piece> = [Piece { square: Square { x, y }, enters, base, move: move(letters) }]
-  for next in moves(letters[1..]) { pieces.push(pieces[pieces.size - 1].then(next)) }
+// The pieces that `keys` lay, of which the first is at `x` and `y`.
+pub fn line(x: Int, y: Int, enters: Heading, keys: Str, base: Int = 0) -> List<Piece> {
+  var pieces: List<Piece> = [Piece { square: Square { x, y }, enters, base, move: move(keys) }]
+  for next in keyed(keys[1..]) { pieces.push(pieces[pieces.size - 1].then(next)) }
   pieces
 }
 
@@ -44,9 +32,9 @@ pub fn position(red: [Piece], blue: [Piece], map: Str = basin) -> Game {
 }
 
 // The game after both sides have made these moves in turn.
-pub fn played(start: Game, letters: Str) -> Game {
+pub fn played(start: Game, keys: Str) -> Game {
   var game = start
-  for next in moves(letters) {
+  for next in keyed(keys) {
     if not game.play(next) { panic("a move was refused") }
   }
 

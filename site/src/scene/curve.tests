@@ -9,6 +9,6 @@ test "both rails meet the next piece's" (enters: Heading, first: Move, second: M
 }
 
 test "a climbing left curve ends on the west edge, one step higher" {
-  end = along(line(2, 3, :north, "L")[0], 1.0)
+  end = along(line(2, 3, :north, "q")[0], 1.0)
   expect end.minus(point(1.5, 3.0, step_height)).length() < 0.0001
 }

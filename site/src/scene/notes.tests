@@ -34,7 +34,7 @@ fn tags(route: List<Piece>, scale: F64) -> List<Text> {
 }
 
 test "a route is tagged with its level at its start and after each climb, if there's room" {
-  route = line(3, 0, :north, "sRrRsL", base: 2)
+  route = line(3, 0, :north, "sedesq", base: 2)
   expect tags(route, 100.0) == ["1", "1½", "2", "2½"]
   expect tags(route, 20.0) == ["1", "2"]
   expect tags(route[1..], 100.0) == ["1½", "2", "2½"]

@@ -19,6 +19,6 @@ fn painted_squares(run: Run) -> List<(Int, Int)> {
 }
 
 test "a car is drawn on each occupied piece, and none on the track behind or ahead" {
-  run = Run { side: :red, cars: 3, line: line(0, 0, :north, "ssRsLs"), engine_at: 4.0 }
+  run = Run { side: :red, cars: 3, line: line(0, 0, :north, "ssesqs"), engine_at: 4.0 }
   expect painted_squares(run) == [(0, 2), (1, 2), (2, 2)]
 }
