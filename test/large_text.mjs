@@ -13,11 +13,17 @@ const fontSizes = [16, 17, 18, 19, 20, 21, 22, 23, 24]
 
 const turns = { a: "left", s: "straight", d: "right" }
 const keyed = keys => [...keys].map(key => ({ turn: turns[key], grade: "level" }))
-const cup = {
-  format: "cup",
-  earlier_legs: ["ddsasaasd", "adddaaaddd", "dadasssdaad", "adadsssadda", "sddasasda"].map(keyed),
-  moves: keyed("ssadsds"),
+
+// The races are the ones that the other tests share, read from the paragraph that names them.
+const races = readFileSync(new URL("../site/src/play/races.tests", import.meta.url), "utf8")
+function legsOf(name) {
+  const paragraph = races.split(`pub const ${name}`)[1].split("\n\n")[0]
+  return paragraph.match(/(?<=")[asd]+(?=")/g).map(keyed)
 }
+
+const [stranding] = legsOf("to_a_stranding")
+const cupLegs = legsOf("cup_legs")
+const cup = { format: "cup", earlier_legs: cupLegs.slice(0, 5), moves: cupLegs[5].slice(0, -1) }
 
 // Each is some words that it shows, a saved race, and the buttons that lead to it from there.
 const screens = [
@@ -26,8 +32,8 @@ const screens = [
   ["See the last race", cup, ["Level right", "New race"]],
   ["After you", {}, ["The Express", "The Summit Cup", "Start the race", "Forecast"]],
   ["Leg 6 of 6", cup, []],
-  ["The Express wins", { driver: "express", moves: keyed("daaadddaaa") }, ["See the last race"]],
-  ["Next leg", { driver: "express", format: "two_legs", moves: keyed("daaadddaaa") }, []],
+  ["The Express wins", { driver: "express", moves: stranding }, ["See the last race"]],
+  ["Next leg", { driver: "express", format: "two_legs", moves: stranding }, []],
   ["Match to Red, 50 to 10", cup, ["Level right"]],
 ]
 

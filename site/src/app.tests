@@ -1,7 +1,9 @@
 import test_tabs { css, wait }
 import ./page/steps {
-  shown_headline, heights, shown_message, start_race, prospects, red_route, play_round,
+  heights, play_round, press_keys, red_route, shown_headline, shown_message, shown_prospects,
+  start_race,
 }
+import ./play/races { to_a_stranding }
 import ./rules/atlas { Course }
 
 with test_tabs
@@ -28,15 +30,15 @@ test "a climb gains half a level, and the page replies" {
 // either engine, so it takes one more.
 test "each side is told how many moves it has to go" {
   tab = start_race()
-  expect prospects(tab) == ["25 moves to go", "25 moves to go"]
+  expect shown_prospects(tab) == ["25 moves to go", "25 moves to go"]
   tab.press("e")
-  expect prospects(tab) == ["24 moves to go", "25 moves to go"]
+  expect shown_prospects(tab) == ["24 moves to go", "25 moves to go"]
 }
 
 // These take 16 and 18 climbs, with a level piece after each, of which the last is the station's.
 test "the moves to go are for the gorge that was chosen" {
   (course, expected) = each((Course.raven, "32 moves to go"), (Course.corkscrew, "36 moves to go"))
-  expect prospects(start_race(course: course)) == [expected, expected]
+  expect shown_prospects(start_race(course: course)) == [expected, expected]
 }
 
 test "a move that's closed says why, and doesn't use up the turn" {
@@ -62,13 +64,14 @@ test "nobody can move for the page while it thinks" {
 test "whoever reaches the station first wins, and the other side starts the rematch" {
   tab = start_race(rival: "A friend")
   for i in 0..red_route.size {
-    expect prospects(tab)[0].starts_with("{25 - i} move")
+    expect shown_prospects(tab)[0].starts_with("{25 - i} move")
     play_round(tab, i)
   }
 
   expect shown_headline(tab) == "Red wins"
   expect shown_message(tab) == "Red reached the summit in 25 moves."
-  expect heights(tab) == ["Level 6 of 6", "Level 0 of 6"] and prospects(tab)[0] == "At the station"
+  expect heights(tab) == ["Level 6 of 6", "Level 0 of 6"]
+    and shown_prospects(tab)[0] == "At the station"
   tab.click("Rematch, Blue first")
   expect shown_headline(tab) == "Blue’s move" and heights(tab) == ["Level 0 of 6", "Level 0 of 6"]
 }
@@ -92,12 +95,12 @@ test "following the hints beats the Local, and the race can be watched and undon
 
 test "a train that's driven past a caution can be stranded" {
   tab = start_race(rival: "A friend")
-  for key in "daaadd".bytes { tab.press("{Char(key)}") }
+  press_keys(tab, to_a_stranding[..6])
   expect tab.count(css(`.caution[aria-label="Level right"]`)) == 1
   tab.hover("Level right")
   expect shown_message(tab) == "Level right is risky: you could soon be stranded."
-  for key in "daaa".bytes { tab.press("{Char(key)}") }
-  expect shown_headline(tab) == "Blue wins" and prospects(tab)[0] == "Stranded"
+  press_keys(tab, to_a_stranding[6..])
+  expect shown_headline(tab) == "Blue wins" and shown_prospects(tab)[0] == "Stranded"
   expect shown_message(tab) == "Red is stranded, with nowhere to lay track."
 }
 

@@ -2,10 +2,11 @@ import test_tabs { BrowserTab, TestColor, css, wait }
 import ../rules/atlas { Course }
 import ../rules/gorge { Gorge }
 import ../rules/helpers { line }
+import ../scene/camera { Pixel }
 import ../scene/markers { marker_place }
 import ../scene/space { point }
 import ../scene/viewpoint { Viewpoint }
-import ./steps { color_on, shown_headline, heights, shown_message, start_race, see_whole_gorge }
+import ./steps { color_on, heights, see_whole_gorge, shown_headline, shown_message, start_race }
 
 with test_tabs
 

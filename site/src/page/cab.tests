@@ -1,12 +1,13 @@
 import json
 import test_tabs { BrowserTab, css, wait }
 import ../play/contest { Format }
+import ../play/races { to_a_stranding }
 import ../play/saving { SavedRace }
 import ../rules/helpers { keyed }
 import ../scene/space { point }
 import ./steps {
-  color_on, friends_after, play_round, shown_headline, heights, shown_message, see_whole_gorge,
-  start_race, match_after, shown_leg, shown_points,
+  color_on, friends_after, heights, match_after, open_page, play_round, press_keys, see_whole_gorge,
+  shown_headline, shown_leg, shown_message, shown_points, shown_prospects, start_race,
 }
 
 with test_tabs
@@ -168,9 +169,9 @@ test "the driver that replies is the one that the race is against" {
 test "the loser is told how far short it was, and Undo brings back its moves to go" {
   tab = friends_after("adqessqwadqedseesaqqadewdaqessewadqessqeadqwddqqd")
   expect shown_message(tab) == "Red reached the summit in 25 moves."
-  expect steps.prospects(tab) == ["At the station", "3 moves short"]
+  expect shown_prospects(tab) == ["At the station", "3 moves short"]
   tab.click("Undo")
-  expect steps.prospects(tab) == ["1 move to go", "3 moves to go"]
+  expect shown_prospects(tab) == ["1 move to go", "3 moves to go"]
 }
 
 // In the second, Blue is pointing at the station, and in the third, off the board.
@@ -182,13 +183,13 @@ test "the winner's train makes no difference to how far short the loser was" {
   )
   tab = friends_after(keys)
   expect shown_message(tab) == "Red reached the summit in {winning_moves} moves."
-  expect steps.prospects(tab) == ["At the station", loser]
+  expect shown_prospects(tab) == ["At the station", loser]
 }
 
 test "a side that wins by stranding has no moves to go" {
-  tab = friends_after(steps.to_a_stranding)
+  tab = friends_after(to_a_stranding)
   expect shown_headline(tab) == "Blue wins"
-  expect steps.prospects(tab) == ["Stranded", "Last train running"]
+  expect shown_prospects(tab) == ["Stranded", "Last train running"]
 }
 
 test "a bridge adds 2 points to its side's card, and Undo takes them back" {
@@ -201,8 +202,8 @@ test "a bridge adds 2 points to its side's card, and Undo takes them back" {
 }
 
 test "one race is chosen at first, and has no legs or points" {
-  expect steps.open_page().is_checked("One race")
-  tab = friends_after(each("easdwdd", steps.to_a_stranding))
+  expect open_page().is_checked("One race")
+  tab = friends_after(each("easdwdd", to_a_stranding))
   expect not tab.screen().contains("points") and not tab.screen().contains("Leg ")
 }
 
@@ -215,7 +216,7 @@ test "the cards count only bridges over the rival, and no more than 10 for a fin
     ("edddwsdsedsdessswdadwsaswdsdesdswdsdwsasqesdeesss", "10 points", "No route in sight"),
   )
   tab = match_after(keys)
-  expect shown_points(tab) == [red, "0 points"] and steps.prospects(tab)[1].ends_with(blue_card)
+  expect shown_points(tab) == [red, "0 points"] and shown_prospects(tab)[1].ends_with(blue_card)
 }
 
 fn bonus_keys(tab: BrowserTab) -> Text { tab.texts(css(".pad .bonus + kbd")).join("") }
@@ -228,7 +229,7 @@ test "each open move that would be a bridge shows +2, but only in a match" {
   expect tab.attribute("Level left", "aria-description") == "A bridge, for 2 points"
 
   for button in ["New race", "One race", "Start the race", "Give it up"] { tab.click(button) }
-  steps.press_keys(tab, "easdwd")
+  press_keys(tab, "easdwd")
   expect open_keys(tab) == "asd" and bonus_keys(tab) == ""
 }
 

@@ -1,10 +1,11 @@
 // After you, from its button and its key through to the next leg and the rematch.
 import random
 import test_tabs { BrowserTab, css, wait }
+import ../play/races { blue_to_a_stranding, cup_leg, to_a_stranding }
 import ../rules/game { Side }
 import ./steps {
-  fits_a_phone, friends_after, match_after, open_page, press_keys, prospects, saved, shown_headline,
-  shown_leg, shown_message, shown_points, start_race, to_a_stranding,
+  fits_a_phone, friends_after, match_after, open_page, press_keys, saved, shown_headline, shown_leg,
+  shown_message, shown_points, shown_prospects, start_race,
 }
 
 with test_tabs
@@ -16,7 +17,7 @@ test "the first move can be handed to and fro, which doesn't put a race under wa
   wait(1s)  // After you appears where Start the race was clicked.
   tab.click("After you")
   expect shown_headline(tab) == "Blue’s move" and tab.is_disabled("Undo")
-  expect prospects(tab) == ["25 moves to go", "25 moves to go"]
+  expect shown_prospects(tab) == ["25 moves to go", "25 moves to go"]
   tab.press("y")
   expect shown_headline(tab) == "Red’s move"
   tab.press("y")
@@ -40,7 +41,7 @@ test "After you goes with the first piece, and comes back when that's undone" {
 }
 
 test "the rematch goes to the side that didn't start, even after a replay or a reload" {
-  tab = friends_after("yadddaaaddd")
+  tab = friends_after("y" + blue_to_a_stranding)
   for step in 0..3 {
     if step == 1 {
       tab.click("Watch the race")
@@ -50,7 +51,7 @@ test "the rematch goes to the side that didn't start, even after a replay or a r
       tab.click("See the last race")
     }
 
-    expect prospects(tab)[1] == "Stranded" and shown_headline(tab) == "Red wins"
+    expect shown_prospects(tab)[1] == "Stranded" and shown_headline(tab) == "Red wins"
     expect finish_button(tab) == "Rematch, Red first"
   }
 
@@ -91,9 +92,9 @@ test "when a match's first leg is handed over, Red starts the second and the rem
 
 test "a cup's later leg can be handed over, and the legs after it follow from that" {
   set_time_limit(120s)
-  tab = friends_after("ddsasaasd", format: :cup)
+  tab = friends_after(cup_leg(:larch, :red), format: :cup)
   tab.click("Next leg")
-  press_keys(tab, "adddaaaddd")
+  press_keys(tab, cup_leg(:larch, :blue))
   tab.click("Next leg")
   expect shown_leg(tab) == "Leg 3 of 6" and shown_headline(tab) == "Red’s move"
   tab.press("y")
@@ -103,19 +104,19 @@ test "a cup's later leg can be handed over, and the legs after it follow from th
     expect shown_points(shown) == ["20 points", "0 points"]
   }
 
-  press_keys(tab, "adadsssadda")
+  press_keys(tab, cup_leg(:raven, :blue))
   expect shown_headline(tab) == "Blue wins the leg"
   tab.click("Next leg")
   expect shown_headline(tab) == "Red’s move"
-  press_keys(tab, "dadasssdaad")
+  press_keys(tab, cup_leg(:raven, :red))
   tab.click("Next leg")
   expect shown_leg(tab) == "Leg 5 of 6" and shown_headline(tab) == "Blue’s move"
   expect shown_points(tab) == ["30 points", "10 points"]
 
   // The rematch goes by the first leg, which Red started.
-  press_keys(tab, "ssadsdsd")
+  press_keys(tab, cup_leg(:corkscrew, :blue))
   tab.click("Next leg")
-  press_keys(tab, "sddasasda")
+  press_keys(tab, cup_leg(:corkscrew, :red))
   expect finish_button(tab) == "Rematch, Blue first"
 }
 
@@ -166,9 +167,9 @@ type Deed = hand_over | move | undo | reload
 test "the turn follows from who really started, whatever is handed over, undone or reloaded" {
   set_time_limit(120s)
   var rng = random.new(each(0..3))
-  tab = friends_after("ddsasaasd", format: :cup)
+  tab = friends_after(cup_leg(:larch, :red), format: :cup)
   tab.click("Next leg")
-  press_keys(tab, "adddaaaddd")
+  press_keys(tab, cup_leg(:larch, :blue))
   tab.click("Next leg")
   var starter = Side.red, pieces = 0
   for _ in 0..16 {

@@ -1,9 +1,13 @@
 // What has to be in sight, on the phones that the page is meant to fit.
 import random
 import test_tabs { BoundingBox, BrowserTab, css, role, wait }
+import ../play/races {
+  cup_against_the_express, cup_nearly_won, cup_won, leg_nearly_lost, match_nearly_lost,
+  nearly_stranded, to_a_stranding,
+}
 import ../play/saving { SavedRace }
 import ../rules/helpers { keyed }
-import ./steps { Device, phone, saved, shown_headline, spot_on, to_a_stranding }
+import ./steps { Device, phone, saved, shown_headline, spot_on }
 
 with test_tabs
 
@@ -21,16 +25,6 @@ const sideways: List<Device> = [
 ]
 
 const phones = upright + sideways
-
-// Level right ends this cup, 50 to 10.
-const cup_nearly_won = SavedRace {
-  format: :cup,
-  earlier_legs: [
-    keyed("ddsasaasd"), keyed("adddaaaddd"), keyed("dadasssdaad"), keyed("adadsssadda"),
-    keyed("sddasasda"),
-  ],
-  moves: keyed("ssadsds"),
-}
 
 fn lies_within(inner: BoundingBox, outer: BoundingBox) -> Bool {
   outer.x <= inner.x
@@ -155,18 +149,7 @@ test "the cup's heading and result are in sight at its finish, and when that's s
 }
 
 test "at 360 by 640 the cup's whole finish shows at once, even under the longest heading" {
-  lost_to_the_express = SavedRace {
-    driver: :express,
-    first: :blue,
-    format: :cup,
-    earlier_legs: ["adddaaaddd", "ddsasaasd", "adadsssadda", "dadasssdaad", "ssadsdsd"].map(
-      keys => keyed(keys)
-    ),
-    moves: keyed("ssdasasa"),
-  }
-
-  cups = [SavedRace { ..cup_nearly_won, moves: keyed("ssadsdsd") }, lost_to_the_express]
-  tab = phone.open(cups[each(0, 1)])
+  tab = phone.open(each(cup_won, cup_against_the_express))
   tab.tap("See the last race")
   all = ["h1", ".standings", ".report", ".scoreboard table", ".finish", ".tools"]
   expect all.all(part => is_in_sight(tab, phone, css(part)))
@@ -174,17 +157,9 @@ test "at 360 by 640 the cup's whole finish shows at once, even under the longest
 
 // Each is a saved race, and the key after which it ends, at once or with the page's reply.
 const endings: List<(SavedRace, Text)> = [
-  (SavedRace { moves: keyed("daaadddaa") }, "a"),
-  (SavedRace { driver: :express, format: :two_legs, moves: keyed("daaaddda") }, "d"),
-  (
-    SavedRace {
-      driver: :express,
-      format: :two_legs,
-      earlier_legs: [keyed(to_a_stranding)],
-      moves: keyed("aasdsdd"),
-    },
-    "s",
-  ),
+  (SavedRace { moves: keyed(nearly_stranded) }, "a"),
+  (leg_nearly_lost, "d"),
+  (match_nearly_lost, "s"),
   (cup_nearly_won, "d"),
 ]
 
@@ -232,7 +207,7 @@ test "After you is in sight and clear of the cards and the title, and goes witho
 
 test "After you is in sight in a rematch, though the panel was scrolled to reach Rematch" {
   device = upright[0]
-  tab = device.open(SavedRace { ..cup_nearly_won, moves: keyed("ssadsdsd") })
+  tab = device.open(cup_won)
   for button in ["See the last race", "Forecast"] { tab.press_in(button, "enter") }
   tab.tap("Rematch, Blue first")
   expect is_in_sight(tab, device, "After you")

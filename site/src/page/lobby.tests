@@ -1,7 +1,8 @@
 import test_tabs { BrowserTab, TestColor, css, wait }
+import ../play/races { to_a_stranding }
 import ./steps {
-  fits_a_phone, friends_after, heights, open_page, play_round, prospects, shown_headline,
-  start_race, to_a_stranding,
+  fits_a_phone, friends_after, heights, open_page, play_round, shown_headline, shown_leg,
+  shown_prospects, start_race,
 }
 
 with test_tabs
@@ -60,7 +61,7 @@ test "a finished race is kept through New race and a reload, until a move is und
   tab = friends_after(to_a_stranding)
   for button in ["New race", "Raven Falls", "See the last race"] { tab.click(button) }
   expect shown_headline(tab) == "Blue wins" and heights(tab) == ["Level 0 of 6", "Level 0 of 6"]
-  expect prospects(tab) == ["Stranded", "Last train running"]
+  expect shown_prospects(tab) == ["Stranded", "Last train running"]
 
   tab.reload()
   expect tab.is_visible("Start the race") and not tab.is_visible("Back to your race")
@@ -103,7 +104,8 @@ test "Start the race and Rematch replace a finished race at once" {
     (["See the last race", "Rematch, Blue first"], "Blue’s move"),
   )
   for button in buttons { tab.click(button) }
-  expect shown_headline(tab) == headline and prospects(tab) == ["25 moves to go", "25 moves to go"]
+  expect shown_headline(tab) == headline
+    and shown_prospects(tab) == ["25 moves to go", "25 moves to go"]
   tab.reload()
   expect tab.is_visible("Start the race") and not tab.is_visible("See the last race")
 }
@@ -213,7 +215,7 @@ test "a contest can be chosen by keyboard" {
   (presses, leg) = each((1, "Leg 1 of 2"), (2, "Leg 1 of 6"))
   for _ in 0..presses { tab.press("right") }
   for key in ["tab", "enter"] { tab.press(key) }
-  expect steps.shown_leg(tab) == leg and shown_headline(tab) == "Your move"
+  expect shown_leg(tab) == leg and shown_headline(tab) == "Your move"
 }
 
 test "no choice's name runs over the edge of its card" {

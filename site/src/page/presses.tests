@@ -1,12 +1,13 @@
 // Runs of clicks and taps, on a page that changes under the finger.
 import random
 import test_tabs { BoundingBox, BrowserTab, css, wait }
+import ../play/races { leg_nearly_lost, match_nearly_lost, nearly_stranded, to_a_stranding }
 import ../play/saving { SavedRace }
 import ../rules/helpers { keyed }
 import ../scene/camera { Pixel }
 import ./steps {
   Device, desktop, move_mouse, phone, press_keys, saved, shown_headline, shown_leg, shown_points,
-  shown_verdict, spot_on, to_a_stranding,
+  shown_verdict, spot_on,
 }
 
 with test_tabs
@@ -16,15 +17,6 @@ fn keep_pressing(device: Device, tab: BrowserTab, spot: Pixel, times: Int) {
     device.press(tab, spot)
     wait(300ms)
   }
-}
-
-// In both of these, the Express wins with its reply to Red's next move.
-const leg_nearly_lost = SavedRace { driver: :express, format: :two_legs, moves: keyed("daaaddda") }
-
-const match_nearly_lost = SavedRace {
-  ..leg_nearly_lost,
-  earlier_legs: [keyed(to_a_stranding)],
-  moves: keyed("aasdsdd"),
 }
 
 test "tapping on at a move doesn't press Rematch, but a tap after a pause does" {
@@ -85,7 +77,7 @@ test "a run on Undo takes back a piece with each tap" {
 }
 
 test "a run's control is still its own when it's drawn again, or its words change" {
-  tab = phone.open(SavedRace { moves: keyed("daaadddaa") })
+  tab = phone.open(SavedRace { moves: keyed(nearly_stranded) })
   spot = spot_on(tab, "Level left")
   phone.press(tab, spot)
   tab.press("u")

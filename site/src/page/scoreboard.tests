@@ -1,16 +1,19 @@
 import json
 import random
 import test_tabs { BrowserTab, css, wait }
-import ../play/contest { Contest }
+import ../play/contest { Contest, total }
 import ../play/race { Setup }
-import ../play/saving { SavedRace }
+import ../play/races {
+  blue_to_a_stranding, cup_against_the_express, cup_legs, nearly_stranded, to_a_stranding,
+}
 import ../play/signals { open_moves }
 import ../play/wording { move_name }
+import ../rules/game { Side }
 import ../rules/helpers { keyed }
 import ../rules/track { Move }
 import ./steps {
-  fits_a_phone, friends_after, heights, match_after, open_page, press_keys, prospects,
-  shown_headline, shown_leg, shown_points, shown_verdict, start_race, to_a_stranding,
+  fits_a_phone, friends_after, heights, match_after, open_page, press_keys, shown_headline,
+  shown_leg, shown_points, shown_prospects, shown_verdict, start_race,
 }
 
 with test_tabs
@@ -24,7 +27,7 @@ fn rows(tab: BrowserTab) -> List<Text> {
 test "the scoreboard has each side's bridges and finishes, whatever is undone or replayed" {
   set_time_limit(120s)
   tab = match_after("adqessqeaaweadeedaeqadqwsswedaweadqessqeadqqsawes")
-  expect shown_headline(tab) == "Red wins the leg" and prospects(tab)[1] == "3 moves short"
+  expect shown_headline(tab) == "Red wins the leg" and shown_prospects(tab)[1] == "3 moves short"
   expect tab.texts(css(".scoreboard th"))
     == ["Gorge", "Red bridges", "Red finish", "Blue bridges", "Blue finish"]
   expect rows(tab) == ["Larch Gully 0 3 4 0", "Total 3 4"] and shown_verdict(tab) == ""
@@ -49,7 +52,7 @@ test "the scoreboard has each side's bridges and finishes, whatever is undone or
 test "a drawn match is kept with its scoreboard, and its rematch swaps who starts each leg" {
   tab = match_after(to_a_stranding)
   tab.click("Next leg")
-  press_keys(tab, "adddaaaddd")
+  press_keys(tab, blue_to_a_stranding)
   expect shown_headline(tab) == "Red wins the leg" and shown_verdict(tab) == "Match drawn, 10 all"
 
   tab.reload()
@@ -60,7 +63,7 @@ test "a drawn match is kept with its scoreboard, and its rematch swaps who start
   tab.click("Rematch, Blue first")
   expect shown_leg(tab) == "Leg 1 of 2" and shown_headline(tab) == "Blue’s move"
   expect shown_points(tab) == ["0 points", "0 points"]
-  press_keys(tab, "adddaaaddd")
+  press_keys(tab, blue_to_a_stranding)
   tab.click("Next leg")
   expect shown_headline(tab) == "Red’s move"
 }
@@ -74,8 +77,7 @@ test "the cup plays all six legs by keyboard, and its scoreboard fits a phone" {
   set_time_limit(120s)
   tab = start_race(rival: "A friend", course: :raven, format: :cup)
   tab.resize(360, 640)
-  legs = ["ddsasaasd", "adddaaaddd", "dadasssdaad", "adadsssadda", "sddasasda", "ssadsdsd"]
-  for i, keys in legs {
+  for i, keys in cup_legs {
     expect shown_leg(tab) == "Leg {i + 1} of 6"
       and heights(tab)[0] == "Level 0 of {[6, 8, 9][i / 2]}"
     press_keys(tab, keys)
@@ -101,18 +103,9 @@ test "the cup plays all six legs by keyboard, and its scoreboard fits a phone" {
 
 test "the longest heading leaves a phone room for six legs" {
   set_time_limit(120s)
-  legs = ["adddaaaddd", "ddsasaasd", "adadsssadda", "dadasssdaad", "ssadsdsd"]
-  saved = SavedRace {
-    driver: :express,
-    first: :blue,
-    format: :cup,
-    earlier_legs: legs.map(keys => keyed(keys)),
-    moves: keyed("ssdasasa"),
-  }
-
   tab = open_page()
   tab.resize(360, 640)
-  tab.store(:local, "race", json.encode(saved))
+  tab.store(:local, "race", json.encode(cup_against_the_express))
   tab.reload()
   tab.click("See the last race")
   expect shown_headline(tab) == "The Express wins the leg"
@@ -128,7 +121,7 @@ type Deed = move | undo | reload | replay | leave
 test "the points on show are those of the moves that stand, whatever else has been done" {
   set_time_limit(120s)
   var rng = random.new(each(0..3))
-  keys = each("easdwdd", "daaadddaa")
+  keys = each("easdwdd", nearly_stranded)
   tab = friends_after(keys, format: :cup)
   var legs: List<List<Move>> = [keyed(keys)]
   for _ in 0..14 {

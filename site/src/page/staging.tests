@@ -5,7 +5,7 @@ import ../rules/helpers { line, move, played }
 import ../scene/camera { Pixel }
 import ../scene/markers { marker_place }
 import ../scene/space { point, step_height }
-import ./steps { color_on, play_round, see_whole_gorge, start_race }
+import ./steps { color_on, friends_after, play_round, see_whole_gorge, start_race }
 
 with test_tabs
 
@@ -71,7 +71,7 @@ test "track that a tail has left has no dark disc with a number" {
 
 test "the markers for a bridge are tagged on the board, in a match" {
   (format, is_tagged) = each((Format.two_legs, true), (Format.one_race, false))
-  tab = steps.friends_after("easdwd", format: format)
+  tab = friends_after("easdwd", format: format)
   camera = see_whole_gorge(tab)
   wait(2s)
   engine = played(Course.larch.start(:red), "easdwd").mover.engine()

@@ -1,10 +1,12 @@
 import json
 import random
 import test_tabs { BrowserTab, css, open_tab, wait }
-import ../rules/helpers
+import ../play/races { cup_leg, nearly_stranded, to_a_stranding }
+import ../play/saving { SavedRace }
+import ../rules/helpers { keyed }
 import ./steps {
-  friends_after, heights, open_page, shown_headline, start_race, to_a_stranding, match_after,
-  shown_leg, shown_points,
+  friends_after, heights, match_after, open_page, shown_headline, shown_leg, shown_points,
+  shown_prospects, start_race,
 }
 
 with test_tabs
@@ -84,7 +86,7 @@ test "a finished race that a new tab has taken up is its own, whatever the first
 
 test "a finished race against the page comes back with its driver, and can be undone" {
   tab = open_page()
-  moves = helpers.keyed("daaadddaaa")
+  moves = keyed(to_a_stranding)
   saved = SavedRace { course: :larch, driver: :mail, first: :red, moves }
   tab.store(:local, "race", json.encode(saved))
   tab.reload()
@@ -177,7 +179,7 @@ test "a match is under way between its legs, and before the next leg's first mov
   question = "Give up the race that's under way?"
   tab = match_after(to_a_stranding)
   finish = shown_race(tab)
-  expect steps.prospects(tab)[0] == "Stranded" and shown_points(tab) == ["0 points", "10 points"]
+  expect shown_prospects(tab)[0] == "Stranded" and shown_points(tab) == ["0 points", "10 points"]
   tab.reload()
   expect shown_race(tab) == finish and tab.texts(css(".finish .primary")) == ["Next leg"]
 
@@ -206,7 +208,7 @@ test "a match that a new tab takes up before a leg's first move is its own" {
 
 test "the page makes the first move of a leg that it starts, and that can't be undone" {
   tab = open_page()
-  saved = SavedRace { driver: :express, format: :two_legs, moves: helpers.keyed(to_a_stranding) }
+  saved = SavedRace { driver: :express, format: :two_legs, moves: keyed(to_a_stranding) }
   tab.store(:local, "race", json.encode(saved))
   tab.reload()
   wait(2s)
@@ -234,7 +236,7 @@ test "a race that was saved before there were matches opens as one race" {
 
 test "a saved match that couldn't have been played is dropped" {
   tab = open_page()
-  saved = SavedRace { format: :cup, earlier_legs: [helpers.keyed("daaadddaa")] }
+  saved = SavedRace { format: :cup, earlier_legs: [keyed(nearly_stranded)] }
   tab.store(:local, "race", json.encode(saved))
   tab.reload()
   expect tab.is_visible("Start the race") and not tab.is_visible("Back to your race")
@@ -242,7 +244,7 @@ test "a saved match that couldn't have been played is dropped" {
 
 // Writes moves as they're saved, without the page's own encoder.
 fn level_moves(keys: Str) -> Text {
-  moves = helpers.keyed(keys).map(move => `{"turn":"` + move.turn.name + `","grade":"level"}`)
+  moves = keyed(keys).map(move => `{"turn":"` + move.turn.name + `","grade":"level"}`)
   "[{moves.join(",")}]"
 }
 
@@ -250,9 +252,9 @@ test "a cup that was saved before there was After you opens where it was" {
   saved = `{"course":"larch","first":"red","moves":`
     + level_moves("d")
     + `,"format":"cup","earlier_legs":[`
-    + level_moves("ddsasaasd")
+    + level_moves(cup_leg(:larch, :red))
     + ","
-    + level_moves("adddaaaddd")
+    + level_moves(cup_leg(:larch, :blue))
     + `]}`
   tab = open_page()
   tab.store(:local, "race", saved)

@@ -94,11 +94,8 @@ pub fn press_keys(tab: BrowserTab, keys: Str) {
   for key in keys.chars { tab.press("{key}") }
 }
 
-// On Larch Gully, these keys leave Red stranded.
-pub const to_a_stranding = "daaadddaaa"
-
 pub fn heights(tab: BrowserTab) -> List<Text> { tab.texts(css(".standing .height")) }
-pub fn prospects(tab: BrowserTab) -> List<Text> { tab.texts(css(".standing .prospects")) }
+pub fn shown_prospects(tab: BrowserTab) -> List<Text> { tab.texts(css(".standing .prospects")) }
 pub fn shown_points(tab: BrowserTab) -> List<Text> { tab.texts(css(".standing .points")) }
 pub fn shown_leg(tab: BrowserTab) -> Text { tab.texts(css(".leg")).join("") }
 pub fn shown_headline(tab: BrowserTab) -> Text { tab.texts(css(".report h2")).join("") }

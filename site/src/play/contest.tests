@@ -1,4 +1,5 @@
 import ../rules/helpers { keyed }
+import ./races { blue_to_a_stranding, cup_leg, cup_legs, nearly_stranded, to_a_stranding }
 
 const friends = Setup { course: :larch, driver: none, first: :red }
 
@@ -9,8 +10,7 @@ fn after(format: Format, legs: [Str], setup: Setup = friends) -> Contest? {
 fn totals(contest: Contest) -> List<Int> { Side.all.map(side => total(contest.legs(), side)) }
 
 test "the cup has two legs on each gorge, whichever was chosen, and the sides start in turn" {
-  keys = ["ddsasaasd", "adddaaaddd", "dadasssdaad", "adadsssadda", "sddasasda", "ssadsdsd"]
-  cup = after(:cup, keys, setup: Setup { ..friends, course: each(Course.all) })
+  cup = after(:cup, cup_legs, setup: Setup { ..friends, course: each(Course.all) })
     else panic("refused")
   expect cup.legs().map(leg => "{leg.race.setup.course.name} {leg.race.setup.first.name}")
     == ["larch red", "larch blue", "raven red", "raven blue", "corkscrew red", "corkscrew blue"]
@@ -19,7 +19,7 @@ test "the cup has two legs on each gorge, whichever was chosen, and the sides st
 
 test "a match stays on the chosen gorge" {
   setup = Setup { ..friends, course: :raven }
-  expect after(:two_legs, ["dadasssdaad", ""], setup: setup)?.race.setup
+  expect after(:two_legs, [cup_leg(:raven, :red), ""], setup: setup)?.race.setup
     == Setup { ..setup, first: :blue }
 }
 
@@ -27,24 +27,24 @@ test "a match is under way from its first move until its last leg ends" {
   (legs, expected): (List<Str>, Bool) = each(
     ([""], false),
     (["d"], true),
-    (["daaadddaaa"], true),
-    (["daaadddaaa", ""], true),
-    (["daaadddaaa", "adddaaaddd"], false),
+    ([to_a_stranding], true),
+    ([to_a_stranding, ""], true),
+    ([to_a_stranding, blue_to_a_stranding], false),
   )
   expect after(:two_legs, legs)?.is_under_way() == expected
 }
 
 test "undo takes back a finish's points, but doesn't go back into an earlier leg" {
-  var contest = after(:two_legs, ["daaadddaaa", "adddaaaddd"]) else panic("refused")
+  var contest = after(:two_legs, [to_a_stranding, blue_to_a_stranding]) else panic("refused")
   expect totals(contest) == [10, 10]
   for _ in 0..10 { expect contest.undo() and totals(contest) == [0, 10] }
   expect not contest.undo() and contest.earlier.size == 1
 }
 
 test "a match can't have too many legs, or an earlier one that's unfinished" {
-  expect after(:one_race, ["daaadddaaa", ""]) is none
-  expect after(:two_legs, ["daaadddaaa", "adddaaaddd", ""]) is none
-  expect after(:two_legs, [each("", "daaadddaa", "daaadddaaas"), ""]) is none
+  expect after(:one_race, [to_a_stranding, ""]) is none
+  expect after(:two_legs, [to_a_stranding, blue_to_a_stranding, ""]) is none
+  expect after(:two_legs, [each("", nearly_stranded, to_a_stranding + "s"), ""]) is none
 }
 
 // Red's second piece would point it at the cliff.
@@ -79,13 +79,6 @@ test "only a person can hand over, and only while no piece is laid" {
   expect contest.hand_over()
 }
 
-// Each gorge has keys for a leg that Red starts, and for one that Blue does.
-const cup_keys = [
-  ["ddsasaasd", "adddaaaddd"],
-  ["dadasssdaad", "adadsssadda"],
-  ["sddasasda", "ssadsdsd"],
-]
-
 test "each side starts once on each gorge, whichever legs it tries to hand over" {
   var cup = Contest(:cup, friends), starter = Side.red
   tries = each(0..64)
@@ -94,7 +87,7 @@ test "each side starts once on each gorge, whichever legs it tries to hand over"
     if (tries >> number) % 2 == 1 and cup.hand_over() { starter = starter.other() }
     expect cup.race.game.turn == starter and totals(cup) == before
     expect cup.can_hand_over() == (number is 0 | 2 | 4)
-    play_leg(edit cup, cup_keys[number / 2][Int(starter)])
+    play_leg(edit cup, cup_leg(Course.all[number / 2], starter))
     expect cup.start_next_leg() == (number < 5)
     starter = starter.other()
   }

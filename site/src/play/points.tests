@@ -2,6 +2,7 @@ import random
 import ../rules/atlas { Course }
 import ../rules/helpers { keyed }
 import ./race { Setup }
+import ./races { to_a_stranding }
 import ./signals { open_moves }
 
 // Red's points for bridges and for the finish, and then Blue's.
@@ -31,7 +32,7 @@ test "a finish earns 10 at most, and a stranding earns that too" {
     "edddwsdsedsdessswdadwsaswdsdesdswdsdwsasqesdeesss",
   )
   expect points_after(keys) == [0, 10, 0, 0]
-  expect points_after("daaadddaaa") == [0, 0, 0, 10]
+  expect points_after(to_a_stranding) == [0, 0, 0, 10]
 }
 
 // This counts from the two lines of track, without playing the game.

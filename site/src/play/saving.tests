@@ -1,5 +1,6 @@
 import random
 import ../rules/helpers { keyed }
+import ./races { blue_to_a_stranding, cup_leg, nearly_stranded, to_a_stranding, two_legs_played }
 import ./signals { open_moves }
 
 test "any race comes back from its saved text just as it was" (setup: Setup, tries: List<Move>) {
@@ -28,20 +29,14 @@ test "a match comes back just as it was, wherever it has got to" (setup: Setup, 
 }
 
 test "a saved match that couldn't have been played starts afresh" {
-  saved = SavedRace { format: :two_legs, earlier_legs: [keyed("daaadddaaa")], moves: keyed("a") }
+  saved = SavedRace { format: :two_legs, earlier_legs: [keyed(to_a_stranding)], moves: keyed("a") }
   expect saved.restored().is_under_way()
   damaged = each(
-    SavedRace { ..saved, earlier_legs: [keyed("daaadddaa")] },
-    SavedRace { ..saved, earlier_legs: [keyed("daaadddaaa"), keyed("adddaaaddd")] },
+    SavedRace { ..saved, earlier_legs: [keyed(nearly_stranded)] },
+    SavedRace { ..saved, earlier_legs: [keyed(to_a_stranding), keyed(blue_to_a_stranding)] },
     SavedRace { ..saved, moves: keyed("qeq") },
   )
   expect damaged.restored() == Contest(:two_legs, saved.restored().setup)
-}
-
-// Red has won both legs on Larch Gully, and has the move on Raven Falls.
-const two_legs_played = SavedRace {
-  format: :cup,
-  earlier_legs: [keyed("ddsasaasd"), keyed("adddaaaddd")],
 }
 
 test "a saved cup says who started each leg, or else the sides alternated" {
@@ -54,13 +49,17 @@ test "a saved cup says who started each leg, or else the sides alternated" {
 test "a saved match starts afresh if its legs couldn't have had those starters" {
   damaged = each(
     // Red would start both legs on one gorge.
-    SavedRace { format: :two_legs, earlier_legs: [keyed("ddsasaasd")], later_starters: [:red] },
+    SavedRace {
+      format: :two_legs,
+      earlier_legs: [keyed(cup_leg(:larch, :red))],
+      later_starters: [:red],
+    },
     // The page would have handed over.
     SavedRace {
       format: :cup,
       driver: :mail,
       first: :blue,
-      earlier_legs: [keyed("adddaaaddd"), keyed("ddsasaasd")],
+      earlier_legs: [keyed(cup_leg(:larch, :blue)), keyed(cup_leg(:larch, :red))],
       later_starters: [:red, :red],
     },
     SavedRace { ..two_legs_played, later_starters: [:blue] },

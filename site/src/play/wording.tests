@@ -5,6 +5,7 @@ import ../rules/gorge { Gorge }
 import ../rules/helpers { keyed, line, move, position }
 import ../rules/track { all_moves }
 import ./race { Setup }
+import ./races { blue_to_a_stranding, to_a_stranding }
 import ./signals { open_moves }
 
 fn told(red: [Piece], blue: [Piece], key: Str) -> Text {
@@ -110,7 +111,7 @@ test "in a match the heading says that a leg was won, and in one race it doesn't
     (some(:express), :red, "You win!", "You win the leg"),
     (some(:express), :blue, "The Express wins", "The Express wins the leg"),
   )
-  keys = if winner == :red { "adddaaaddd" } else { "daaadddaaa" }
+  keys = if winner == :red { blue_to_a_stranding } else { to_a_stranding }
   race = Race.replayed(Setup { course: :larch, driver, first: winner.other() }, keyed(keys))
     else panic("a move was refused")
   expect Format.all.map(format => headline(race, format)) == [in_one_race, in_a_match, in_a_match]
