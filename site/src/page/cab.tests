@@ -1,13 +1,14 @@
-import json
 import test_tabs { BrowserTab, css, wait }
+import ../opponent/driver { Driver }
 import ../play/contest { Format }
 import ../play/races { to_a_stranding }
 import ../play/saving { SavedRace }
 import ../rules/helpers { keyed }
 import ../scene/space { point }
 import ./steps {
-  color_on, friends_after, heights, match_after, open_page, play_round, press_keys, see_whole_gorge,
-  shown_headline, shown_leg, shown_message, shown_points, shown_prospects, start_race,
+  color_on, friends_after, heights, laptop, match_after, play_round, press_keys, saved,
+  see_whole_gorge, shown_headline, shown_leg, shown_message, shown_points, shown_prospects,
+  start_race,
 }
 
 with test_tabs
@@ -95,16 +96,8 @@ test "a climb is still called a dead end after a reload or Undo, and pressing it
   expect shown_message(tab) == "Dead end: the rock there is at level 3, and you’d be at ½."
 }
 
-// A driver's moves vary, so to reach a known position it takes over from a friend.
-fn hand_blue_to(tab: BrowserTab, driver: Str) {
-  saved = tab.stored(:session, "race") else panic("nothing was saved")
-  tab.store(:session, "race", saved.replace(`"first"`, `"driver":"` + driver + `","first"`))
-  tab.reload()
-}
-
 test "a climb is called a dead end in a race against the page too" {
-  tab = friends_after(to_the_pillar, course: :corkscrew)
-  hand_blue_to(tab, "local")
+  tab = laptop.open(SavedRace { course: :corkscrew, driver: :local, moves: keyed(to_the_pillar) })
   expect shown_headline(tab) == "Your move" and open_keys(tab) == "asd"
   expect shown_message(tab) == dead_end
 }
@@ -159,9 +152,8 @@ test "a hint is never a move that's closed" {
 // Blue is at level 1½. The Mail climbs here, and the Express, which also weighs Red's lead,
 // doesn't.
 test "the driver that replies is the one that the race is against" {
-  (driver, height) = each(("mail", "Level 2 of 6"), ("express", "Level 1½ of 6"))
-  tab = friends_after("dwaaeqdsessdeeaaq")
-  hand_blue_to(tab, driver)
+  (driver, height) = each((Driver.mail, "Level 2 of 6"), (Driver.express, "Level 1½ of 6"))
+  tab = laptop.open(SavedRace { driver, moves: keyed("dwaaeqdsessdeeaaq") })
   wait(1s)
   expect shown_headline(tab) == "Your move" and heights(tab)[1] == height
 }
@@ -202,7 +194,7 @@ test "a bridge adds 2 points to its side's card, and Undo takes them back" {
 }
 
 test "one race is chosen at first, and has no legs or points" {
-  expect open_page().is_checked("One race")
+  expect laptop.open().is_checked("One race")
   tab = friends_after(each("easdwdd", to_a_stranding))
   expect not tab.screen().contains("points") and not tab.screen().contains("Leg ")
 }
@@ -243,8 +235,8 @@ test "in a match, the hint and the Express play for points" {
   tab = friends_after("qdaewsaweda", format: format)
   tab.press("h")
   expect tab.texts(css(".hinted kbd")) == [key]
-  hand_blue_to(tab, "express")
+
+  against_the_express = laptop.open(SavedRace { ..saved(tab), driver: :express })
   wait(1s)
-  saved = json.decode<SavedRace>(tab.stored(:session, "race") else panic("nothing was saved"))
-  expect saved.moves[11..] == keyed(key)
+  expect saved(against_the_express).moves[11..] == keyed(key)
 }

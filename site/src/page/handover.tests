@@ -4,7 +4,7 @@ import test_tabs { BrowserTab, css, wait }
 import ../play/races { blue_to_a_stranding, cup_leg, to_a_stranding }
 import ../rules/game { Side }
 import ./steps {
-  fits_a_phone, friends_after, match_after, open_page, press_keys, saved, shown_headline, shown_leg,
+  fits_a_phone, friends_after, laptop, match_after, press_keys, saved, shown_headline, shown_leg,
   shown_message, shown_points, shown_prospects, start_race,
 }
 
@@ -99,7 +99,7 @@ test "a cup's later leg can be handed over, and the legs after it follow from th
   expect shown_leg(tab) == "Leg 3 of 6" and shown_headline(tab) == "Red’s move"
   tab.press("y")
   tab.reload()
-  for shown in [tab, open_page()] {
+  for shown in [tab, laptop.open()] {
     expect shown_leg(shown) == "Leg 3 of 6" and shown_headline(shown) == "Blue’s move"
     expect shown_points(shown) == ["20 points", "0 points"]
   }

@@ -1,7 +1,7 @@
 import test_tabs { BrowserTab, TestColor, css, wait }
 import ../play/races { to_a_stranding }
 import ./steps {
-  fits_a_phone, friends_after, heights, open_page, play_round, shown_headline, shown_leg,
+  fits_a_phone, friends_after, heights, laptop, play_round, shown_headline, shown_leg,
   shown_prospects, start_race,
 }
 
@@ -10,7 +10,7 @@ with test_tabs
 const question = "Give up the race that's under way?"
 
 test "the race is the one that was chosen" {
-  tab = open_page()
+  tab = laptop.open()
   expect tab.texts(css("label small"))[..3]
     == ["6 levels, 8 cars", "8 levels, 9 cars", "9 levels, 10 cars"]
   tab.click("Raven Falls")
@@ -41,7 +41,7 @@ test "a race is left as it was while another is being chosen" {
 }
 
 test "the demonstration never becomes the player's race" {
-  tab = open_page()
+  tab = laptop.open()
   wait(30s)
   expect tab.is_visible("Start the race") and not tab.is_visible("Back to your race")
 }
@@ -198,7 +198,7 @@ const choices = [
 ]
 
 test "every choice shows on a phone, clear of Start the race" {
-  tab = if each(false, true) { choosing_another() } else { open_page() }
+  tab = if each(false, true) { choosing_another() } else { laptop.open() }
   tab.resize(360, 640)
   start = tab.bounding_box("Start the race")
   expect fits_a_phone(tab, "Start the race") and not tab.overflows_horizontally(css(".panel"))
@@ -209,7 +209,7 @@ test "every choice shows on a phone, clear of Start the race" {
 }
 
 test "a contest can be chosen by keyboard" {
-  tab = open_page()
+  tab = laptop.open()
   tab.press_in("The Local", "tab")
   expect tab.is_focused("One race")
   (presses, leg) = each((1, "Leg 1 of 2"), (2, "Leg 1 of 6"))
@@ -219,7 +219,7 @@ test "a contest can be chosen by keyboard" {
 }
 
 test "no choice's name runs over the edge of its card" {
-  tab = open_page()
+  tab = laptop.open()
   tab.resize(each(360, 1056), 640)
   for choice in choices {
     (card, name) = (tab.bounding_box(choice), tab.bounding_box(css("strong", text: choice)))

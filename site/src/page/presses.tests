@@ -61,7 +61,7 @@ test "slow taps on New race don't press Start the race" {
 }
 
 test "a run on one move lays a piece whenever it's your turn" {
-  tab = phone.open(SavedRace {})
+  tab = phone.open()
   for button in ["The Mail", "Start the race"] { tab.tap(button) }
   wait(1s)
   keep_pressing(phone, tab, spot_on(tab, "Level left"), 4)

@@ -1,4 +1,3 @@
-import json
 import random
 import test_tabs { BrowserTab, css, wait }
 import ../play/contest { Contest, total }
@@ -12,8 +11,8 @@ import ../rules/game { Side }
 import ../rules/helpers { keyed }
 import ../rules/track { Move }
 import ./steps {
-  fits_a_phone, friends_after, heights, match_after, open_page, press_keys, shown_headline,
-  shown_leg, shown_points, shown_prospects, shown_verdict, start_race,
+  fits_a_phone, friends_after, heights, laptop, match_after, press_keys, shown_headline, shown_leg,
+  shown_points, shown_prospects, shown_verdict, start_race,
 }
 
 with test_tabs
@@ -103,10 +102,8 @@ test "the cup plays all six legs by keyboard, and its scoreboard fits a phone" {
 
 test "the longest heading leaves a phone room for six legs" {
   set_time_limit(120s)
-  tab = open_page()
+  tab = laptop.open(cup_against_the_express)
   tab.resize(360, 640)
-  tab.store(:local, "race", json.encode(cup_against_the_express))
-  tab.reload()
   tab.click("See the last race")
   expect shown_headline(tab) == "The Express wins the leg"
   parts = [

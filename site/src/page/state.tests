@@ -1,11 +1,10 @@
-import json
 import random
-import test_tabs { BrowserTab, css, open_tab, wait }
+import test_tabs { BrowserTab, css, wait }
 import ../play/races { cup_leg, nearly_stranded, to_a_stranding }
 import ../play/saving { SavedRace }
 import ../rules/helpers { keyed }
 import ./steps {
-  friends_after, heights, match_after, open_page, shown_headline, shown_leg, shown_points,
+  friends_after, heights, laptop, match_after, shown_headline, shown_leg, shown_points,
   shown_prospects, start_race,
 }
 
@@ -48,7 +47,7 @@ test "a race goes on when it can't be saved" {
 test "two tabs can race at once without moving each other's trains" {
   first = start_race(rival: "A friend")
   first.press("e")
-  second = open_tab("/")
+  second = laptop.open()
   second.press("q")
   first.press("a")
   expect heights(first)[1] == "Level 0 of 6" and heights(second)[1] == "Level ½ of 6"
@@ -57,7 +56,7 @@ test "two tabs can race at once without moving each other's trains" {
 test "a race survives a reload after another tab has started one" {
   first = start_race(rival: "A friend")
   first.press("e")
-  second = open_page()
+  second = laptop.open()
   for button in ["New race", "Raven Falls", "Start the race", "Give it up"] { second.click(button) }
   if each(false, true) { second.press("d") }
   first.reload()
@@ -66,7 +65,7 @@ test "a race survives a reload after another tab has started one" {
 
 test "a finished race outlasts a race that's started in another tab" {
   first = friends_after(to_a_stranding)
-  second = open_page()
+  second = laptop.open()
   expect second.is_visible("See the last race")
   second.click("Start the race")
   expect shown_headline(second) == "Your move"
@@ -77,7 +76,7 @@ test "a finished race outlasts a race that's started in another tab" {
 
 test "a finished race that a new tab has taken up is its own, whatever the first tab does" {
   first = friends_after(to_a_stranding)
-  second = open_page()
+  second = laptop.open()
   first.click(each("Undo", "Rematch, Blue first"))
   second.reload()
   second.click("See the last race")
@@ -85,11 +84,7 @@ test "a finished race that a new tab has taken up is its own, whatever the first
 }
 
 test "a finished race against the page comes back with its driver, and can be undone" {
-  tab = open_page()
-  moves = keyed(to_a_stranding)
-  saved = SavedRace { course: :larch, driver: :mail, first: :red, moves }
-  tab.store(:local, "race", json.encode(saved))
-  tab.reload()
+  tab = laptop.open(SavedRace { driver: :mail, moves: keyed(to_a_stranding) })
   tab.click("See the last race")
   wait(2s)
   expect shown_headline(tab) == "The Mail wins"
@@ -110,7 +105,7 @@ test "each tab keeps its own race, and a new tab gets the one that was last play
   var rng = random.new(each(0..4))
   first = start_race(rival: "A friend")
   first.press("e")
-  var tabs = [first, open_page()], last_played = shown_race(first)
+  var tabs = [first, laptop.open()], last_played = shown_race(first)
   for _ in 0..10 {
     deed = Deed.all[rng.below(Deed.all.size)]
     edit tab = tabs[rng.below(tabs.size)]
@@ -127,7 +122,7 @@ test "each tab keeps its own race, and a new tab gets the one that was last play
       }
       :reopen => {
         tab.close()
-        tab = open_page()
+        tab = laptop.open()
         expect shown_race(tab) == last_played
       }
     }
@@ -157,7 +152,7 @@ const replacing = ["Undo", "Rematch, Blue first", "New race", "See the last race
 test "a finished race comes back as it ended, whatever else is done in its tab or another" {
   set_time_limit(120s)
   var rng = random.new(each(0..4))
-  tabs = [friends_after(to_a_stranding), open_page()]
+  tabs = [friends_after(to_a_stranding), laptop.open()]
   finish = shown_race(tabs[0])
   keeper = rng.below(2)
   (tab, other) = (tabs[keeper], tabs[1 - keeper])
@@ -189,7 +184,7 @@ test "a match is under way between its legs, and before the next leg's first mov
   expect tab.is_disabled("Undo")
 
   tab.reload()
-  for shown in [tab, open_page()] {
+  for shown in [tab, laptop.open()] {
     expect shown_leg(shown) == "Leg 2 of 2" and shown_headline(shown) == "Blue’s move"
     expect shown_points(shown) == ["0 points", "10 points"]
     for button in ["New race", "Start the race"] { shown.click(button) }
@@ -200,17 +195,14 @@ test "a match is under way between its legs, and before the next leg's first mov
 test "a match that a new tab takes up before a leg's first move is its own" {
   first = match_after(to_a_stranding)
   first.click("Next leg")
-  second = open_page()
+  second = laptop.open()
   for button in ["New race", "Start the race", "Give it up"] { first.click(button) }
   second.reload()
   expect shown_leg(second) == "Leg 2 of 2" and shown_points(second) == ["0 points", "10 points"]
 }
 
 test "the page makes the first move of a leg that it starts, and that can't be undone" {
-  tab = open_page()
-  saved = SavedRace { driver: :express, format: :two_legs, moves: keyed(to_a_stranding) }
-  tab.store(:local, "race", json.encode(saved))
-  tab.reload()
+  tab = laptop.open(SavedRace { driver: :express, format: :two_legs, moves: keyed(to_a_stranding) })
   wait(2s)
   tab.click("Next leg")
   expect shown_headline(tab) == "The Express’s move"
@@ -227,18 +219,13 @@ const saved_before_matches = """
   """
 
 test "a race that was saved before there were matches opens as one race" {
-  tab = open_page()
-  tab.store(:local, "race", saved_before_matches)
-  tab.reload()
+  tab = laptop.open_text(saved_before_matches)
   expect shown_headline(tab) == "Blue’s move" and heights(tab) == ["Level 1 of 6", "Level 0 of 6"]
   expect shown_leg(tab) == "" and shown_points(tab).is_empty()
 }
 
 test "a saved match that couldn't have been played is dropped" {
-  tab = open_page()
-  saved = SavedRace { format: :cup, earlier_legs: [keyed(nearly_stranded)] }
-  tab.store(:local, "race", json.encode(saved))
-  tab.reload()
+  tab = laptop.open(SavedRace { format: :cup, earlier_legs: [keyed(nearly_stranded)] })
   expect tab.is_visible("Start the race") and not tab.is_visible("Back to your race")
 }
 
@@ -249,16 +236,14 @@ fn level_moves(keys: Str) -> Text {
 }
 
 test "a cup that was saved before there was After you opens where it was" {
-  saved = `{"course":"larch","first":"red","moves":`
+  text = `{"course":"larch","first":"red","moves":`
     + level_moves("d")
     + `,"format":"cup","earlier_legs":[`
     + level_moves(cup_leg(:larch, :red))
     + ","
     + level_moves(cup_leg(:larch, :blue))
     + `]}`
-  tab = open_page()
-  tab.store(:local, "race", saved)
-  tab.reload()
+  tab = laptop.open_text(text)
   expect shown_leg(tab) == "Leg 3 of 6" and shown_headline(tab) == "Blue’s move"
   expect shown_points(tab) == ["20 points", "0 points"]
 }

@@ -9,28 +9,28 @@ import ../scene/camera { Camera, Pixel }
 import ../scene/space { point }
 import ../scene/viewpoint { Viewpoint }
 
-// Frames are slow to paint without a GPU, so tests have few of them.
-pub fn open_page() -> BrowserTab {
-  tab = open_blank_tab()
-  tab.set_frame_rate(3)
-  tab.resize(1056, 700)
-  tab.visit("/")
-  tab
+// A phone has a touch screen, on which the buttons are taller. Without motion the scenery is still,
+// and is painted only once.
+pub data Device { width: Int, height: Int, is_phone: Bool = true, has_motion: Bool = false }
+
+// Most tests use this one, whose board is 700 pixels square.
+pub const laptop = Device { width: 1056, height: 700, is_phone: false, has_motion: true }
+pub const desktop = Device { width: 1280, height: 800, is_phone: false }
+pub const phone = Device { width: 360, height: 640 }
+
+// Opens a new tab, which takes up this save, or else whatever another tab last played.
+pub fn Device.open(self, save: SavedRace? = none) -> BrowserTab {
+  @open_text(save.map(it => json.encode(it)))
 }
 
-// A phone has a touch screen, on which the buttons are taller.
-pub data Device { width: Int, height: Int, is_phone: Bool = true }
-
-pub const phone = Device { width: 360, height: 640 }
-pub const desktop = Device { width: 1280, height: 800, is_phone: false }
-
-pub fn Device.open(self, saved: SavedRace = SavedRace {}) -> BrowserTab {
+// Use this only for text that today's page wouldn't write.
+pub fn Device.open_text(self, text: Str?) -> BrowserTab {
   tab = open_blank_tab()
-  tab.set_frame_rate(3)
-  tab.set_reduced_motion(true)  // The scenery is then still, and is painted only once.
+  tab.set_frame_rate(3)  // Frames are slow to paint without a GPU.
+  if not @has_motion { tab.set_reduced_motion(true) }
   tab.resize(@width, @height)
   if @is_phone { tab.add_touch_screen() }
-  tab.store(:local, "race", json.encode(saved))
+  if text is not none { tab.store(:local, "race", text) }
   tab.visit("/")
   tab
 }
@@ -74,7 +74,7 @@ pub fn start_race(
   course: Course = :larch,
   format: Format = :one_race,
 ) -> BrowserTab {
-  tab = open_page()
+  tab = laptop.open()
   if course != :larch { tab.click(course.title) }
   if format != :one_race { tab.click(format.title) }
   tab.click(rival)
