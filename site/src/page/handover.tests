@@ -4,8 +4,8 @@ import test_tabs { BrowserTab, css, wait }
 import ../play/races { blue_to_a_stranding, cup_leg, to_a_stranding }
 import ../rules/game { Side }
 import ./steps {
-  fits_a_phone, friends_after, laptop, match_after, press_keys, saved, shown_headline, shown_leg,
-  shown_message, shown_points, shown_prospects, start_race,
+  friends_after, laptop, match_after, press_keys, saved, shown_headline, shown_leg, shown_message,
+  shown_points, shown_prospects, start_race,
 }
 
 with test_tabs
@@ -142,23 +142,6 @@ test "a double click hands over once, and a hint doesn't go with the move" {
   wait(1s)
   tab.double_click("After you")
   expect shown_headline(tab) == "Blue’s move" and tab.count(css(".hinted")) == 0
-}
-
-test "After you fits a phone clear of the title and the cards, and moves no other button" {
-  tab = start_race(rival: "The Express", format: :cup)
-  tab.resize(360, 640)
-  (button, title) = (tab.bounding_box("After you"), tab.bounding_box(css("h1")))
-  expect fits_a_phone(tab, "After you") and fits_a_phone(tab, css(".tools"))
-  expect title.x + title.width < button.x
-  expect button.y + button.height < tab.bounding_box(css(".standings")).y
-
-  if each(false, true) { tab.resize(1056, 700) }
-  others = ["Climb left", "Undo", "New race"]
-  before = others.map(other => tab.bounding_box(other))
-  wait(1s)
-  tab.click("After you")
-  wait(1s)
-  expect not tab.is_visible("After you") and others.map(other => tab.bounding_box(other)) == before
 }
 
 type Deed = hand_over | move | undo | reload

@@ -7,7 +7,9 @@ import ../play/races {
 }
 import ../play/saving { SavedRace }
 import ../rules/helpers { keyed }
-import ./steps { Device, phone, saved, shown_headline, spot_on }
+import ./steps {
+  Device, is_in_sight, laptop, lies_within, narrow_window, phone, saved, shown_headline, spot_on,
+}
 
 with test_tabs
 
@@ -25,13 +27,6 @@ const sideways: List<Device> = [
 ]
 
 const phones = upright + sideways
-
-fn lies_within(inner: BoundingBox, outer: BoundingBox) -> Bool {
-  outer.x <= inner.x
-    and inner.x + inner.width <= outer.x + outer.width
-    and outer.y <= inner.y
-    and inner.y + inner.height <= outer.y + outer.height
-}
 
 fn start_the_cup(tab: BrowserTab) {
   for choice in ["The Express", "The Summit Cup"] { tab.press_in(choice, "space") }
@@ -130,12 +125,6 @@ test "on an upright phone, the board's buttons leave its middle to the engine's 
   }
 }
 
-fn is_in_sight(tab: BrowserTab, device: Device, target: Str) -> Bool {
-  window = BoundingBox { x: 0.0, y: 0.0, width: F64(device.width), height: F64(device.height) }
-  box = tab.bounding_box(target)
-  lies_within(box, window) and lies_within(box, tab.bounding_box(css(".panel")))
-}
-
 test "the cup's heading and result are in sight at its finish, and when that's seen again" {
   set_time_limit(120s)
   device = phones[each(0..phones.size)]
@@ -149,10 +138,14 @@ test "the cup's heading and result are in sight at its finish, and when that's s
 }
 
 test "at 360 by 640 the cup's whole finish shows at once, even under the longest heading" {
-  tab = phone.open(each(cup_won, cup_against_the_express))
-  tab.tap("See the last race")
+  device = each(phone, narrow_window)
+  (cup, headline) =
+    each((cup_won, "Red wins the leg"), (cup_against_the_express, "The Express wins the leg"))
+  tab = device.open(cup)
+  device.press(tab, spot_on(tab, "See the last race"))
+  expect shown_headline(tab) == headline
   all = ["h1", ".standings", ".report", ".scoreboard table", ".finish", ".tools"]
-  expect all.all(part => is_in_sight(tab, phone, css(part)))
+  expect all.all(part => is_in_sight(tab, device, css(part)))
 }
 
 // Each is a saved race, and the key after which it ends, at once or with the page's reply.
@@ -191,18 +184,28 @@ test "who won is in sight whenever a finish appears, however the panel was scrol
   }
 }
 
-test "After you is in sight and clear of the cards and the title, and goes without moving the pad" {
-  device = upright[each(0..upright.size)]
+test "on an upright phone, After you is in sight beside the title and above the cards" {
+  device = each(upright + [narrow_window])
   tab = device.open()
   start_the_cup(tab)
-  button = tab.bounding_box("After you")
-  expect is_in_sight(tab, device, "After you")
-  expect not tab.bounding_boxes(css(".standing, h1")).any(other => other.overlaps(button))
+  (button, title) = (tab.bounding_box("After you"), tab.bounding_box(css("h1")))
+  expect is_in_sight(tab, device, "After you") and title.x + title.width < button.x
+  expect button.y + button.height < tab.bounding_box(css(".standings")).y
 
-  before = tab.bounding_boxes(css(".pad button"))
-  tab.tap("After you")
+  // A shorter phone has to be scrolled to reach the tools.
+  if device.height == 640 { expect is_in_sight(tab, device, css(".tools")) }
+}
+
+test "After you goes without moving any other button" {
+  device = each(upright + [narrow_window, laptop])
+  tab = device.open()
+  start_the_cup(tab)
+  others = css(".pad button, .tools button:not(.after-you)")
+  before = tab.bounding_boxes(others)
+  device.press(tab, spot_on(tab, "After you"))
   wait(1s)
-  expect saved(tab).moves.size == 1 and tab.bounding_boxes(css(".pad button")) == before
+  expect saved(tab).moves.size == 1 and not tab.is_visible("After you")
+  expect tab.bounding_boxes(others) == before
 }
 
 test "After you is in sight in a rematch, though the panel was scrolled to reach Rematch" {
@@ -236,4 +239,47 @@ test "the panel never scrolls sideways, whatever it shows and whatever the phone
     tab.resize(window.width, window.height)
     expect not tab.overflows_horizontally(css(".panel, .panel button"))
   }
+}
+
+const choices = [
+  "Larch Gully", "Raven Falls", "The Corkscrew", "The Local", "The Mail", "The Express", "A friend",
+  "One race", "A match", "The Summit Cup",
+]
+
+test "at 360 by 640 every choice in the lobby is in sight, clear of Start the race" {
+  device = each(phone, narrow_window)
+  has_a_race = each(false, true)
+  tab = device.open(SavedRace { moves: keyed(if has_a_race { "e" } else { "" }) })
+  if has_a_race { tab.press_in("New race", "enter") }
+  start = tab.bounding_box("Start the race")
+  expect is_in_sight(tab, device, "Start the race")
+  expect not tab.overflows_horizontally(css(".panel"))
+  for choice in choices {
+    box = tab.bounding_box(choice)
+    expect is_in_sight(tab, device, choice) and box.y + box.height <= start.y
+  }
+}
+
+test "no choice's name runs over the edge of its card" {
+  tab = laptop.open()
+  tab.resize(each(360, 1056), 640)
+  for choice in choices {
+    (card, name) = (tab.bounding_box(choice), tab.bounding_box(css("strong", text: choice)))
+    expect card.x < name.x and name.x + name.width < card.x + card.width
+    expect not tab.overflows_horizontally(css("strong", text: choice))
+  }
+}
+
+test "at 360 by 640 See the last race is in sight" {
+  device = each(phone, narrow_window)
+  tab = device.open(SavedRace { moves: keyed(to_a_stranding) })
+  for button in ["See the last race", "New race"] { tab.press_in(button, "enter") }
+  expect is_in_sight(tab, device, "See the last race")
+}
+
+test "at 360 by 640 the question about giving up a race is in sight" {
+  device = each(phone, narrow_window)
+  tab = device.open(SavedRace { moves: keyed("e") })
+  for button in ["New race", "Start the race"] { tab.press_in(button, "enter") }
+  expect [css("dialog"), "Keep it", "Give it up"].all(target => is_in_sight(tab, device, target))
 }

@@ -1,8 +1,8 @@
 import test_tabs { BrowserTab, TestColor, css, wait }
 import ../play/races { to_a_stranding }
 import ./steps {
-  fits_a_phone, friends_after, heights, laptop, play_round, shown_headline, shown_leg,
-  shown_prospects, start_race,
+  friends_after, heights, laptop, play_round, shown_headline, shown_leg, shown_prospects,
+  start_race,
 }
 
 with test_tabs
@@ -110,11 +110,10 @@ test "Start the race and Rematch replace a finished race at once" {
   expect tab.is_visible("Start the race") and not tab.is_visible("See the last race")
 }
 
-test "See the last race fits a phone, and works by keyboard" {
+test "See the last race works by keyboard" {
   tab = friends_after(to_a_stranding)
   tab.resize(360, 640)
   tab.press_in("New race", "enter")
-  expect fits_a_phone(tab, "See the last race")
   tab.press_in("Sound", "tab")
   expect tab.is_focused("See the last race")
   tab.press(each("enter", "space"))
@@ -165,11 +164,10 @@ test "nothing is asked about a race that has no moves" {
   expect heights(tab) == ["Level 0 of 8", "Level 0 of 8"]
 }
 
-test "the question fits a phone, and works by keyboard" {
+test "the question works by keyboard" {
   tab = choosing_another()
   tab.resize(360, 640)
   tab.press_in("Start the race", "enter")
-  expect [css("dialog"), "Keep it", "Give it up"].all(target => fits_a_phone(tab, target))
   tab.press("enter")
   expect not tab.is_visible(question) and tab.is_focused("Start the race")
   for key in ["enter", "tab", "enter", "e"] { tab.press(key) }
@@ -192,22 +190,6 @@ test "a double click doesn't answer the question, even where it lands on a butto
   expect tab.is_visible(question) and tab.is_focused("Keep it")
 }
 
-const choices = [
-  "Larch Gully", "Raven Falls", "The Corkscrew", "The Local", "The Mail", "The Express", "A friend",
-  "One race", "A match", "The Summit Cup",
-]
-
-test "every choice shows on a phone, clear of Start the race" {
-  tab = if each(false, true) { choosing_another() } else { laptop.open() }
-  tab.resize(360, 640)
-  start = tab.bounding_box("Start the race")
-  expect fits_a_phone(tab, "Start the race") and not tab.overflows_horizontally(css(".panel"))
-  for choice in choices {
-    box = tab.bounding_box(choice)
-    expect fits_a_phone(tab, choice) and box.y + box.height <= start.y
-  }
-}
-
 test "a contest can be chosen by keyboard" {
   tab = laptop.open()
   tab.press_in("The Local", "tab")
@@ -216,14 +198,4 @@ test "a contest can be chosen by keyboard" {
   for _ in 0..presses { tab.press("right") }
   for key in ["tab", "enter"] { tab.press(key) }
   expect shown_leg(tab) == leg and shown_headline(tab) == "Your move"
-}
-
-test "no choice's name runs over the edge of its card" {
-  tab = laptop.open()
-  tab.resize(each(360, 1056), 640)
-  for choice in choices {
-    (card, name) = (tab.bounding_box(choice), tab.bounding_box(css("strong", text: choice)))
-    expect card.x < name.x and name.x + name.width < card.x + card.width
-    expect not tab.overflows_horizontally(css("strong", text: choice))
-  }
 }

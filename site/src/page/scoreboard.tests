@@ -2,17 +2,15 @@ import random
 import test_tabs { BrowserTab, css, wait }
 import ../play/contest { Contest, total }
 import ../play/race { Setup }
-import ../play/races {
-  blue_to_a_stranding, cup_against_the_express, cup_legs, nearly_stranded, to_a_stranding,
-}
+import ../play/races { blue_to_a_stranding, cup_legs, nearly_stranded, to_a_stranding }
 import ../play/signals { open_moves }
 import ../play/wording { move_name }
 import ../rules/game { Side }
 import ../rules/helpers { keyed }
 import ../rules/track { Move }
 import ./steps {
-  fits_a_phone, friends_after, heights, laptop, match_after, press_keys, shown_headline, shown_leg,
-  shown_points, shown_prospects, shown_verdict, start_race,
+  friends_after, heights, is_in_sight, match_after, narrow_window, press_keys, shown_headline,
+  shown_leg, shown_points, shown_prospects, shown_verdict, start_race,
 }
 
 with test_tabs
@@ -74,8 +72,7 @@ test "one race has no scoreboard" {
 
 test "the cup plays all six legs by keyboard, and its scoreboard fits a phone" {
   set_time_limit(120s)
-  tab = start_race(rival: "A friend", course: :raven, format: :cup)
-  tab.resize(360, 640)
+  tab = start_race(rival: "A friend", course: :raven, format: :cup, device: narrow_window)
   for i, keys in cup_legs {
     expect shown_leg(tab) == "Leg {i + 1} of 6"
       and heights(tab)[0] == "Level 0 of {[6, 8, 9][i / 2]}"
@@ -97,19 +94,7 @@ test "the cup plays all six legs by keyboard, and its scoreboard fits a phone" {
     "Total 50 10",
   ]
   parts = [css(".standings"), css(".scoreboard table"), css(".finish"), css(".tools")]
-  expect parts.all(part => fits_a_phone(tab, part))
-}
-
-test "the longest heading leaves a phone room for six legs" {
-  set_time_limit(120s)
-  tab = laptop.open(cup_against_the_express)
-  tab.resize(360, 640)
-  tab.click("See the last race")
-  expect shown_headline(tab) == "The Express wins the leg"
-  parts = [
-    css(".standings"), css(".report"), css(".scoreboard table"), css(".finish"), css(".tools"),
-  ]
-  expect parts.all(part => fits_a_phone(tab, part))
+  expect parts.all(part => is_in_sight(tab, narrow_window, part))
 }
 
 type Deed = move | undo | reload | replay | leave

@@ -1,6 +1,6 @@
 // Steps and questions that the page's tests share.
 import json
-import test_tabs { BrowserTab, css, open_blank_tab, wait }
+import test_tabs { BoundingBox, BrowserTab, css, open_blank_tab, wait }
 import ../play/contest { Format }
 import ../play/saving { SavedRace }
 import ../rules/atlas { Course }
@@ -17,6 +17,7 @@ pub data Device { width: Int, height: Int, is_phone: Bool = true, has_motion: Bo
 pub const laptop = Device { width: 1056, height: 700, is_phone: false, has_motion: true }
 pub const desktop = Device { width: 1280, height: 800, is_phone: false }
 pub const phone = Device { width: 360, height: 640 }
+pub const narrow_window = Device { ..phone, is_phone: false }
 
 // Opens a new tab, which takes up this save, or else whatever another tab last played.
 pub fn Device.open(self, save: SavedRace? = none) -> BrowserTab {
@@ -73,8 +74,9 @@ pub fn start_race(
   rival: Str = "The Local",
   course: Course = :larch,
   format: Format = :one_race,
+  device: Device = laptop,
 ) -> BrowserTab {
-  tab = laptop.open()
+  tab = device.open()
   if course != :larch { tab.click(course.title) }
   if format != :one_race { tab.click(format.title) }
   tab.click(rival)
@@ -123,9 +125,19 @@ pub fn play_round(tab: BrowserTab, round: Int) {
   tab.press(if round % 4 < 2 { "d" } else { "s" })
 }
 
-pub fn fits_a_phone(tab: BrowserTab, target: Str) -> Bool {
+pub fn lies_within(inner: BoundingBox, outer: BoundingBox) -> Bool {
+  outer.x <= inner.x
+    and inner.x + inner.width <= outer.x + outer.width
+    and outer.y <= inner.y
+    and inner.y + inner.height <= outer.y + outer.height
+}
+
+// The target is wholly in the window and isn't cut off, by its own edge or by the panel's.
+pub fn is_in_sight(tab: BrowserTab, device: Device, target: Str) -> Bool {
+  window = BoundingBox { x: 0.0, y: 0.0, width: F64(device.width), height: F64(device.height) }
+  holder = if tab.count(css("dialog")) > 0 { css("dialog") } else { css(".panel") }
   box = tab.bounding_box(target)
-  0.0 <= box.x <= 360.0 - box.width
-    and 0.0 <= box.y <= 640.0 - box.height
+  lies_within(box, window)
+    and lies_within(box, tab.bounding_box(holder))
     and not tab.overflows_horizontally(target)
 }
