@@ -159,3 +159,10 @@ test "a click on a white marker never lays the climb that's hidden under it" {
   tab.pointer_up()
   expect shown_headline(tab) == "The Local’s move" and heights(tab)[0] == "Level 0 of 6"
 }
+
+test "the gorge is painted in the middle of the canvas" {
+  tab = start_race()
+  wait(1s)
+  expect tab.color_at(css("canvas"), 350.0, 350.0).a == 255
+  expect tab.color_at(css("canvas"), 2.0, 2.0).a == 0
+}

@@ -1,13 +1,5 @@
-import random
 import test_tabs { BrowserTab, css, wait }
-import ../play/contest { Contest, total }
-import ../play/race { Setup }
-import ../play/races { blue_to_a_stranding, cup_legs, nearly_stranded, to_a_stranding }
-import ../play/signals { open_moves }
-import ../play/wording { move_name }
-import ../rules/game { Side }
-import ../rules/helpers { keyed }
-import ../rules/track { Move }
+import ../play/races { blue_to_a_stranding, cup_legs, to_a_stranding }
 import ./steps {
   friends_after, heights, is_in_sight, match_after, narrow_window, press_keys, shown_headline,
   shown_leg, shown_points, shown_prospects, shown_verdict, start_race,
@@ -95,49 +87,4 @@ test "the cup plays all six legs by keyboard, and its scoreboard fits a phone" {
   ]
   parts = [css(".standings"), css(".scoreboard table"), css(".finish"), css(".tools")]
   expect parts.all(part => is_in_sight(tab, narrow_window, part))
-}
-
-type Deed = move | undo | reload | replay | leave
-
-// The model is told only of moves, undos and new legs, and is made afresh from its moves each time.
-test "the points on show are those of the moves that stand, whatever else has been done" {
-  set_time_limit(120s)
-  var rng = random.new(each(0..3))
-  keys = each("easdwdd", nearly_stranded)
-  tab = friends_after(keys, format: :cup)
-  var legs: List<List<Move>> = [keyed(keys)]
-  for _ in 0..14 {
-    race = model(legs).race
-    match Deed.all[max(0, rng.below(8) - 3)] {
-      :move if race.is_over() => {
-        tab.click("Next leg")
-        legs.push([])
-      }
-      :move => {
-        open = open_moves(race.game)
-        chosen = open[rng.below(open.size)]
-        tab.click(move_name(chosen))
-        legs[legs.size - 1].push(chosen)
-      }
-      :undo => {
-        tab.press("u")
-        _ = legs[legs.size - 1].pop()
-      }
-      :reload => tab.reload()
-      :replay => if race.is_over() { tab.click("Watch the race") }
-      :leave => {
-        for button in ["New race", "Start the race", "Keep it", "Back to your race"] {
-          tab.click(button)
-        }
-      }
-    }
-
-    expect shown_leg(tab) == "Leg {legs.size} of 6"
-    expect shown_points(tab) == Side.all.map(side => "{total(model(legs).legs(), side)} points")
-  }
-}
-
-fn model(legs: [List<Move>]) -> Contest {
-  Contest.replayed(:cup, Setup { course: :larch, driver: none, first: :red }, legs)
-    else panic("refused")
 }

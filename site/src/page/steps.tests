@@ -104,6 +104,11 @@ pub fn shown_headline(tab: BrowserTab) -> Text { tab.texts(css(".report h2")).jo
 pub fn shown_verdict(tab: BrowserTab) -> Text { tab.texts(css(".verdict")).join("") }
 pub fn shown_message(tab: BrowserTab) -> Text { tab.texts(css(".report p")).join("") }
 
+// The keys of the moves that are open.
+pub fn open_keys(tab: BrowserTab) -> Text {
+  tab.texts(css(`.pad button:not([aria-disabled="true"]) kbd`)).join("")
+}
+
 // Zooms out, and returns the camera that the page should then have for Larch Gully.
 pub fn see_whole_gorge(tab: BrowserTab) -> Camera {
   tab.click("See the whole gorge")
