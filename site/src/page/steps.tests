@@ -96,6 +96,8 @@ pub fn press_keys(tab: BrowserTab, keys: Str) {
   for key in keys.chars { tab.press("{key}") }
 }
 
+pub const giving_up = "Give up the race that's under way?"
+
 pub fn heights(tab: BrowserTab) -> List<Text> { tab.texts(css(".standing .height")) }
 pub fn shown_prospects(tab: BrowserTab) -> List<Text> { tab.texts(css(".standing .prospects")) }
 pub fn shown_points(tab: BrowserTab) -> List<Text> { tab.texts(css(".standing .points")) }
@@ -103,6 +105,9 @@ pub fn shown_leg(tab: BrowserTab) -> Text { tab.texts(css(".leg")).join("") }
 pub fn shown_headline(tab: BrowserTab) -> Text { tab.texts(css(".report h2")).join("") }
 pub fn shown_verdict(tab: BrowserTab) -> Text { tab.texts(css(".verdict")).join("") }
 pub fn shown_message(tab: BrowserTab) -> Text { tab.texts(css(".report p")).join("") }
+
+// This is empty in the lobby.
+pub fn shown_race(tab: BrowserTab) -> List<Text> { tab.texts(css(".standing, .report h2")) }
 
 // The keys of the moves that are open.
 pub fn open_keys(tab: BrowserTab) -> Text {

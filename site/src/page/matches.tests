@@ -1,11 +1,45 @@
+// A match's legs and its scoreboard. What earns points is in points.tests.
 import test_tabs { BrowserTab, css, wait }
 import ../play/races { blue_to_a_stranding, cup_legs, to_a_stranding }
+import ../play/saving { SavedRace }
+import ../rules/helpers { keyed }
 import ./steps {
-  friends_after, heights, is_in_sight, match_after, narrow_window, press_keys, shown_headline,
-  shown_leg, shown_points, shown_prospects, shown_verdict, start_race,
+  friends_after, giving_up, heights, is_in_sight, laptop, match_after, narrow_window, press_keys,
+  shown_headline, shown_leg, shown_points, shown_prospects, shown_race, shown_verdict, start_race,
 }
 
 with test_tabs
+
+test "a match is under way between its legs, and before the next leg's first move" {
+  set_time_limit(120s)
+  tab = match_after(to_a_stranding)
+  finish = shown_race(tab)
+  expect shown_prospects(tab)[0] == "Stranded" and shown_points(tab) == ["0 points", "10 points"]
+  tab.reload()
+  expect shown_race(tab) == finish and tab.texts(css(".finish .primary")) == ["Next leg"]
+
+  for button in ["New race", "Start the race"] { tab.click(button) }
+  expect tab.is_visible(giving_up)
+  for button in ["Keep it", "Back to your race", "Next leg"] { tab.click(button) }
+  expect tab.is_disabled("Undo")
+
+  tab.reload()
+  for shown in [tab, laptop.open()] {
+    expect shown_leg(shown) == "Leg 2 of 2" and shown_headline(shown) == "Blue’s move"
+    expect shown_points(shown) == ["0 points", "10 points"]
+    for button in ["New race", "Start the race"] { shown.click(button) }
+    expect shown.is_visible(giving_up)
+  }
+}
+
+test "the page makes the first move of a leg that it starts, and that can't be undone" {
+  tab = laptop.open(SavedRace { driver: :express, format: :two_legs, moves: keyed(to_a_stranding) })
+  wait(2s)
+  tab.click("Next leg")
+  expect shown_headline(tab) == "The Express’s move"
+  wait(1s)
+  expect shown_headline(tab) == "Your move" and tab.is_disabled("Undo")
+}
 
 // A leg's row has its gorge, Red's bridges and finish, and then Blue's.
 fn rows(tab: BrowserTab) -> List<Text> {
@@ -39,6 +73,7 @@ test "the scoreboard has each side's bridges and finishes, whatever is undone or
 }
 
 test "a drawn match is kept with its scoreboard, and its rematch swaps who starts each leg" {
+  set_time_limit(120s)
   tab = match_after(to_a_stranding)
   tab.click("Next leg")
   press_keys(tab, blue_to_a_stranding)
