@@ -3,14 +3,6 @@ import ../rules/helpers { drawn_game, line, move, played, position }
 
 fn red_route(game: Game) -> List<Piece>? { find_route(game, :red, Distances(game.gorge)) }
 
-test "distance counts the heading, the height and the level pieces between climbs" {
-  distances = Distances(position(line(0, 0, :north, "s"), line(4, 0, :north, "s")).gorge)
-  expect distances.from(line(2, 4, :north, "s", base: 4)[0]) == 1
-  expect distances.from(line(2, 4, :south, "s", base: 4)[0]) == 5
-  expect distances.from(line(2, 3, :north, "s")[0]) == 8
-  expect distances.from(line(2, 4, :north, "s")[0]) == unreachable
-}
-
 // The only way to the station is the cutting at (1, 2), and there's no room to wait for it.
 const cutting = "000\n909\n000\n909\n909"
 

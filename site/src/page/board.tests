@@ -1,12 +1,15 @@
+// The board: what's painted, the camera and the markers.
 import test_tabs { BrowserTab, TestColor, css, wait }
 import ../rules/atlas { Course }
 import ../rules/gorge { Gorge }
 import ../rules/helpers { line }
-import ../scene/camera { Pixel }
 import ../scene/markers { marker_place }
 import ../scene/space { point }
 import ../scene/viewpoint { Viewpoint }
-import ./steps { color_on, heights, see_whole_gorge, shown_headline, shown_message, start_race }
+import ./steps {
+  color_on, heights, point_at_climb_right, see_whole_gorge, shown_headline, shown_message,
+  start_race,
+}
 
 with test_tabs
 
@@ -79,12 +82,6 @@ test "the whole gorge leaves sky along the top, and the close view doesn't" {
   expect tab.color_at(css("canvas"), 350.0, 3.0).a == 0
 }
 
-fn point_at_climb_right(tab: BrowserTab) -> Pixel {
-  marker = marker_place(see_whole_gorge(tab), line(1, 3, :north, "e")[0])
-  tab.point_at(css("canvas"), marker.x, marker.y)
-  marker
-}
-
 test "a marker describes its move when it's pointed at, and makes it when it's clicked" {
   tab = start_race()
   _ = point_at_climb_right(tab)
@@ -102,36 +99,6 @@ test "a drag that starts and ends on a marker lays nothing" {
   tab.point_at(css("canvas"), marker.x, marker.y)
   tab.pointer_up()
   expect shown_headline(tab) == "Your move" and heights(tab)[0] == "Level 0 of 6"
-}
-
-// A climb's marker is just above the level one's.
-test "a run that begins beside a marker, or on another, doesn't press it" {
-  tab = start_race(rival: "A friend")
-  marker = point_at_climb_right(tab)
-  (from, to) = each((-28.0, -10.0), (24.0, 6.0))
-  tab.point_at(css("canvas"), marker.x, marker.y + from)
-  tab.pointer_down()
-  tab.pointer_up()
-  tab.press("u")
-  for (pause, height) in [(900ms, "Level 0 of 6"), (1s, "Level ½ of 6")] {
-    wait(pause)
-    tab.point_at(css("canvas"), marker.x, marker.y + to)
-    tab.pointer_down()
-    tab.pointer_up()
-    expect heights(tab)[0] == height
-  }
-}
-
-test "a marker can be clicked straight after a drag that ended on it" {
-  tab = start_race()
-  marker = point_at_climb_right(tab)
-  tab.point_at(css("canvas"), marker.x + 60.0, marker.y)
-  tab.pointer_down()
-  tab.point_at(css("canvas"), marker.x, marker.y)
-  tab.pointer_up()
-  tab.pointer_down()
-  tab.pointer_up()
-  expect heights(tab)[0] == "Level ½ of 6"
 }
 
 test "each train is painted in its own color, and a move takes its tail off the last square" {

@@ -1,6 +1,9 @@
 // Choosing a race, and giving up one that's under way.
-import test_tabs { BrowserTab, css, wait }
-import ./steps { friends_after, giving_up, heights, laptop, shown_headline, shown_leg, start_race }
+import test_tabs { css, wait }
+import ./steps {
+  choosing_another, friends_after, giving_up, heights, laptop, shown_headline, shown_leg,
+  start_race,
+}
 
 with test_tabs
 
@@ -13,15 +16,6 @@ test "the race is the one that was chosen" {
   tab.click("Start the race")
   expect tab.texts(css(".standing strong")) == ["You", "The Express"]
   expect heights(tab) == ["Level 0 of 8", "Level 0 of 8"]
-}
-
-test "against a friend, the page makes no move, and nor does a double click" {
-  tab = start_race(rival: "A friend")
-  tab.double_click("Climb right")
-  wait(5s)
-  expect shown_headline(tab) == "Blue’s move"
-  tab.click("Level left")
-  expect shown_headline(tab) == "Red’s move" and heights(tab) == ["Level ½ of 6", "Level 0 of 6"]
 }
 
 test "a race is left as it was while another is being chosen" {
@@ -39,25 +33,6 @@ test "the demonstration never becomes the player's race" {
   tab = laptop.open()
   wait(30s)
   expect tab.is_visible("Start the race") and not tab.is_visible("Back to your race")
-}
-
-// On a phone, Start the race appears just where New race was.
-test "a double click on New race doesn't throw the race away" {
-  tab = start_race(rival: "A friend")
-  tab.resize(360, 700)
-  tab.press("e")
-  expect not tab.overflows_horizontally(css(".panel"))
-  tab.double_click("New race")
-  expect tab.is_visible("Back to your race") and not tab.is_visible(giving_up)
-  expect not tab.overflows_horizontally(css(".panel"))
-}
-
-// Red has climbed once on Larch Gully, and Raven Falls has been chosen since.
-fn choosing_another(rival: Str = "A friend") -> BrowserTab {
-  tab = start_race(rival: rival)
-  tab.press("e")
-  for button in ["New race", "Raven Falls"] { tab.click(button) }
-  tab
 }
 
 test "a race that's under way is replaced only when it's given up" {
@@ -104,22 +79,6 @@ test "the question works by keyboard" {
   expect not tab.is_visible(giving_up) and tab.is_focused("Start the race")
   for key in ["enter", "tab", "enter", "e"] { tab.press(key) }
   expect heights(tab) == ["Level ½ of 8", "Level 0 of 8"]
-}
-
-// In a window this low, the question opens over Start the race.
-test "a double click doesn't answer the question, even where it lands on a button" {
-  tab = choosing_another()
-  tab.resize(400, 120)
-  tab.click("Start the race")
-  answer = tab.bounding_box(each("Keep it", "Give it up"))
-  tab.press("escape")
-  wait(1s)
-  button = tab.bounding_box("Start the race")
-  x = answer.x + answer.width / 2.0 - button.x
-  tab.point_at("Start the race", x, answer.y + answer.height / 2.0 - button.y)
-  tab.double_click("Start the race")
-  wait(1s)
-  expect tab.is_visible(giving_up) and tab.is_focused("Keep it")
 }
 
 test "a contest can be chosen by keyboard" {

@@ -1,4 +1,4 @@
-// Runs of clicks and taps, on a page that changes under the finger.
+// Which presses count, on a page that changes under the finger: runs, and then double clicks.
 import random
 import test_tabs { BoundingBox, BrowserTab, css, wait }
 import ../play/races { leg_nearly_lost, match_nearly_lost, nearly_stranded, to_a_stranding }
@@ -6,8 +6,9 @@ import ../play/saving { SavedRace }
 import ../rules/helpers { keyed }
 import ../scene/camera { Pixel }
 import ./steps {
-  Device, desktop, move_mouse, phone, press_keys, saved, shown_headline, shown_leg, shown_points,
-  shown_verdict, spot_on,
+  Device, choosing_another, desktop, friends_after, giving_up, heights, move_mouse, phone,
+  point_at_climb_right, press_keys, saved, shown_headline, shown_leg, shown_points, shown_verdict,
+  spot_on, start_race, wait_for_the_run_to_end,
 }
 
 with test_tabs
@@ -187,4 +188,78 @@ test "wherever a run wanders, its presses change nothing unless they're on its o
       strays += 1
     }
   }
+}
+
+// A climb's marker is just above the level one's.
+test "a run that begins beside a marker, or on another, doesn't press it" {
+  tab = start_race(rival: "A friend")
+  marker = point_at_climb_right(tab)
+  (from, to) = each((-28.0, -10.0), (24.0, 6.0))
+  tab.point_at(css("canvas"), marker.x, marker.y + from)
+  tab.pointer_down()
+  tab.pointer_up()
+  tab.press("u")
+  for (pause, height) in [(900ms, "Level 0 of 6"), (1s, "Level ½ of 6")] {
+    wait(pause)
+    tab.point_at(css("canvas"), marker.x, marker.y + to)
+    tab.pointer_down()
+    tab.pointer_up()
+    expect heights(tab)[0] == height
+  }
+}
+
+test "a marker can be clicked straight after a drag that ended on it" {
+  tab = start_race()
+  marker = point_at_climb_right(tab)
+  tab.point_at(css("canvas"), marker.x + 60.0, marker.y)
+  tab.pointer_down()
+  tab.point_at(css("canvas"), marker.x, marker.y)
+  tab.pointer_up()
+  tab.pointer_down()
+  tab.pointer_up()
+  expect heights(tab)[0] == "Level ½ of 6"
+}
+
+test "against a friend, the page makes no move, and nor does a double click" {
+  tab = start_race(rival: "A friend")
+  tab.double_click("Climb right")
+  wait(5s)
+  expect shown_headline(tab) == "Blue’s move"
+  tab.click("Level left")
+  expect shown_headline(tab) == "Red’s move" and heights(tab) == ["Level ½ of 6", "Level 0 of 6"]
+}
+
+// On a phone, Start the race appears just where New race was.
+test "a double click on New race doesn't throw the race away" {
+  tab = start_race(rival: "A friend")
+  tab.resize(360, 700)
+  tab.press("e")
+  expect not tab.overflows_horizontally(css(".panel"))
+  tab.double_click("New race")
+  expect tab.is_visible("Back to your race") and not tab.is_visible(giving_up)
+  expect not tab.overflows_horizontally(css(".panel"))
+}
+
+// In a window this low, the question opens over Start the race.
+test "a double click doesn't answer the question, even where it lands on a button" {
+  tab = choosing_another()
+  tab.resize(400, 120)
+  tab.click("Start the race")
+  answer = tab.bounding_box(each("Keep it", "Give it up"))
+  tab.press("escape")
+  wait(1s)
+  button = tab.bounding_box("Start the race")
+  x = answer.x + answer.width / 2.0 - button.x
+  tab.point_at("Start the race", x, answer.y + answer.height / 2.0 - button.y)
+  tab.double_click("Start the race")
+  wait(1s)
+  expect tab.is_visible(giving_up) and tab.is_focused("Keep it")
+}
+
+test "a double click hands over once, and a hint doesn't go with the move" {
+  tab = friends_after("h")
+  expect tab.count(css(".hinted")) == 1
+  wait_for_the_run_to_end()
+  tab.double_click("After you")
+  expect shown_headline(tab) == "Blue’s move" and tab.count(css(".hinted")) == 0
 }

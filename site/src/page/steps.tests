@@ -5,7 +5,9 @@ import ../play/contest { Format }
 import ../play/saving { SavedRace }
 import ../rules/atlas { Course }
 import ../rules/gorge { Gorge }
+import ../rules/helpers { line }
 import ../scene/camera { Camera, Pixel }
+import ../scene/markers { marker_place }
 import ../scene/space { point }
 import ../scene/viewpoint { Viewpoint }
 
@@ -61,6 +63,10 @@ pub fn Device.press(self, tab: BrowserTab, spot: Pixel) {
   }
 }
 
+// After you appears where Start the race was clicked, so until a second has passed, a click on it
+// would be a stray one of the same run.
+pub fn wait_for_the_run_to_end() { wait(1s) }
+
 pub fn spot_on(tab: BrowserTab, target: Str, across: F64 = 0.5, down: F64 = 0.5) -> Pixel {
   box = tab.bounding_box(target)
   Pixel { x: box.x + across * box.width, y: box.y + down * box.height }
@@ -92,6 +98,14 @@ pub fn friends_after(keys: Str, course: Course = :larch, format: Format = :one_r
 
 pub fn match_after(keys: Str) -> BrowserTab { friends_after(keys, format: :two_legs) }
 
+// Red has climbed once on Larch Gully, and Raven Falls has been chosen since.
+pub fn choosing_another(rival: Str = "A friend") -> BrowserTab {
+  tab = start_race(rival: rival)
+  tab.press("e")
+  for button in ["New race", "Raven Falls"] { tab.click(button) }
+  tab
+}
+
 pub fn press_keys(tab: BrowserTab, keys: Str) {
   for key in keys.chars { tab.press("{key}") }
 }
@@ -119,6 +133,12 @@ pub fn see_whole_gorge(tab: BrowserTab) -> Camera {
   tab.click("See the whole gorge")
   wait(2s)
   (Viewpoint {}).camera(Gorge(Course.larch.map), point(0.0, 0.0, 0.0), 700.0, 700.0)
+}
+
+pub fn point_at_climb_right(tab: BrowserTab) -> Pixel {
+  marker = marker_place(see_whole_gorge(tab), line(1, 3, :north, "e")[0])
+  tab.point_at(css("canvas"), marker.x, marker.y)
+  marker
 }
 
 pub fn color_on(tab: BrowserTab, pixel: Pixel) -> Text {

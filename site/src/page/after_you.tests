@@ -5,7 +5,7 @@ import ../play/races { blue_to_a_stranding, cup_leg, to_a_stranding }
 import ../rules/game { Side }
 import ./steps {
   friends_after, laptop, match_after, press_keys, saved, shown_headline, shown_leg, shown_message,
-  shown_points, shown_prospects, start_race,
+  shown_points, shown_prospects, start_race, wait_for_the_run_to_end,
 }
 
 with test_tabs
@@ -14,7 +14,7 @@ fn finish_button(tab: BrowserTab) -> Text { tab.texts(css(".finish .primary")).j
 
 test "the first move can be handed to and fro, which doesn't put a race under way" {
   tab = friends_after("")
-  wait(1s)  // After you appears where Start the race was clicked.
+  wait_for_the_run_to_end()
   tab.click("After you")
   expect shown_headline(tab) == "Blue’s move" and tab.is_disabled("Undo")
   expect shown_prospects(tab) == ["25 moves to go", "25 moves to go"]
@@ -61,7 +61,7 @@ test "the rematch goes to the side that didn't start, even after a replay or a r
 
 test "the page lays the first piece that it's handed, and Undo leaves that there" {
   tab = start_race(rival: "The Express")
-  wait(1s)
+  wait_for_the_run_to_end()
   tab.click("After you")
   tab.press("y")
   expect shown_headline(tab) == "The Express’s move" and not tab.is_visible("After you")
@@ -134,14 +134,6 @@ test "Y does nothing in the lobby, in Rules or at a finish" {
   before = (tab.screen(), saved(tab))
   tab.press("y")
   expect (tab.screen(), saved(tab)) == before
-}
-
-test "a double click hands over once, and a hint doesn't go with the move" {
-  tab = friends_after("h")
-  expect tab.count(css(".hinted")) == 1
-  wait(1s)
-  tab.double_click("After you")
-  expect shown_headline(tab) == "Blue’s move" and tab.count(css(".hinted")) == 0
 }
 
 type Deed = hand_over | move | undo | reload
