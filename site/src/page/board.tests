@@ -7,8 +7,8 @@ import ../scene/markers { marker_place }
 import ../scene/space { point }
 import ../scene/viewpoint { Viewpoint }
 import ./steps {
-  color_on, heights, point_at_climb_right, see_whole_gorge, shown_headline, shown_message,
-  start_race,
+  color_on, desktop, friends_after, heights, point_at_climb_right, see_whole_gorge, shown_headline,
+  shown_message, start_race,
 }
 
 with test_tabs
@@ -24,6 +24,27 @@ test "turning the board turns the buttons' arrows with it" {
   expect arrow_style(tab) != before
   tab.click("Turn the board right")
   expect arrow_style(tab) == before
+}
+
+test "J and L turn the board as its buttons do" {
+  tab = friends_after("", device: desktop)
+  before = arrow_style(tab)
+  tab.press("j")
+  turned = arrow_style(tab)
+  tab.press("l")
+  expect turned != before and arrow_style(tab) == before
+  tab.click("Turn the board left")
+  expect arrow_style(tab) == turned
+}
+
+test "K zooms out and in, in a race and in the lobby" {
+  tab = friends_after("", device: desktop)
+  expect tab.is_visible("See the whole gorge")
+  tab.press("k")
+  expect tab.is_visible("Follow the engine")
+  tab.click("New race")
+  tab.press("k")
+  expect tab.is_visible("See the whole gorge")
 }
 
 test "a drag turns the board, and stops when the button is let go" {

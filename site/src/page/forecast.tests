@@ -1,7 +1,11 @@
 // What Forecast shows, on the board and in the panel.
-import test_tabs { css, wait }
+import test_tabs { BrowserTab, css, role, wait }
+import ../play/races { to_a_stranding }
 import ../scene/space { point, step_height }
-import ./steps { color_on, play_round, see_whole_gorge, start_race }
+import ./steps {
+  color_on, desktop, friends_after, play_round, press_keys, see_whole_gorge, shown_headline,
+  start_race,
+}
 
 with test_tabs
 
@@ -37,4 +41,36 @@ test "track that a tail has left has no dark disc with a number" {
   camera = see_whole_gorge(tab)
   rims = [4.0, 3.0].map(y => camera.project(point(0.0, y, 0.3)).shifted(-6.0, 0.0))
   expect rims.map(rim => tab.color_at(css("canvas"), rim.x, rim.y).r < 90) == [false, true]
+}
+
+// A role is needed, since Sound's tooltip has the same name.
+fn is_on(tab: BrowserTab, button: Str) -> Bool {
+  tab.attribute(role(:button, button), "aria-pressed") == "true"
+}
+
+fn shows_the_key(tab: BrowserTab) -> Bool {
+  tab.texts(css(".key")).any(key => key.starts_with("The dots are quick routes"))
+}
+
+test "F does nothing in the lobby" {
+  tab = friends_after("", device: desktop)
+  tab.click("New race")
+  tab.press("f")
+  tab.press_in("Start the race", "enter")
+  expect shown_headline(tab) == "Red’s move" and not is_on(tab, "Forecast")
+}
+
+test "the key is hidden at a finish, and Forecast and Sound last until a reload" {
+  tab = friends_after("", device: desktop)
+  for button in ["Sound", "Forecast"] { tab.click(button) }
+  expect shows_the_key(tab)
+  press_keys(tab, to_a_stranding)
+  expect not shows_the_key(tab) and is_on(tab, "Forecast")
+  tab.click("Rematch, Blue first")
+  expect shows_the_key(tab) and is_on(tab, "Sound")
+
+  tab.press("a")
+  tab.reload()
+  expect shown_headline(tab) == "Red’s move"
+  expect not is_on(tab, "Sound") and not is_on(tab, "Forecast")
 }

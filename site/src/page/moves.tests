@@ -1,6 +1,9 @@
 // Laying a piece, and what the page says of a move that's closed.
 import test_tabs { css, wait }
-import ./steps { heights, open_keys, play_round, shown_headline, shown_message, start_race }
+import ./steps {
+  desktop, friends_after, heights, open_keys, play_round, shown_headline, shown_message,
+  shown_prospects, start_race,
+}
 
 with test_tabs
 
@@ -36,4 +39,24 @@ test "no move is closed as a dead end when the rival will have arrived first" {
   expect shown_headline(tab) == "Blue’s move" and open_keys(tab) == "qweasd"
   for key in "as".chars { tab.press("{key}") }
   expect shown_message(tab) == "Red reached the summit in 25 moves."
+}
+
+test "a move off the board, or onto too tall a trestle, says so" {
+  (keys, key, reason) = each(
+    ("aa", "s", "Dead end: that leads off the board."),
+    ("eqsaqqadqwsawqdswqasqqsd", "w", "Not allowed: a trestle can’t be more than 3 levels tall."),
+  )
+  tab = friends_after(keys, device: desktop)
+  tab.press(key)
+  expect shown_headline(tab) == "Red’s move" and shown_message(tab) == reason
+}
+
+test "one move from the station, a climb is refused and the level piece leads in" {
+  set_time_limit(120s)
+  tab = friends_after("edddwsdsedsdessswdadwsaswdsdesdswdsdwsasqdsdesss", device: desktop)
+  expect shown_prospects(tab)[0] == "1 move to go"
+  tab.press("w")
+  expect shown_message(tab) == "Not allowed: you’re already as high as the station."
+  tab.hover("Level straight")
+  expect shown_message(tab) == "Level straight, into the station!"
 }

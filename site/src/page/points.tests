@@ -12,8 +12,8 @@ import ../rules/helpers { keyed, move, played }
 import ../rules/track { Move }
 import ../scene/markers { marker_place }
 import ./steps {
-  friends_after, laptop, match_after, open_keys, press_keys, see_whole_gorge, shown_leg,
-  shown_points, shown_prospects,
+  desktop, friends_after, laptop, match_after, open_keys, press_keys, see_whole_gorge,
+  shown_headline, shown_leg, shown_points, shown_prospects,
 }
 
 with test_tabs
@@ -44,6 +44,14 @@ test "the cards count only bridges over the rival, and no more than 10 for a fin
   )
   tab = match_after(keys)
   expect shown_points(tab) == [red, "0 points"] and shown_prospects(tab)[1].ends_with(blue_card)
+}
+
+test "a leg that's won by one move earns 1 point" {
+  set_time_limit(120s)
+  keys = "adqessqeaaweaseedseeaaqwsswesawwasqqsaqeadweaseqdasss"
+  tab = friends_after(keys, format: :two_legs, device: desktop)
+  expect shown_headline(tab) == "Red wins the leg" and shown_prospects(tab)[1] == "1 move short"
+  expect shown_points(tab) == ["1 point", "0 points"]
 }
 
 fn bonus_keys(tab: BrowserTab) -> Text { tab.texts(css(".pad .bonus + kbd")).join("") }

@@ -1,4 +1,4 @@
-// Which presses count, on a page that changes under the finger: runs, and then double clicks.
+// Which presses count, on a page that changes under the finger: runs, double clicks and held keys.
 import random
 import test_tabs { BoundingBox, BrowserTab, css, wait }
 import ../play/races { leg_nearly_lost, match_nearly_lost, nearly_stranded, to_a_stranding }
@@ -262,4 +262,19 @@ test "a double click hands over once, and a hint doesn't go with the move" {
   wait_for_the_run_to_end()
   tab.double_click("After you")
   expect shown_headline(tab) == "Blue’s move" and tab.count(css(".hinted")) == 0
+}
+
+fn hold(tab: BrowserTab, key: Str) {
+  tab.key_down(key)
+  for _ in 0..3 { tab.key_repeat(key) }
+  tab.key_up(key)
+}
+
+test "a held key hands over once, or lays one piece" {
+  tab = friends_after("", device: desktop)
+  hold(tab, "y")
+  expect shown_headline(tab) == "Blue’s move"
+  hold(tab, "q")
+  expect shown_headline(tab) == "Red’s move" and heights(tab) == ["Level 0 of 6", "Level ½ of 6"]
+  expect saved(tab).moves == keyed("q")
 }

@@ -90,8 +90,13 @@ pub fn start_race(
   tab
 }
 
-pub fn friends_after(keys: Str, course: Course = :larch, format: Format = :one_race) -> BrowserTab {
-  tab = start_race(rival: "A friend", course: course, format: format)
+pub fn friends_after(
+  keys: Str,
+  course: Course = :larch,
+  format: Format = :one_race,
+  device: Device = laptop,
+) -> BrowserTab {
+  tab = start_race(rival: "A friend", course: course, format: format, device: device)
   press_keys(tab, keys)
   tab
 }

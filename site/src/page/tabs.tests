@@ -3,8 +3,8 @@ import random
 import test_tabs { BrowserTab }
 import ../play/races { to_a_stranding }
 import ./steps {
-  friends_after, heights, laptop, match_after, shown_headline, shown_leg, shown_points, shown_race,
-  start_race,
+  desktop, friends_after, heights, laptop, match_after, shown_headline, shown_leg, shown_points,
+  shown_race, start_race,
 }
 
 with test_tabs
@@ -59,6 +59,19 @@ test "a match that a new tab takes up before a leg's first move is its own" {
   for button in ["New race", "Start the race", "Give it up"] { first.click(button) }
   second.reload()
   expect shown_leg(second) == "Leg 2 of 2" and shown_points(second) == ["0 points", "10 points"]
+}
+
+test "a closed tab's race is lost once the move is handed over in another" {
+  set_time_limit(120s)
+  first = friends_after("", device: desktop)
+  friends_after("e", device: desktop).close()
+  third = desktop.open()
+  expect shown_headline(third) == "Blue’s move"
+  third.close()
+
+  first.press("y")
+  fourth = desktop.open()
+  expect fourth.is_visible("Start the race") and not fourth.is_visible("Back to your race")
 }
 
 type Deed = move | undo | start | reopen
