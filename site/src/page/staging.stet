@@ -38,7 +38,7 @@ fn offer(piece: Piece, signal: Signal, is_considered: Bool) -> Offer {
 
 // What the camera keeps in view.
 pub fn subject() -> Point {
-  if state.is_in_lobby { return demo.playhead.run(demo.race, :red).engine() }
+  if state.is_in_lobby { return demo.playhead.train(demo.race, :red).engine() }
   state.playhead.subject(state.race)
 }
 
@@ -50,7 +50,7 @@ pub fn scene(seconds: F64) -> Scene {
 fn bare_scene(race: Race, playhead: Playhead, seconds: F64) -> Scene {
   Scene {
     gorge: race.game.gorge,
-    runs: Side.all.map(side => playhead.run(race, side)),
+    trains: Side.all.map(side => playhead.train(race, side)),
     seconds,
     winner: if playhead.is_at_end(race) { race.game.outcome()?.winner } else { none },
   }

@@ -1,7 +1,7 @@
 // Which moment of a race is on show. One clock drives both trains, so however far the picture lags
 // behind the moves, a train never runs into a place before the other has begun to leave it.
 import ../rules/game { Side }
-import ../scene/run { Run }
+import ../scene/shown_train { ShownTrain }
 import ../scene/space { Point, middle_of }
 import ./race { Race }
 
@@ -23,18 +23,18 @@ pub fn Playhead.advance(edit self, race: Race, seconds: F64) {
   @time = min(@time + seconds * moves_a_second * hurry, end)
 }
 
-pub fn Playhead.run(self, race: Race, side: Side) -> Run {
+pub fn Playhead.train(self, race: Race, side: Side) -> ShownTrain {
   (line, cars) = (race.line(side), race.setup.course.cars)
   own_time = max(@time - (if side == race.setup.first { 0.0 } else { 1.0 }), 0.0)
   rounds = (own_time / 2.0).floor()
   traveled = if @is_rolling { own_time / 2.0 } else { rounds + eased(own_time - rounds * 2.0) }
   engine_at = min(F64(cars - 1) + traveled, F64(line.size - 1))
-  Run { side, cars, line, engine_at }
+  ShownTrain { side, cars, line, engine_at }
 }
 
 // What the camera keeps in view: the place for the next piece, or the engine itself in a replay.
 pub fn Playhead.subject(self, race: Race) -> Point {
-  if @is_rolling { return @run(race, race.side_to_watch()).engine() }
+  if @is_rolling { return @train(race, race.side_to_watch()).engine() }
   engine = race.game.train(race.side_to_watch()).engine()
   middle_of(engine.ahead(), engine.top())
 }

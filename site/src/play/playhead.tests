@@ -6,7 +6,7 @@ test "the side that went first is shown moving first" {
   setup = Setup { course: :larch, driver: none, first: :blue }
   race = Race.replayed(setup, keyed("ad")) else panic("both moves are legal")
   (time, expected) = each((0.5, [7.0, 7.5]), (1.0, [7.0, 8.0]), (1.5, [7.5, 8.0]))
-  expect Side.all.map(side => (Playhead { time }).run(race, side).engine_at) == expected
+  expect Side.all.map(side => (Playhead { time }).train(race, side).engine_at) == expected
 }
 
 test "the trains come to rest where the game has them" (
@@ -18,7 +18,7 @@ test "the trains come to rest where the game has them" (
   for move in tries { _ = race.play(move) }
   playhead.advance(race, 1000.0)
   for side in Side.all {
-    expect playhead.run(race, side).engine().square() == race.game.train(side).engine().square
+    expect playhead.train(race, side).engine().square() == race.game.train(side).engine().square
   }
 }
 
@@ -30,7 +30,7 @@ test "the camera's subject is by the engine that's on show, at rest and all thro
   for move in tries { _ = race.play(move) }
   replay = List.filled_by(race.moves.size + 2, i => Playhead { time: F64(i), is_rolling: true })
   for playhead in replay + [Playhead { time: F64(race.moves.size) }] {
-    engine = playhead.run(race, race.side_to_watch()).engine()
+    engine = playhead.train(race, race.side_to_watch()).engine()
     expect playhead.subject(race).minus(engine).length() < 1.1
   }
 }

@@ -5,7 +5,7 @@ import ./viewpoint { Viewpoint }
 fn flies(color_of: Side, winner: Side?, course: Course) -> Bool {
   gorge = course.start(:red).gorge
   camera = (Viewpoint {}).camera(gorge, point(0.0, 0.0, 0.0), 800.0, 600.0)
-  sketch = (Scene { gorge, runs: [], seconds: 0.0, winner }).sketch(camera)
+  sketch = (Scene { gorge, trains: [], seconds: 0.0, winner }).sketch(camera)
   sketch.shapes.any(shape => shape is :polygon(_, color) and color == livery(color_of))
 }
 

@@ -11,18 +11,18 @@ import ./solids { Pose }
 import ./space { Point, middle_of }
 
 // `line` is all the track that this side has laid, and `engine_at` is a position along it.
-pub data Run { side: Side, cars: Int, line: List<Piece>, engine_at: F64 }
+pub data ShownTrain { side: Side, cars: Int, line: List<Piece>, engine_at: F64 }
 
-pub fn Run.engine(self) -> Point { along_line(@line, @engine_at) }
+pub fn ShownTrain.engine(self) -> Point { along_line(@line, @engine_at) }
 
-pub fn draw_run(edit sketch: Sketch, gorge: Gorge, run: Run, seconds: F64) {
-  draw_track(edit sketch, gorge, run)
-  for car in 0..run.cars {
-    pose = place_car(edit sketch, run.line, run.engine_at - F64(car))
+pub fn draw_train(edit sketch: Sketch, gorge: Gorge, train: ShownTrain, seconds: F64) {
+  draw_track(edit sketch, gorge, train)
+  for car in 0..train.cars {
+    pose = place_car(edit sketch, train.line, train.engine_at - F64(car))
     if car > 0 {
-      draw_coach(edit sketch, pose, livery(run.side))
+      draw_coach(edit sketch, pose, livery(train.side))
     } else {
-      draw_engine(edit sketch, pose, livery(run.side))
+      draw_engine(edit sketch, pose, livery(train.side))
       sketch.move_to(pose.origin.square(), pose.origin.z + 1.0)
       draw_smoke(edit sketch, pose, seconds)
     }
@@ -30,15 +30,15 @@ pub fn draw_run(edit sketch: Sketch, gorge: Gorge, run: Run, seconds: F64) {
 }
 
 // Track fades away behind the tail, to show that it's free.
-fn draw_track(edit sketch: Sketch, gorge: Gorge, run: Run) {
-  tail_at = run.engine_at - F64(run.cars - 1)
-  for i, piece in run.line {
+fn draw_track(edit sketch: Sketch, gorge: Gorge, train: ShownTrain) {
+  tail_at = train.engine_at - F64(train.cars - 1)
+  for i, piece in train.line {
     behind = max(tail_at - F64(i), 0.0)
-    if behind >= 3.0 or F64(i) >= run.engine_at + 1.0 { continue }
+    if behind >= 3.0 or F64(i) >= train.engine_at + 1.0 { continue }
     if behind < 1.0 { draw_trestle(edit sketch, gorge, piece, 1.0 - behind) }
     sketch.move_to(piece.square, along(piece, 0.5).z - 0.002 * behind)
     opacity = max(1.0 - 0.7 * behind, 0.45 - 0.15 * behind)
-    draw_piece(edit sketch, piece, livery(run.side).mixed(ink, 0.45), opacity)
+    draw_piece(edit sketch, piece, livery(train.side).mixed(ink, 0.45), opacity)
   }
 }
 

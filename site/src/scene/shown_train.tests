@@ -3,9 +3,9 @@ import ./camera { Camera, Pixel }
 import ./space { point }
 
 // Looks straight down at a train, and lists the squares that have some of its red paint.
-fn painted_squares(run: Run) -> List<(Int, Int)> {
+fn painted_squares(train: ShownTrain) -> List<(Int, Int)> {
   var sketch = Sketch(Camera(point(0.0, 0.0, 0.0), Pixel { x: 0.0, y: 0.0 }, 0.0, 1.5707, 1.0))
-  draw_run(edit sketch, Gorge(basin), run, 0.0)
+  draw_train(edit sketch, Gorge(basin), train, 0.0)
   var found = List<(Int, Int)>()
   for shape in sketch.shapes {
     :polygon(corners, color) = shape else continue
@@ -19,6 +19,6 @@ fn painted_squares(run: Run) -> List<(Int, Int)> {
 }
 
 test "a car is drawn on each occupied piece, and none on the track behind or ahead" {
-  run = Run { side: :red, cars: 3, line: line(0, 0, :north, "ssesqs"), engine_at: 4.0 }
-  expect painted_squares(run) == [(0, 2), (1, 2), (2, 2)]
+  train = ShownTrain { side: :red, cars: 3, line: line(0, 0, :north, "ssesqs"), engine_at: 4.0 }
+  expect painted_squares(train) == [(0, 2), (1, 2), (2, 2)]
 }
