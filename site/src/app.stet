@@ -18,8 +18,8 @@ claim before state.start(_, _) {
 view Page() {
   <main
     class="light"
-    on.pointerdown={presses.begin(event)}
-    on.pointerup={presses.end(event)}
+    on.pointerdown={presses.down_on_the_page(event)}
+    on.pointerup={presses.up(event)}
     on.keydown={commands.press(event)}
   >
     <div class="stage">

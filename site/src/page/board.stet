@@ -49,7 +49,7 @@ fn move_under(event: PointerEvent) -> Move? {
 
 fn press_pointer(event: PointerEvent) {
   @pointers.press(event)
-  presses.begin_on(if move_under(event) is some(move) { :marker(move) } else { :nothing }, event)
+  presses.down_on_the_board(move_under(event), event)
 }
 
 fn move_pointer(event: PointerEvent) {
@@ -60,10 +60,8 @@ fn move_pointer(event: PointerEvent) {
 fn lift_pointer(event: PointerEvent) {
   is_tap = @pointers.lift(event)
   if not is_tap {
-    presses.cancel()
-  } else if event.button == 0
-      and move_under(event) is some(move)
-      and presses.allows(:marker(move)) {
+    presses.was_a_drag()
+  } else if event.button == 0 and move_under(event) is some(move) and presses.allows_marker(move) {
     state.lay(move)
   }
 }

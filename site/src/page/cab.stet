@@ -5,7 +5,8 @@ import ../play/wording {
   advice, leg_title, headline, levels, player_name, prospects, situation, verdict,
 }
 import ../rules/game { Side }
-import ./pad { Pad, is_meant }
+import ./pad { Pad }
+import ./presses { TurnButton }
 import ./profile { Profile }
 import ./scoreboard { Scoreboard }
 import ./state
@@ -43,13 +44,9 @@ pub view Cab() {
       <Icon name={icons.flag}/>"New race"
     </button>
     if state.can_hand_over {
-      // Between friends, a double click would hand the move straight back.
-      <button
-        class="after-you"
-        on.click={if is_meant(event, state.race.setup) { state.hand_over() }}
-      >
+      <TurnButton class="after-you" on.press={state.hand_over()}>
         <Icon name={icons.arrow_right_left}/>"After you"
-      </button>
+      </TurnButton>
     }
   </div>
   if state.shows_forecast and not state.race.is_over() {
@@ -69,7 +66,8 @@ view Finish() {
       <Icon name={icons.play}/>"Watch the race"
     </button>
     if state.contest.is_over() {
-      <button id="rematch" class="primary" on.click={state.rematch()}>
+      // Its words change, so presses.stet needs another name to know it by.
+      <button data-control="rematch" class="primary" on.click={state.rematch()}>
         "Rematch, {state.contest.setup.first.other().label} first"
       </button>
     } else {

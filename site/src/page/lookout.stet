@@ -67,8 +67,10 @@ pub view ViewButtons() {
   >
     <Icon name={icons.rotate_ccw}/>
   </button>
+
+  // Its words change, so presses.stet needs another name to know it by.
   <button
-    id="zoom"
+    data-control="zoom"
     class="icon"
     aria-label={@zoom_label}
     data-tip={@zoom_label}

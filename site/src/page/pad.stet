@@ -1,11 +1,10 @@
 // The six buttons that lay a piece of track.
 import icons { Icon }
 import ../play/points { bridge_points }
-import ../play/race { Setup }
 import ../play/wording { move_name }
 import ../rules/track { Move, all_moves }
 import ./lookout
-import ./presses
+import ./presses { TurnButton }
 import ./state
 
 // These keys are in the same order as the moves, and have the same layout as the buttons.
@@ -29,27 +28,21 @@ pub view Pad() {
   </div>
 }
 
-// Between friends, any later click in a run would make the other side's move. Against the page, a
-// long run is just someone who's waiting for their turn.
-pub fn is_meant(click: PointerEvent, setup: Setup) -> Bool {
-  if setup.driver is none { click.click_count < 2 } else { click.click_count != 2 }
-}
-
 // A move that's closed can still be pressed, to find out why.
 view MoveButton(move: Move, shortcut: Str) {
   live signal = state.signal_for(move)
   live is_open = @signal?.is_open() else false
   live is_bridge = state.earns_points(move)
 
-  <button
+  <TurnButton
     class="plain {move.grade.name}"
     class.caution={@signal is some(:caution)}
     class.hinted={state.hint == move}
     aria-label={move_name(move)}
     aria-description={if @is_bridge { some("A bridge, for {bridge_points} points") } else { none }}
     aria-disabled={not @is_open}
-    on.click={if is_meant(event, state.race.setup) { state.lay(move) }}
-    on.pointerenter={if not presses.is_stray_finger(event) { state.consider(move) }}
+    on.press={state.lay(move)}
+    on.point={state.consider(move)}
     on.pointerleave={if not event.touch { state.consider(none) }}
     on.focus={state.consider(move)}
     on.blur={state.consider(none)}
@@ -65,5 +58,5 @@ view MoveButton(move: Move, shortcut: Str) {
     <span>{move_name(move)}</span>
     if @is_bridge { <span class="bonus">"+{bridge_points}"</span> }
     <kbd>{shortcut}</kbd>
-  </button>
+  </TurnButton>
 }

@@ -1,6 +1,19 @@
-// Holds every click and tap on the page to the rule in play/taps.stet, so that no button has to.
+// Decides which clicks and taps count, by the two rules in play/taps.stet.
+//
+// A run keeps to the control that it began on. That holds for the whole page, in two steps:
+// 1. Each press is heard as it goes down and comes up, which settles the control that it may act
+//    on. <main> hears most. The board hears its own, since only it knows its markers and can tell a
+//    drag from a tap. The window hears those in a dialog or on a notice, which miss <main>.
+// 2. A click on any other control is then stopped at the window, so a plain button needs no guard.
+//    A marker isn't an element, so the board asks before it lays a piece.
+//
+// A double click takes only one turn. That holds for a TurnButton, at the end of this file.
+//
+// A key always counts, though commands.stet ignores the repeats of one that's held down.
 import browser
-import ../play/taps { Contact, Control, Taps }
+import ../play/taps { Contact, Control, Taps, takes_a_turn }
+import ../rules/track { Move }
+import ./state
 
 var taps = Taps()
 
@@ -16,46 +29,45 @@ fn is_in(event: Event, selector: Str) -> Bool {
 // A dialog counts, because a click on its backdrop closes it.
 fn element_of(event: Event) -> Element? { event.target_element?.closest("button, label, dialog") }
 
-// A control whose words change needs an id, to stay the same control.
+// A control is known by its words. One whose words change says who it is with `data-control`.
 fn control_of(event: Event) -> Control {
   element = element_of(event) else return :nothing
-  name =
-    element.get_attribute("id") else element.get_attribute("aria-label") else element.text_content
+  name = element.get_attribute("data-control")
+    else element.get_attribute("aria-label")
+    else element.text_content
   :named("{element.tag_name} {name}")
 }
 
-pub fn begin(event: PointerEvent) {
-  raw = browser.event_of(event.handle) else return
+fn down_on(control: Control, event: PointerEvent) {
+  if event.button == 0 { @taps.press(contact_of(event), control) }
+}
 
-  // The board begins its own presses, since only it knows where its markers are.
-  if not is_in(raw, "canvas") { begin_on(control_of(raw), event) }
+// Step 1, for <main>.
+pub fn down_on_the_page(event: PointerEvent) {
+  raw = browser.event_of(event.handle) else return
+  if not is_in(raw, "canvas") { down_on(control_of(raw), event) }
 
   // Stet's own rule for double presses reaches further, and would drop some that are meant.
   element_of(raw)?.set_attribute("data-allow-double-press", "")
 }
 
-pub fn begin_on(control: Control, event: PointerEvent) {
-  if event.button == 0 { @taps.press(contact_of(event), control) }
+pub fn up(event: PointerEvent) { @taps.lift(contact_of(event)) }
+
+// Step 1, for the board. `marker` is the one that's under the pointer.
+pub fn down_on_the_board(marker: Move?, event: PointerEvent) {
+  down_on(if marker is some(move) { :marker(move) } else { :nothing }, event)
 }
 
-pub fn end(event: PointerEvent) { @taps.lift(contact_of(event)) }
-pub fn cancel() { @taps.cancel() }
-pub fn allows(control: Control) -> Bool { @taps.allows(control) }
+pub fn was_a_drag() { @taps.cancel() }
 
-// A finger enters a control before it presses it, so this says ahead of time if that won't count.
-pub fn is_stray_finger(event: PointerEvent) -> Bool {
-  control = control_of(browser.event_of(event.handle) else return false)
-  event.touch and @taps.allowed_at(contact_of(event), control) != control
-}
-
-// The handlers on <main> don't hear a press in a dialog or on a notice.
-task watch_the_popups {
+// Step 1, for dialogs and notices.
+task hear_the_popups {
   window.on_pointerdown(raw => {
-    if in_popup(raw) is some(event) { begin_on(control_of(raw), event) }
+    if in_popup(raw) is some(event) { down_on(control_of(raw), event) }
   }, capture: true)
 
   window.on_pointerup(raw => {
-    if in_popup(raw) is some(event) { end(event) }
+    if in_popup(raw) is some(event) { up(event) }
   }, capture: true)
 
   await until false
@@ -72,7 +84,8 @@ fn in_popup(raw: browser.PointerEvent) -> PointerEvent? {
   }
 }
 
-// A stray press is stopped on its way down, before it can take the focus or reach a handler.
+// Step 2. A stray press is stopped on its way down, before it can take the focus or reach a
+// handler.
 task stop_strays {
   window.on_mousedown(event => stop_if_stray(event), capture: true)
   window.on_click(event => stop_if_stray(event), capture: true)
@@ -81,10 +94,30 @@ task stop_strays {
 
 fn stop_if_stray(event: MouseEvent) {
   // A key's click has a count of 0.
-  if event.detail == 0 or event.button != 0 or allows(control_of(event)) { return }
+  if event.detail == 0 or event.button != 0 or @taps.allows(control_of(event)) { return }
 
-  // A click on a marker still moves the focus. Whether it lays a piece is up to the board.
+  // A click on a marker still moves the focus.
   if is_in(event, "canvas") and @taps.allowed is :marker(_) { return }
   event.prevent_default()
   event.stop_immediate_propagation()
+}
+
+// Step 2, for the board.
+pub fn allows_marker(move: Move) -> Bool { @taps.allows(:marker(move)) }
+
+// A button that passes the turn to the other side. `on.point` hears a pointer enter it.
+pub view TurnButton(children: view(), on.press, on.point, ...button) {
+  <button
+    ...
+    on.click={if takes_a_turn(event.click_count, state.race.setup) { on.press() }}
+    on.pointerenter={if not is_stray_finger(event) { on.point() }}
+  >
+    children()
+  </button>
+}
+
+// A finger enters a control before it presses it, so this says ahead of time if that won't count.
+fn is_stray_finger(event: PointerEvent) -> Bool {
+  control = control_of(browser.event_of(event.handle) else return false)
+  event.touch and @taps.allowed_at(contact_of(event), control) != control
 }

@@ -1,6 +1,9 @@
-// Which control a click or a tap may press. A run is a series of them, each soon after the one
-// before and close to it, and it may press only the control that it began on.
+// The two rules for which clicks and taps count. page/presses.stet holds the page to them.
+//
+// A run is a series of clicks or taps, each soon after the one before and close to it, and it may
+// press only the control that it began on. On that control, a double click takes only one turn.
 import ../rules/track { Move }
+import ./race { Setup }
 
 const pause_ms = 1000.0
 const reach_pixels = 20.0
@@ -68,4 +71,12 @@ spec fn after_next(pressed: Taps, lift: Contact, next: Contact, under: Control) 
   taps.lift(lift)
   taps.press(next, under)
   taps
+}
+
+// Whether a click on a button that passes the turn counts. `click_count` is the browser's: 2 for
+// the second half of a double click, and 0 for a key. Between friends, any click after the first
+// would take the other side's turn. Against the page, a third is just someone who's waiting for
+// theirs.
+pub fn takes_a_turn(click_count: Int, setup: Setup) -> Bool {
+  if setup.driver is none { click_count < 2 } else { click_count != 2 }
 }

@@ -47,3 +47,18 @@ test "a drag doesn't begin a run" {
   taps.lift(here)
   expect tap(edit taps, rematch, 0.0)
 }
+
+test "a triple click doesn't make a friend's move" {
+  expect not takes_a_turn(3, Setup { course: :larch, driver: none, first: :red })
+}
+
+test "any number of clicks in a row make one friend's move" (setup: Setup, more: u8) {
+  counts = List.filled_by(Int(more) + 1, i => i + 1)
+  expect counts.filter(count => takes_a_turn(count, Setup { ..setup, driver: none })) == counts[..1]
+}
+
+// A key's click has a count of 0.
+test "a key always counts, and so does clicking on until the page has replied" (setup: Setup) {
+  expected: List<Int> = if setup.driver is none { [0, 1] } else { [0, 1, 3, 4] }
+  expect [0, 1, 2, 3, 4].filter(count => takes_a_turn(count, setup)) == expected
+}
