@@ -1,6 +1,6 @@
 // The sentence that says whether the next piece may climb.
 import test_tabs { BrowserTab, css }
-import ../play/saving { SavedRace }
+import ../play/saving { SavedContest }
 import ../rules/helpers { keyed }
 import ./steps { friends_after, laptop, open_keys, shown_headline, shown_message }
 
@@ -37,7 +37,12 @@ test "a climb is still called a dead end after a reload or Undo, and pressing it
 }
 
 test "a climb is called a dead end in a race against the page too" {
-  tab = laptop.open(SavedRace { course: :corkscrew, driver: :local, moves: keyed(to_the_pillar) })
+  tab = laptop.open(SavedContest {
+    course: :corkscrew,
+    driver: :local,
+    moves: keyed(to_the_pillar),
+  })
+
   expect shown_headline(tab) == "Your move" and open_keys(tab) == "asd"
   expect shown_message(tab) == dead_end
 }

@@ -2,7 +2,7 @@
 import test_tabs { css, wait }
 import ../opponent/driver { Driver }
 import ../play/contest { Format }
-import ../play/saving { SavedRace }
+import ../play/saving { SavedContest }
 import ../rules/helpers { keyed }
 import ./steps { friends_after, heights, laptop, saved, shown_headline, start_race }
 
@@ -20,7 +20,7 @@ test "nobody can move for the page while it thinks" {
 // doesn't.
 test "the driver that replies is the one that the race is against" {
   (driver, height) = each((Driver.mail, "Level 2 of 6"), (Driver.express, "Level 1½ of 6"))
-  tab = laptop.open(SavedRace { driver, moves: keyed("dwaaeqdsessdeeaaq") })
+  tab = laptop.open(SavedContest { driver, moves: keyed("dwaaeqdsessdeeaaq") })
   wait(1s)
   expect shown_headline(tab) == "Your move" and heights(tab)[1] == height
 }
@@ -32,7 +32,7 @@ test "in a match, the hint and the Express play for points" {
   tab.press("h")
   expect tab.texts(css(".hinted kbd")) == [key]
 
-  against_the_express = laptop.open(SavedRace { ..saved(tab), driver: :express })
+  against_the_express = laptop.open(SavedContest { ..saved(tab), driver: :express })
   wait(1s)
   expect saved(against_the_express).moves[11..] == keyed(key)
 }

@@ -1,7 +1,7 @@
 // A finished race: its replay, and how long it's kept.
 import test_tabs { BrowserTab, TestColor, css, wait }
 import ../play/races { to_a_stranding }
-import ../play/saving { SavedRace }
+import ../play/saving { SavedContest }
 import ../rules/helpers { keyed }
 import ../scene/camera { Pixel }
 import ../scene/space { point, step_height }
@@ -77,7 +77,7 @@ test "See the last race works by keyboard" {
 }
 
 test "a finished race against the page comes back with its driver, and can be undone" {
-  tab = laptop.open(SavedRace { driver: :mail, moves: keyed(to_a_stranding) })
+  tab = laptop.open(SavedContest { driver: :mail, moves: keyed(to_a_stranding) })
   tab.click("See the last race")
   wait(2s)
   expect shown_headline(tab) == "The Mail wins"

@@ -5,7 +5,7 @@ import ../play/races {
   cup_against_the_express, cup_nearly_won, cup_won, leg_nearly_lost, match_nearly_lost,
   nearly_stranded, to_a_stranding,
 }
-import ../play/saving { SavedRace }
+import ../play/saving { SavedContest }
 import ../rules/helpers { keyed }
 import ./steps {
   Device, is_in_sight, laptop, lies_within, narrow_window, phone, saved, shown_headline, spot_on,
@@ -87,11 +87,11 @@ fn windows(seed: Int) -> List<Device> {
 }
 
 // Each is a saved race, and the buttons that lead from it to one of the panel's screens.
-const screens: List<(SavedRace, List<Text>)> = [
-  (SavedRace {}, []),
-  (SavedRace {}, ["Start the race"]),
-  (SavedRace { moves: keyed(to_a_stranding) }, ["See the last race"]),
-  (SavedRace { format: :two_legs, moves: keyed(to_a_stranding) }, []),
+const screens: List<(SavedContest, List<Text>)> = [
+  (SavedContest {}, []),
+  (SavedContest {}, ["Start the race"]),
+  (SavedContest { moves: keyed(to_a_stranding) }, ["See the last race"]),
+  (SavedContest { format: :two_legs, moves: keyed(to_a_stranding) }, []),
   (cup_nearly_won, ["Forecast"]),
   (cup_nearly_won, ["New race"]),
   (cup_nearly_won, ["Level right"]),
@@ -149,8 +149,8 @@ test "at 360 by 640 the cup's whole finish shows at once, even under the longest
 }
 
 // Each is a saved race, and the key after which it ends, at once or with the page's reply.
-const endings: List<(SavedRace, Text)> = [
-  (SavedRace { moves: keyed(nearly_stranded) }, "a"),
+const endings: List<(SavedContest, Text)> = [
+  (SavedContest { moves: keyed(nearly_stranded) }, "a"),
   (leg_nearly_lost, "d"),
   (match_nearly_lost, "s"),
   (cup_nearly_won, "d"),
@@ -249,7 +249,7 @@ const choices = [
 test "at 360 by 640 every choice in the lobby is in sight, clear of Start the race" {
   device = each(phone, narrow_window)
   has_a_race = each(false, true)
-  tab = device.open(SavedRace { moves: keyed(if has_a_race { "e" } else { "" }) })
+  tab = device.open(SavedContest { moves: keyed(if has_a_race { "e" } else { "" }) })
   if has_a_race { tab.press_in("New race", "enter") }
   start = tab.bounding_box("Start the race")
   expect is_in_sight(tab, device, "Start the race")
@@ -272,14 +272,14 @@ test "no choice's name runs over the edge of its card" {
 
 test "at 360 by 640 See the last race is in sight" {
   device = each(phone, narrow_window)
-  tab = device.open(SavedRace { moves: keyed(to_a_stranding) })
+  tab = device.open(SavedContest { moves: keyed(to_a_stranding) })
   for button in ["See the last race", "New race"] { tab.press_in(button, "enter") }
   expect is_in_sight(tab, device, "See the last race")
 }
 
 test "at 360 by 640 the question about giving up a race is in sight" {
   device = each(phone, narrow_window)
-  tab = device.open(SavedRace { moves: keyed("e") })
+  tab = device.open(SavedContest { moves: keyed("e") })
   for button in ["New race", "Start the race"] { tab.press_in(button, "enter") }
   expect [css("dialog"), "Keep it", "Give it up"].all(target => is_in_sight(tab, device, target))
 }

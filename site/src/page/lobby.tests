@@ -1,7 +1,7 @@
 // Choosing a race, and giving up one that's under way.
 import test_tabs { css, wait }
 import ../play/races { two_legs_played }
-import ../play/saving { SavedRace }
+import ../play/saving { SavedContest }
 import ../rules/helpers { keyed }
 import ./steps {
   choosing_another, desktop, friends_after, giving_up, heights, laptop, shown_headline, shown_leg,
@@ -95,7 +95,7 @@ test "a contest can be chosen by keyboard" {
 }
 
 test "after a saved cup, the lobby has its leg's gorge chosen, but not its rival or its contest" {
-  tab = desktop.open(SavedRace { ..two_legs_played, driver: :express, moves: keyed("d") })
+  tab = desktop.open(SavedContest { ..two_legs_played, driver: :express, moves: keyed("d") })
   tab.click("New race")
   expect tab.is_visible("Back to your race")
   expect ["Raven Falls", "The Local", "One race"].all(choice => tab.is_checked(choice))

@@ -1,7 +1,7 @@
 // A match's legs and its scoreboard. What earns points is in points.tests.
 import test_tabs { BrowserTab, css, wait }
 import ../play/races { blue_to_a_stranding, cup_legs, to_a_stranding }
-import ../play/saving { SavedRace }
+import ../play/saving { SavedContest }
 import ../rules/helpers { keyed }
 import ./steps {
   friends_after, giving_up, heights, is_in_sight, laptop, match_after, narrow_window, press_keys,
@@ -33,7 +33,12 @@ test "a match is under way between its legs, and before the next leg's first mov
 }
 
 test "the page makes the first move of a leg that it starts, and that can't be undone" {
-  tab = laptop.open(SavedRace { driver: :express, format: :two_legs, moves: keyed(to_a_stranding) })
+  tab = laptop.open(SavedContest {
+    driver: :express,
+    format: :two_legs,
+    moves: keyed(to_a_stranding),
+  })
+
   wait(2s)
   tab.click("Next leg")
   expect shown_headline(tab) == "The Express’s move"

@@ -2,7 +2,7 @@
 import random
 import test_tabs { BoundingBox, BrowserTab, css, wait }
 import ../play/races { leg_nearly_lost, match_nearly_lost, nearly_stranded, to_a_stranding }
-import ../play/saving { SavedRace }
+import ../play/saving { SavedContest }
 import ../rules/helpers { keyed }
 import ../scene/camera { Pixel }
 import ./steps {
@@ -40,13 +40,13 @@ test "tapping on at a move doesn't press Next leg" {
 }
 
 test "clicking on at a move doesn't press Rematch" {
-  tab = desktop.open(SavedRace { ..leg_nearly_lost, format: :one_race })
+  tab = desktop.open(SavedContest { ..leg_nearly_lost, format: :one_race })
   keep_pressing(desktop, tab, spot_on(tab, "Level left", down: 0.2), 10)
   expect shown_headline(tab) == "The Express wins"
 }
 
 test "slow taps on New race don't press Start the race" {
-  tab = phone.open(SavedRace { format: :two_legs, moves: keyed(to_a_stranding) })
+  tab = phone.open(SavedContest { format: :two_legs, moves: keyed(to_a_stranding) })
   tab.tap("Next leg")
   press_keys(tab, "aasdsddsa")
   spot = spot_on(tab, "New race")
@@ -72,13 +72,13 @@ test "a run on one move lays a piece whenever it's your turn" {
 }
 
 test "a run on Undo takes back a piece with each tap" {
-  tab = phone.open(SavedRace { moves: keyed("daaa") })
+  tab = phone.open(SavedContest { moves: keyed("daaa") })
   keep_pressing(phone, tab, spot_on(tab, "Undo"), 4)
   expect saved(tab).moves.is_empty()
 }
 
 test "a run's control is still its own when it's drawn again, or its words change" {
-  tab = phone.open(SavedRace { moves: keyed(nearly_stranded) })
+  tab = phone.open(SavedContest { moves: keyed(nearly_stranded) })
   spot = spot_on(tab, "Level left")
   phone.press(tab, spot)
   tab.press("u")
@@ -90,7 +90,7 @@ test "a run's control is still its own when it's drawn again, or its words chang
 }
 
 test "a quick tap counts if it's over 20 pixels away, and a key always does" {
-  tab = phone.open(SavedRace { moves: keyed(to_a_stranding) })
+  tab = phone.open(SavedContest { moves: keyed(to_a_stranding) })
   tab.press_in("See the last race", "enter")
   spot = spot_on(tab, "New race")
   phone.press(tab, spot)
@@ -108,7 +108,7 @@ test "a quick tap counts if it's over 20 pixels away, and a key always does" {
 }
 
 test "a run that begins on Dismiss doesn't press what the notice covered" {
-  tab = phone.open(SavedRace { moves: keyed("da") })
+  tab = phone.open(SavedContest { moves: keyed("da") })
   tab.set_storage_full(true)
   tab.press("a")
   spot = spot_on(tab, "Dismiss")
@@ -133,19 +133,19 @@ test "clicking on at Rules doesn't close them by their backdrop, but a click aft
 
 // Each is a saved race, the buttons that lead on from it, and the control that a run then begins
 // on.
-const beginnings: List<(SavedRace, List<Text>, Text)> = [
+const beginnings: List<(SavedContest, List<Text>, Text)> = [
   (match_nearly_lost, [], "Level straight"),
   (leg_nearly_lost, [], "Level right"),
   (leg_nearly_lost, [], "Rules"),
   (leg_nearly_lost, ["Rules"], "Close"),
   (leg_nearly_lost, ["New race"], "Start the race"),
   (leg_nearly_lost, ["New race", "Start the race"], "Keep it"),
-  (SavedRace { format: :two_legs, moves: keyed(to_a_stranding) }, [], "Next leg"),
-  (SavedRace { moves: keyed(to_a_stranding) }, [], "See the last race"),
-  (SavedRace { moves: keyed(to_a_stranding) }, ["See the last race"], "New race"),
-  (SavedRace { moves: keyed(to_a_stranding) }, ["See the last race"], "Undo"),
-  (SavedRace {}, [], "The Mail"),
-  (SavedRace {}, ["Start the race"], "Undo"),
+  (SavedContest { format: :two_legs, moves: keyed(to_a_stranding) }, [], "Next leg"),
+  (SavedContest { moves: keyed(to_a_stranding) }, [], "See the last race"),
+  (SavedContest { moves: keyed(to_a_stranding) }, ["See the last race"], "New race"),
+  (SavedContest { moves: keyed(to_a_stranding) }, ["See the last race"], "Undo"),
+  (SavedContest {}, [], "The Mail"),
+  (SavedContest {}, ["Start the race"], "Undo"),
 ]
 
 // A browser gives a tap to a button that it only just misses.

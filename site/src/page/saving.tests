@@ -1,7 +1,7 @@
 // What a reload brings back, from today's saves, older ones and damaged ones.
 import test_tabs { wait }
 import ../play/races { cup_leg, nearly_stranded }
-import ../play/saving { SavedRace }
+import ../play/saving { SavedContest }
 import ../rules/helpers { keyed }
 import ./steps { heights, laptop, shown_headline, shown_leg, shown_points, start_race }
 
@@ -56,7 +56,7 @@ test "a race that was saved before there were matches opens as one race" {
 }
 
 test "a saved match that couldn't have been played is dropped" {
-  tab = laptop.open(SavedRace { format: :cup, earlier_legs: [keyed(nearly_stranded)] })
+  tab = laptop.open(SavedContest { format: :cup, earlier_legs: [keyed(nearly_stranded)] })
   expect tab.is_visible("Start the race") and not tab.is_visible("Back to your race")
 }
 

@@ -9,7 +9,7 @@ import ../play/contest { Contest, Format, Leg }
 import ../play/playhead { Playhead }
 import ../play/points { is_at_a_bridge }
 import ../play/race { Setup }
-import ../play/saving { SavedRace }
+import ../play/saving { SavedContest }
 import ../play/signals { Signal, signal }
 import ../rules/game { Side }
 import ../rules/gorge { Gorge }
@@ -22,10 +22,10 @@ const thinking_time = 500ms
 
 // Each tab keeps a race of its own, and a new tab takes up the one that was last played in any.
 // These are only read when the page opens.
-live own_race = storage.slot("race", SavedRace {}, area: :session)
-live last_race = storage.slot("race", SavedRace {})
+live own_save = storage.slot("race", SavedContest {}, area: :session)
+live last_save = storage.slot("race", SavedContest {})
 
-pub var contest = (@own_race.found else @last_race.value).restored()
+pub var contest = (@own_save.found else @last_save.value).restored()
 pub live race = @contest.race
 pub var playhead = Playhead { time: F64(@race.moves.size) }
 pub var is_in_lobby = not @contest.is_under_way()
@@ -125,13 +125,13 @@ fn play(move: Move) {
 }
 
 fn save() {
-  @own_race.set(SavedRace(@contest))
-  @last_race.set(SavedRace(@contest))
+  @own_save.set(SavedContest(@contest))
+  @last_save.set(SavedContest(@contest))
 }
 
 // A race that a new tab takes up is its own, even before anyone moves there.
-task take_up_the_race {
-  if @contest.has_begun() { @own_race.set(SavedRace(@contest)) }
+task take_up_the_contest {
+  if @contest.has_begun() { @own_save.set(SavedContest(@contest)) }
 }
 
 pub fn undo() {

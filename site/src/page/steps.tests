@@ -2,7 +2,7 @@
 import json
 import test_tabs { BoundingBox, BrowserTab, css, open_blank_tab, wait }
 import ../play/contest { Format }
-import ../play/saving { SavedRace }
+import ../play/saving { SavedContest }
 import ../rules/atlas { Course }
 import ../rules/gorge { Gorge }
 import ../rules/helpers { line }
@@ -22,7 +22,7 @@ pub const phone = Device { width: 360, height: 640 }
 pub const narrow_window = Device { ..phone, is_phone: false }
 
 // Opens a new tab, which takes up this save, or else whatever another tab last played.
-pub fn Device.open(self, save: SavedRace? = none) -> BrowserTab {
+pub fn Device.open(self, save: SavedContest? = none) -> BrowserTab {
   @open_text(save.map(it => json.encode(it)))
 }
 
@@ -72,8 +72,8 @@ pub fn spot_on(tab: BrowserTab, target: Str, across: F64 = 0.5, down: F64 = 0.5)
   Pixel { x: box.x + across * box.width, y: box.y + down * box.height }
 }
 
-pub fn saved(tab: BrowserTab) -> SavedRace {
-  json.decode<SavedRace>(tab.stored(:session, "race") else panic("nothing was saved"))
+pub fn saved(tab: BrowserTab) -> SavedContest {
+  json.decode<SavedContest>(tab.stored(:session, "race") else panic("nothing was saved"))
 }
 
 pub fn start_race(

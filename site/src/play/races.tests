@@ -2,7 +2,7 @@
 import ../rules/atlas { Course }
 import ../rules/game { Side }
 import ../rules/helpers { keyed }
-import ./saving { SavedRace }
+import ./saving { SavedContest }
 
 // On Larch Gully, Red starts and is stranded. test/large_text.mjs reads these keys too.
 pub const to_a_stranding = "daaadddaaa"
@@ -23,19 +23,22 @@ pub const cup_legs: List<Str> = [
 pub fn cup_leg(course: Course, first: Side) -> Str { cup_legs[2 * Int(course) + Int(first)] }
 
 // Red has won both legs on Larch Gully, and has the move on Raven Falls.
-pub const two_legs_played = SavedRace { format: :cup, earlier_legs: cup_legs[..2].map(keyed) }
+pub const two_legs_played = SavedContest { format: :cup, earlier_legs: cup_legs[..2].map(keyed) }
 
-pub const cup_won = SavedRace {
+pub const cup_won = SavedContest {
   format: :cup,
   earlier_legs: cup_legs[..5].map(keyed),
   moves: keyed(cup_legs[5]),
 }
 
 // Level right ends this one.
-pub const cup_nearly_won = SavedRace { ..cup_won, moves: cup_won.moves[..cup_won.moves.size - 1] }
+pub const cup_nearly_won = SavedContest {
+  ..cup_won,
+  moves: cup_won.moves[..cup_won.moves.size - 1],
+}
 
 // Blue starts on each gorge, and wins the last leg.
-pub const cup_against_the_express = SavedRace {
+pub const cup_against_the_express = SavedContest {
   driver: :express,
   first: :blue,
   format: :cup,
@@ -44,13 +47,13 @@ pub const cup_against_the_express = SavedRace {
 }
 
 // In both of these, the Express wins with its reply to Red's next move.
-pub const leg_nearly_lost = SavedRace {
+pub const leg_nearly_lost = SavedContest {
   driver: :express,
   format: :two_legs,
   moves: keyed(to_a_stranding[..8]),
 }
 
-pub const match_nearly_lost = SavedRace {
+pub const match_nearly_lost = SavedContest {
   ..leg_nearly_lost,
   earlier_legs: [keyed(to_a_stranding)],
   moves: keyed("aasdsdd"),

@@ -10,7 +10,7 @@ import ./race { Setup }
 
 // In a match, `first` started the first leg, and `moves` are those of the leg that's on the board.
 // Points aren't saved, since the moves say what they are.
-pub data SavedRace {
+pub data SavedContest {
   course: Course = :larch,
   driver: Driver? = none,
   first: Side = :red,
@@ -22,10 +22,10 @@ pub data SavedRace {
   later_starters: List<Side> = [],
 }
 
-SavedRace is Json
+SavedContest is Json
 
-pub fn SavedRace.new(contest: Contest) -> SavedRace {
-  SavedRace {
+pub fn SavedContest.new(contest: Contest) -> SavedContest {
+  SavedContest {
     course: contest.setup.course,
     driver: contest.setup.driver,
     first: contest.setup.first,
@@ -37,7 +37,7 @@ pub fn SavedRace.new(contest: Contest) -> SavedRace {
 }
 
 // If it couldn't have been played, the contest starts afresh.
-pub fn SavedRace.restored(self) -> Contest {
+pub fn SavedContest.restored(self) -> Contest {
   setup = Setup { course: @course, driver: @driver, first: @first }
   Contest.replayed(@format, setup, @earlier_legs + [@moves], later_starters: @later_starters)
     else Contest(@format, setup)
@@ -45,7 +45,7 @@ pub fn SavedRace.restored(self) -> Contest {
 
 // Unless it has to start afresh, a contest comes back with the sides that really started its legs.
 pub proof fn keeps_its_starters(contest: Contest) {
-  claim if SavedRace(contest).restored() returns loaded {
+  claim if SavedContest(contest).restored() returns loaded {
     loaded.starters() == contest.starters() or not loaded.has_begun()
   }
 }

@@ -7,7 +7,7 @@ test "any race comes back from its saved text just as it was" (setup: Setup, tri
   var contest = Contest(:one_race, setup)
   if each(false, true) { _ = contest.hand_over() }
   for move in tries { _ = contest.play(move) }
-  expect json.decode<SavedRace>(json.encode(SavedRace(contest))).restored() == contest
+  expect json.decode<SavedContest>(json.encode(SavedContest(contest))).restored() == contest
 }
 
 test "a match comes back just as it was, wherever it has got to" (setup: Setup, seed: u32) {
@@ -25,46 +25,51 @@ test "a match comes back just as it was, wherever it has got to" (setup: Setup, 
     }
   }
 
-  expect json.decode<SavedRace>(json.encode(SavedRace(contest))).restored() == contest
+  expect json.decode<SavedContest>(json.encode(SavedContest(contest))).restored() == contest
 }
 
 test "a saved match that couldn't have been played starts afresh" {
-  saved = SavedRace { format: :two_legs, earlier_legs: [keyed(to_a_stranding)], moves: keyed("a") }
+  saved = SavedContest {
+    format: :two_legs,
+    earlier_legs: [keyed(to_a_stranding)],
+    moves: keyed("a"),
+  }
+
   expect saved.restored().is_under_way()
   damaged = each(
-    SavedRace { ..saved, earlier_legs: [keyed(nearly_stranded)] },
-    SavedRace { ..saved, earlier_legs: [keyed(to_a_stranding), keyed(blue_to_a_stranding)] },
-    SavedRace { ..saved, moves: keyed("qeq") },
+    SavedContest { ..saved, earlier_legs: [keyed(nearly_stranded)] },
+    SavedContest { ..saved, earlier_legs: [keyed(to_a_stranding), keyed(blue_to_a_stranding)] },
+    SavedContest { ..saved, moves: keyed("qeq") },
   )
   expect damaged.restored() == Contest(:two_legs, saved.restored().setup)
 }
 
 test "a saved cup says who started each leg, or else the sides alternated" {
   expect two_legs_played.restored().starters() == [:red, :blue, :red]
-  handed_over = SavedRace { ..two_legs_played, later_starters: [:blue, :blue] }
+  handed_over = SavedContest { ..two_legs_played, later_starters: [:blue, :blue] }
   expect handed_over.restored().starters() == [:red, :blue, :blue]
-  expect SavedRace(handed_over.restored()) == handed_over
+  expect SavedContest(handed_over.restored()) == handed_over
 }
 
 test "a saved match starts afresh if its legs couldn't have had those starters" {
   damaged = each(
     // Red would start both legs on one gorge.
-    SavedRace {
+    SavedContest {
       format: :two_legs,
       earlier_legs: [keyed(cup_leg(:larch, :red))],
       later_starters: [:red],
     },
     // The page would have handed over.
-    SavedRace {
+    SavedContest {
       format: :cup,
       driver: :mail,
       first: :blue,
       earlier_legs: [keyed(cup_leg(:larch, :blue)), keyed(cup_leg(:larch, :red))],
       later_starters: [:red, :red],
     },
-    SavedRace { ..two_legs_played, later_starters: [:blue] },
-    SavedRace { ..two_legs_played, later_starters: [:blue, :red, :blue] },
+    SavedContest { ..two_legs_played, later_starters: [:blue] },
+    SavedContest { ..two_legs_played, later_starters: [:blue, :red, :blue] },
   )
   expect not damaged.restored().has_begun()
-  expect SavedRace { ..damaged, later_starters: [] }.restored().is_under_way()
+  expect SavedContest { ..damaged, later_starters: [] }.restored().is_under_way()
 }
