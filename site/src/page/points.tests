@@ -2,8 +2,8 @@
 import random
 import test_tabs { BrowserTab, css, wait }
 import ../play/contest { Contest, Format, total }
-import ../play/race { Setup }
 import ../play/races { nearly_stranded, to_a_stranding }
+import ../play/saving { SavedContest }
 import ../play/signals { open_moves }
 import ../play/wording { move_name }
 import ../rules/atlas { Course }
@@ -124,6 +124,7 @@ test "the points on show are those of the moves that stand, whatever else has be
 }
 
 fn model(legs: [List<Move>]) -> Contest {
-  Contest.replayed(:cup, Setup { course: :larch, driver: none, first: :red }, legs)
-    else panic("refused")
+  last = legs.size - 1
+  save = SavedContest { format: :cup, earlier_legs: legs[..last], moves: legs[last] }
+  save.replayed() else panic("refused")
 }

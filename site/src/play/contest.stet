@@ -4,7 +4,6 @@ import ../rules/game { Side, can_play }
 import ../rules/track { Move }
 import ./points { Score, has_earned, score }
 import ./race { Race, Setup }
-import ./signals { signal }
 
 pub table Format | title: Str       | legs: Int {
   one_race       | "One race"       | 1
@@ -66,62 +65,6 @@ pub fn Contest.new(format: Format, setup: Setup) -> Contest {
   claim result.earlier.is_empty() and result.race.moves.is_empty()
 
   Contest { format, setup, earlier: [], race: Race(format.setup_of_leg(setup, 0, setup.first)) }
-}
-
-// Returns none unless the legs could have been played with these moves, one after another.
-// `later_starters` has who started each leg after the first. If it's empty, the sides alternated.
-pub fn Contest.replayed(
-  format: Format,
-  setup: Setup,
-  legs: [List<Move>],
-  later_starters: [Side] = [],
-) -> Contest? {
-  require not legs.is_empty()
-  claim if result is some(made) {
-    made.format == format
-      and made.setup == setup
-      and made.earlier.size == legs.size - 1
-      and (every i in 0..made.earlier.size { made.earlier[i].race.moves == legs[i] })
-      and made.race.moves == legs[legs.size - 1]
-  }
-
-  // Each leg has the starter that it's said to have had.
-  claim if result is some(made) and not later_starters.is_empty() {
-    made.starters()[0] == setup.first
-      and every i in 1..legs.size { made.starters()[i] == later_starters[i - 1] }
-  }
-
-  if not later_starters.is_empty() and later_starters.size != legs.size - 1 { return none }
-
-  var contest = Contest(format, setup)
-  for number, moves in legs {
-    invariant contest.earlier.size == max(number - 1, 0)
-    invariant if number == 0 {
-      contest.race.moves.is_empty()
-    } else {
-      contest.race.moves == legs[number - 1]
-    }
-
-    invariant if not later_starters.is_empty() {
-      (every i in 1..contest.earlier.size {
-        contest.earlier[i].race.setup.first == later_starters[i - 1]
-      }) and (if number > 1 { contest.race.setup.first == later_starters[number - 2] })
-    }
-
-    if number > 0 {
-      if not contest.start_next_leg() { return none }
-      was_handed_over = later_starters.get(number - 1) == contest.race.setup.first.other()
-      if was_handed_over and not contest.hand_over() { return none }
-    }
-
-    for move in moves {
-      // One race has only ever been checked for legal moves.
-      if format.is_for_points() and not signal(contest.race.game, move).is_open() { return none }
-      if not contest.play(move) { return none }
-    }
-  }
-
-  contest
 }
 
 pub fn Contest.has_begun(self) -> Bool { not @earlier.is_empty() or not @race.moves.is_empty() }

@@ -1,10 +1,17 @@
 import ../rules/helpers { keyed }
-import ./races { blue_to_a_stranding, cup_leg, cup_legs, nearly_stranded, to_a_stranding }
+import ./races { blue_to_a_stranding, cup_leg, cup_legs, to_a_stranding }
+import ./saving { SavedContest }
 
 const friends = Setup { course: :larch, driver: none, first: :red }
 
 fn after(format: Format, legs: [Str], setup: Setup = friends) -> Contest? {
-  Contest.replayed(format, setup, legs.map(keys => keyed(keys)))
+  save = SavedContest {
+    ..SavedContest(Contest(format, setup)),
+    earlier_legs: legs[..legs.size - 1].map(keyed),
+    moves: keyed(legs[legs.size - 1]),
+  }
+
+  save.replayed()
 }
 
 fn totals(contest: Contest) -> List<Int> { Side.all.map(side => total(contest.legs(), side)) }
@@ -39,17 +46,6 @@ test "undo takes back a finish's points, but doesn't go back into an earlier leg
   expect totals(contest) == [10, 10]
   for _ in 0..10 { expect contest.undo() and totals(contest) == [0, 10] }
   expect not contest.undo() and contest.earlier.size == 1
-}
-
-test "a match can't have too many legs, or an earlier one that's unfinished" {
-  expect after(:one_race, [to_a_stranding, ""]) is none
-  expect after(:two_legs, [to_a_stranding, blue_to_a_stranding, ""]) is none
-  expect after(:two_legs, [each("", nearly_stranded, to_a_stranding + "s"), ""]) is none
-}
-
-// Red's second piece would point it at the cliff.
-test "a match can't have a move that was closed as a dead end, though one race still may" {
-  expect after(:two_legs, ["wds"]) is none and after(:one_race, ["wds"]) is not none
 }
 
 fn play_leg(edit contest: Contest, keys: Str) {

@@ -1,4 +1,4 @@
-// A race is saved as its moves, and is played through again when it's loaded. So whatever has
+// A contest is saved as its moves, and is played through again when it's loaded. So whatever has
 // happened to the saved text, it can't put the trains anywhere that the rules forbid.
 import json { Json }
 import ../opponent/driver { Driver }
@@ -7,6 +7,7 @@ import ../rules/game { Side }
 import ../rules/track { Move }
 import ./contest { Contest, Format }
 import ./race { Setup }
+import ./signals { signal }
 
 // In a match, `first` started the first leg, and `moves` are those of the leg that's on the board.
 // Points aren't saved, since the moves say what they are.
@@ -18,7 +19,7 @@ pub data SavedContest {
   format: Format = :one_race,
   earlier_legs: List<List<Move>> = [],
 
-  // Who started each leg after the first. Older saves have none, and there the sides alternated.
+  // Who started each leg after the first. Read it through `starters_of_later_legs`.
   later_starters: List<Side> = [],
 }
 
@@ -36,11 +37,67 @@ pub fn SavedContest.new(contest: Contest) -> SavedContest {
   }
 }
 
+// A save from before there was After you lists no starters, since the sides always alternated.
+fn SavedContest.starters_of_later_legs(self) -> List<Side> {
+  if not @later_starters.is_empty() { return @later_starters }
+  List.filled_by(@earlier_legs.size, i => if i % 2 == 0 { @first.other() } else { @first })
+}
+
 // If it couldn't have been played, the contest starts afresh.
-pub fn SavedContest.restored(self) -> Contest {
-  setup = Setup { course: @course, driver: @driver, first: @first }
-  Contest.replayed(@format, setup, @earlier_legs + [@moves], later_starters: @later_starters)
-    else Contest(@format, setup)
+pub fn SavedContest.restored(self) -> Contest { @replayed() else @afresh() }
+
+fn SavedContest.afresh(self) -> Contest {
+  Contest(@format, Setup { course: @course, driver: @driver, first: @first })
+}
+
+// Returns none unless the legs could have been played with these moves, one after another.
+pub fn SavedContest.replayed(self) -> Contest? {
+  claim if result is some(made) {
+    made.format == @format
+      and made.setup == Setup { course: @course, driver: @driver, first: @first }
+      and made.earlier.size == @earlier_legs.size
+      and (every i in 0..made.earlier.size { made.earlier[i].race.moves == @earlier_legs[i] })
+      and made.race.moves == @moves
+  }
+
+  // Each leg has the starter that it's said to have had.
+  claim if result is some(made) and not @later_starters.is_empty() {
+    made.starters()[0] == @first
+      and every i in 0..@earlier_legs.size { made.starters()[i + 1] == @later_starters[i] }
+  }
+
+  starters = @starters_of_later_legs()
+  if starters.size != @earlier_legs.size { return none }
+
+  var contest = @afresh()
+  for number, moves in @earlier_legs {
+    if not replay_leg(edit contest, moves) { return none }
+    if not begin_next_leg(edit contest, starters[number]) { return none }
+  }
+
+  if replay_leg(edit contest, @moves) { contest } else { none }
+}
+
+// Returns false unless the next leg can begin now, with that side to move.
+fn begin_next_leg(edit contest: Contest, starter: Side) -> Bool {
+  if not contest.start_next_leg() { return false }
+  contest.race.setup.first == starter or contest.hand_over()
+}
+
+// Returns false unless every move could have been made.
+fn replay_leg(edit contest: Contest, moves: [Move]) -> Bool {
+  for move in moves {
+    // A dead end is legal, though the page closes it. In a match it would give the rival points
+    // that no real play could have. One race has no score to protect, so it isn't thrown away for
+    // that.
+    if contest.format.is_for_points() and not signal(contest.race.game, move).is_open() {
+      return false
+    }
+
+    if not contest.play(move) { return false }
+  }
+
+  true
 }
 
 // Unless it has to start afresh, a contest comes back with the sides that really started its legs.

@@ -73,3 +73,19 @@ test "a saved match starts afresh if its legs couldn't have had those starters" 
   expect not damaged.restored().has_begun()
   expect SavedContest { ..damaged, later_starters: [] }.restored().is_under_way()
 }
+
+fn is_accepted(format: Format, earlier_legs: [Str], keys: Str) -> Bool {
+  save = SavedContest { format, earlier_legs: earlier_legs.map(keyed), moves: keyed(keys) }
+  save.replayed() is not none
+}
+
+test "a match can't have too many legs, or an earlier one that's unfinished" {
+  expect not is_accepted(:one_race, [to_a_stranding], "")
+  expect not is_accepted(:two_legs, [to_a_stranding, blue_to_a_stranding], "")
+  expect not is_accepted(:two_legs, [each("", nearly_stranded, to_a_stranding + "s")], "")
+}
+
+// Red's second piece would point it at the cliff.
+test "a match can't have a move that was closed as a dead end, though one race may" {
+  expect not is_accepted(:two_legs, [], "wds") and is_accepted(:one_race, [], "wds")
+}
