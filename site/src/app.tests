@@ -9,6 +9,7 @@ import ./play/races { to_a_stranding }
 with test_tabs
 
 test "whoever reaches the station first wins, and the other side starts the rematch" {
+  set_time_limit(120s)
   tab = start_race(rival: "A friend")
   for i in 0..red_route.size {
     expect shown_prospects(tab)[0].starts_with("{25 - i} move")

@@ -1,6 +1,5 @@
 import random
-import ../play/contest { Contest, total }
-import ../play/race { Setup }
+import ../play/contest { Contest, Plan, total }
 import ../rules/atlas { Course }
 import ../rules/game { Outcome }
 import ../rules/helpers { drawn_game, line, move, keyed, played, position }
@@ -97,7 +96,7 @@ test "a driver that's in trouble doesn't give up by taking a dead end" {
 
 // How many points the Express that plays for them wins a match by, against the one that doesn't.
 fn winning_margin(course: Course, seed: Int) -> Int {
-  var contest = Contest(:two_legs, Setup { course, driver: none, first: :red })
+  var contest = Contest(Plan { format: :two_legs, course, driver: none }, :red)
   var rng = random.new(seed)
   (distances, scorer) = (Distances(contest.race.game.gorge), Side.all[seed % 2])
   while not contest.is_over() {

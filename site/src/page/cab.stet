@@ -22,10 +22,12 @@ pub view Cab() {
     for side in Side.all { <Standing side={side}/> }
   </div>
   <div id="report" class="report" role="status">
-    <h2>{headline(state.race, state.contest.format)}</h2>
-    if state.contest.format.is_for_points() { <span class="leg">{leg_title(state.contest)}</span> }
+    <h2>{headline(state.race, state.contest.plan.format)}</h2>
+    if state.contest.plan.format.is_for_points() {
+      <span class="leg">{leg_title(state.contest)}</span>
+    }
     <p>{@message}</p>
-    if state.contest.format.is_for_points() and state.contest.is_over() {
+    if state.contest.plan.format.is_for_points() and state.contest.is_over() {
       <strong class="verdict">{verdict(total(state.legs, :red), total(state.legs, :blue))}</strong>
     }
   </div>
@@ -58,7 +60,7 @@ pub view Cab() {
 }
 
 view Finish() {
-  if state.contest.format.is_for_points() { <Scoreboard/> }
+  if state.contest.plan.format.is_for_points() { <Scoreboard/> }
 
   // The panel follows the focus to the first button, which in a low window would hide who won.
   <div class="finish" on.mount={Window.scroll_into_view("report")}>
@@ -68,7 +70,7 @@ view Finish() {
     if state.contest.is_over() {
       // Its words change, so presses.stet needs another name to know it by.
       <button data-control="rematch" class="primary" on.click={state.rematch()}>
-        "Rematch, {state.contest.setup.first.other().label} first"
+        "Rematch, {state.contest.first().other().label} first"
       </button>
     } else {
       <button class="primary" on.click={state.start_next_leg()}>"Next leg"</button>
@@ -88,7 +90,7 @@ view Standing(side: Side) {
     <span class="prospects">
       {prospects(state.race.game, side, state.route_of(side)?.size, state.distances)}
     </span>
-    if state.contest.format.is_for_points() {
+    if state.contest.plan.format.is_for_points() {
       <span class="points">{total(state.legs, side).with_noun("point", "points")}</span>
     }
   </div>

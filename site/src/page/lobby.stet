@@ -1,8 +1,7 @@
 // The panel in which a race is chosen.
 import widgets/dialog
 import ../opponent/driver { Driver }
-import ../play/contest { Format }
-import ../play/race { Setup }
+import ../play/contest { Format, Plan }
 import ../play/wording { levels }
 import ../rules/atlas { Course }
 import ../rules/gorge { Gorge }
@@ -41,7 +40,7 @@ action start() {
     if not is_given_up { return }
   }
 
-  state.start(@format, Setup { course: @course, driver: @rival.driver, first: :red })
+  state.start(Plan { format: @format, course: @course, driver: @rival.driver }, :red)
 }
 
 pub view Lobby() {

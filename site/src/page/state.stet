@@ -5,10 +5,9 @@ import ../opponent/distances { Distances }
 import ../opponent/driver { Driver }
 import ../opponent/lookahead { Stakes }
 import ../opponent/routes { find_route }
-import ../play/contest { Contest, Format, Leg }
+import ../play/contest { Contest, Leg, Plan }
 import ../play/playhead { Playhead }
 import ../play/points { is_at_a_bridge }
-import ../play/race { Setup }
 import ../play/saving { SavedContest }
 import ../play/signals { Signal, signal }
 import ../rules/game { Side }
@@ -37,7 +36,7 @@ pub var shows_forecast = false
 
 live course = @race.setup.course
 pub live distances = Distances(Gorge(@course.map))
-live stakes: Stakes = if @contest.format.is_for_points() { :points } else { :race }
+live stakes: Stakes = if @contest.plan.format.is_for_points() { :points } else { :race }
 live routes = Side.all.map(side => find_route(@race.game, side, @distances))
 
 // The piece under the engine that a person will move next, or else under the one that ended the
@@ -54,7 +53,7 @@ pub live choices: List<(Move, Signal)> = if @race.awaits_person() and not @is_in
 pub live highlighted = if @considered is not none { @considered } else { @hint }
 
 // This is empty in one race, which has no points.
-pub live legs: List<Leg> = if @contest.format.is_for_points() { @contest.legs() } else { [] }
+pub live legs: List<Leg> = if @contest.plan.format.is_for_points() { @contest.legs() } else { [] }
 
 pub live can_undo = @race.undone() is not none
 pub live can_hand_over = @contest.can_hand_over()
@@ -66,11 +65,11 @@ pub fn signal_for(move: Move) -> Signal? { @choices.first_where(choice => choice
 // Whether the move is open, and would earn points as a bridge.
 pub fn earns_points(move: Move) -> Bool {
   shown = signal_for(move) else return false
-  shown.is_open() and @contest.format.is_for_points() and is_at_a_bridge(@race.game)
+  shown.is_open() and @contest.plan.format.is_for_points() and is_at_a_bridge(@race.game)
 }
 
-pub fn start(format: Format, setup: Setup) {
-  @contest = Contest(format, setup)
+pub fn start(plan: Plan, first: Side) {
+  @contest = Contest(plan, first)
   save()
   resume()
 }
@@ -98,7 +97,7 @@ pub fn hand_over() {
 pub fn rematch() {
   if @contest.is_under_way() { panic("a rematch is only offered at the finish") }
 
-  start(@contest.format, Setup { ..@contest.setup, first: @contest.setup.first.other() })
+  start(@contest.plan, @contest.first().other())
 }
 
 pub fn replay() { @playhead = Playhead { is_rolling: true } }

@@ -1,4 +1,5 @@
 // One race, or a match of several, each of which is a leg.
+import ../opponent/driver { Driver }
 import ../rules/atlas { Course }
 import ../rules/game { Side, can_play }
 import ../rules/track { Move }
@@ -13,20 +14,20 @@ pub table Format | title: Str       | legs: Int {
 
 pub fn Format.is_for_points(self) -> Bool { self != :one_race }
 
+// What was chosen in the lobby, which never changes. The cup visits every gorge, so there `course`
+// is only kept to be saved. To find the gorge that's being raced, ask the race.
+pub data Plan { format: Format, course: Course, driver: Driver? }
+
 // Legs are numbered from 0.
-fn Format.setup_of_leg(self, chosen: Setup, number: Int, first: Side) -> Setup {
-  Setup {
-    course: if self == :cup { Course.all[number / 2] } else { chosen.course },
-    driver: chosen.driver,
-    first,
-  }
+fn Plan.setup_of_leg(self, number: Int, first: Side) -> Setup {
+  course = if @format == :cup { Course.all[number / 2] } else { @course }
+  Setup { course, driver: @driver, first }
 }
 
 // Whether `leg` can come after the `earlier` ones. Either side may start on a new gorge, and then
 // the other starts the second leg there.
-spec fn can_follow(format: Format, chosen: Setup, earlier: [Leg], leg: Setup) -> Bool {
-  leg == format.setup_of_leg(chosen, earlier.size, leg.first)
-    and (if earlier.is_empty() { leg.first == chosen.first })
+spec fn can_follow(plan: Plan, earlier: [Leg], leg: Setup) -> Bool {
+  leg == plan.setup_of_leg(earlier.size, leg.first)
     and (if earlier.size % 2 == 1 { leg.first != earlier[earlier.size - 1].race.setup.first })
 }
 
@@ -44,31 +45,28 @@ pub fn Leg.score(self, side: Side) -> Score {
   if side == :red { @red } else { @blue }
 }
 
-// `setup` is what was chosen at the start, and its `first` is the side that really started. `race`
-// is the leg that's on the board, which stays there after its finish until the next is started.
+// `race` is the leg that's on the board, which stays there after its finish until the next is
+// started.
 pub type Contest {
-  pub readonly format: Format,
-  pub readonly setup: Setup,
+  pub readonly plan: Plan,
   pub readonly earlier: List<Leg>,
   pub readonly race: Race,
 }
-  claim @earlier.size < @format.legs
+  claim @earlier.size < @plan.format.legs
   // No leg is skipped or left unfinished.
   claim every leg in @earlier { leg.race.is_over() }
-  claim every i in 0..@earlier.size {
-    can_follow(@format, @setup, @earlier[..i], @earlier[i].race.setup)
-  }
-  claim can_follow(@format, @setup, @earlier, @race.setup)
+  claim every i in 0..@earlier.size { can_follow(@plan, @earlier[..i], @earlier[i].race.setup) }
+  claim can_follow(@plan, @earlier, @race.setup)
 
-pub fn Contest.new(format: Format, setup: Setup) -> Contest {
-  claim result.format == format and result.setup == setup
+pub fn Contest.new(plan: Plan, first: Side) -> Contest {
+  claim result.plan == plan and result.first() == first
   claim result.earlier.is_empty() and result.race.moves.is_empty()
 
-  Contest { format, setup, earlier: [], race: Race(format.setup_of_leg(setup, 0, setup.first)) }
+  Contest { plan, earlier: [], race: Race(plan.setup_of_leg(0, first)) }
 }
 
 pub fn Contest.has_begun(self) -> Bool { not @earlier.is_empty() or not @race.moves.is_empty() }
-pub fn Contest.is_over(self) -> Bool { @race.is_over() and @earlier.size + 1 == @format.legs }
+pub fn Contest.is_over(self) -> Bool { @race.is_over() and @earlier.size + 1 == @plan.format.legs }
 pub fn Contest.is_under_way(self) -> Bool { @has_begun() and not @is_over() }
 
 pub fn Contest.play(edit self, move: Move) -> Bool {
@@ -102,7 +100,7 @@ pub fn Contest.hand_over(edit self) -> Bool {
 
   // It lays no piece, and leaves the earlier legs alone.
   claim @race.moves == before.race.moves
-  claim @format == before.format and identical(@earlier, before.earlier)
+  claim @plan == before.plan and identical(@earlier, before.earlier)
 
   // It changes nobody's points. That no gorge starts with its race already over is only tested,
   // since a proof can't read the maps.
@@ -115,9 +113,7 @@ pub fn Contest.hand_over(edit self) -> Bool {
   }
 
   if not @can_hand_over() { return false }
-  first = @race.setup.first.other()
-  @race = Race(Setup { ..@race.setup, first })
-  if @earlier.is_empty() { @setup.first = first }
+  @race = Race(Setup { ..@race.setup, first: @race.setup.first.other() })
   true
 }
 
@@ -140,7 +136,7 @@ pub fn Contest.undo(edit self) -> Bool {
 pub fn Contest.start_next_leg(edit self) -> Bool {
   spec before = old self
   claim result == (before.race.is_over() and not before.is_over())
-  claim @format == before.format and @setup == before.setup
+  claim @plan == before.plan and @first() == before.first()
   claim if not result { identical(self, before) }
 
   // The leg that has ended is kept as it was, after the others.
@@ -156,7 +152,7 @@ pub fn Contest.start_next_leg(edit self) -> Bool {
 
   if not @race.is_over() or @is_over() { return false }
   @earlier.push(Leg(@race))
-  @race = Race(@format.setup_of_leg(@setup, @earlier.size, @race.setup.first.other()))
+  @race = Race(@plan.setup_of_leg(@earlier.size, @race.setup.first.other()))
   true
 }
 
@@ -183,6 +179,13 @@ pub fn Contest.starters(self) -> List<Side> {
   @earlier.map(leg => leg.race.setup.first) + [@race.setup.first]
 }
 
+// Who started the first leg, or has the first move in it.
+pub fn Contest.first(self) -> Side {
+  claim result == @starters()[0]
+
+  if @earlier.is_empty() { @race.setup.first } else { @earlier[0].race.setup.first }
+}
+
 pub fn total(legs: [Leg], side: Side) -> Int {
   claim result == legs.sum(leg => leg.score(side).bridges) + legs.sum(leg => leg.score(side).finish)
 
@@ -191,9 +194,9 @@ pub fn total(legs: [Leg], side: Side) -> Int {
 
 // In a finished match, each side has moved first exactly once on each of its gorges.
 pub proof fn shares_the_first_move(contest: Contest, course: Course, side: Side) {
-  require contest.format.is_for_points() and contest.is_over()
+  require contest.plan.format.is_for_points() and contest.is_over()
 
   spec setups = contest.earlier.map(leg => leg.race.setup) + [contest.race.setup]
-  spec is_raced = contest.format == :cup or course == contest.setup.course
+  spec is_raced = contest.plan.format == :cup or course == contest.plan.course
   claim setups.count(it => it.course == course and it.first == side) == if is_raced { 1 } else { 0 }
 }

@@ -5,8 +5,7 @@ import ../opponent/driver { Driver }
 import ../rules/atlas { Course }
 import ../rules/game { Side }
 import ../rules/track { Move }
-import ./contest { Contest, Format }
-import ./race { Setup }
+import ./contest { Contest, Format, Plan }
 import ./signals { signal }
 
 // In a match, `first` started the first leg, and `moves` are those of the leg that's on the board.
@@ -27,11 +26,11 @@ SavedContest is Json
 
 pub fn SavedContest.new(contest: Contest) -> SavedContest {
   SavedContest {
-    course: contest.setup.course,
-    driver: contest.setup.driver,
-    first: contest.setup.first,
+    course: contest.plan.course,
+    driver: contest.plan.driver,
+    first: contest.first(),
     moves: contest.race.moves,
-    format: contest.format,
+    format: contest.plan.format,
     earlier_legs: contest.earlier.map(leg => leg.race.moves),
     later_starters: contest.starters()[1..],
   }
@@ -47,14 +46,14 @@ fn SavedContest.starters_of_later_legs(self) -> List<Side> {
 pub fn SavedContest.restored(self) -> Contest { @replayed() else @afresh() }
 
 fn SavedContest.afresh(self) -> Contest {
-  Contest(@format, Setup { course: @course, driver: @driver, first: @first })
+  Contest(Plan { format: @format, course: @course, driver: @driver }, @first)
 }
 
 // Returns none unless the legs could have been played with these moves, one after another.
 pub fn SavedContest.replayed(self) -> Contest? {
   claim if result is some(made) {
-    made.format == @format
-      and made.setup == Setup { course: @course, driver: @driver, first: @first }
+    made.plan == Plan { format: @format, course: @course, driver: @driver }
+      and made.first() == @first
       and made.earlier.size == @earlier_legs.size
       and (every i in 0..made.earlier.size { made.earlier[i].race.moves == @earlier_legs[i] })
       and made.race.moves == @moves
@@ -62,8 +61,7 @@ pub fn SavedContest.replayed(self) -> Contest? {
 
   // Each leg has the starter that it's said to have had.
   claim if result is some(made) and not @later_starters.is_empty() {
-    made.starters()[0] == @first
-      and every i in 0..@earlier_legs.size { made.starters()[i + 1] == @later_starters[i] }
+    every i in 0..@earlier_legs.size { made.starters()[i + 1] == @later_starters[i] }
   }
 
   starters = @starters_of_later_legs()
@@ -88,9 +86,8 @@ fn begin_next_leg(edit contest: Contest, starter: Side) -> Bool {
 fn replay_leg(edit contest: Contest, moves: [Move]) -> Bool {
   for move in moves {
     // A dead end is legal, though the page closes it. In a match it would give the rival points
-    // that no real play could have. One race has no score to protect, so it isn't thrown away for
-    // that.
-    if contest.format.is_for_points() and not signal(contest.race.game, move).is_open() {
+    // that no real play could. One race has no score to protect, so it isn't dropped for that.
+    if contest.plan.format.is_for_points() and not signal(contest.race.game, move).is_open() {
       return false
     }
 

@@ -1,17 +1,22 @@
 import random
 import ../rules/helpers { keyed }
+import ./race { Setup }
 import ./races { blue_to_a_stranding, cup_leg, nearly_stranded, to_a_stranding, two_legs_played }
 import ./signals { open_moves }
 
+fn begun(format: Format, setup: Setup) -> Contest {
+  Contest(Plan { format, course: setup.course, driver: setup.driver }, setup.first)
+}
+
 test "any race comes back from its saved text just as it was" (setup: Setup, tries: List<Move>) {
-  var contest = Contest(:one_race, setup)
+  var contest = begun(:one_race, setup)
   if each(false, true) { _ = contest.hand_over() }
   for move in tries { _ = contest.play(move) }
   expect json.decode<SavedContest>(json.encode(SavedContest(contest))).restored() == contest
 }
 
 test "a match comes back just as it was, wherever it has got to" (setup: Setup, seed: u32) {
-  var contest = Contest(each(Format.two_legs, Format.cup), setup), rng = random.new(seed)
+  var contest = begun(each(Format.two_legs, Format.cup), setup), rng = random.new(seed)
   for _ in 0..rng.below(150) {
     if rng.below(8) == 0 {
       _ = contest.undo()
@@ -28,6 +33,13 @@ test "a match comes back just as it was, wherever it has got to" (setup: Setup, 
   expect json.decode<SavedContest>(json.encode(SavedContest(contest))).restored() == contest
 }
 
+test "a cup is saved with the gorge that was chosen, though it begins on the first" {
+  cup = Contest(Plan { format: :cup, course: :raven, driver: :mail }, :blue)
+  expect cup.race.setup.course == :larch
+  expect SavedContest(cup)
+    == SavedContest { course: :raven, driver: :mail, first: :blue, format: :cup }
+}
+
 test "a saved match that couldn't have been played starts afresh" {
   saved = SavedContest {
     format: :two_legs,
@@ -41,7 +53,7 @@ test "a saved match that couldn't have been played starts afresh" {
     SavedContest { ..saved, earlier_legs: [keyed(to_a_stranding), keyed(blue_to_a_stranding)] },
     SavedContest { ..saved, moves: keyed("qeq") },
   )
-  expect damaged.restored() == Contest(:two_legs, saved.restored().setup)
+  expect damaged.restored() == Contest(saved.restored().plan, :red)
 }
 
 test "a saved cup says who started each leg, or else the sides alternated" {

@@ -35,7 +35,7 @@ pub fn headline(race: Race, format: Format) -> Text {
 }
 
 pub fn leg_title(contest: Contest) -> Text {
-  "Leg {contest.earlier.size + 1} of {contest.format.legs}"
+  "Leg {contest.earlier.size + 1} of {contest.plan.format.legs}"
 }
 
 // How a match has ended, given each side's total.
