@@ -1,10 +1,11 @@
 // The page's three drivers, and how they choose a move.
 import random { Rng }
+import ../play/points { Stakes }
 import ../play/signals { is_sure_to_strand, leaves_a_move_open, open_moves, signal }
 import ../rules/game { Game, Side, can_play }
 import ../rules/track { Move, Piece }
 import ./distances { Distances, unreachable }
-import ./lookahead { Stakes, can_force_a_win, is_lost, lead, won }
+import ./lookahead { can_force_a_win, is_lost, lead, won }
 import ./routes { find_route, gets_through }
 
 // `foresight` is how many moves a driver plays out in its head. `dawdle` is the chance that it

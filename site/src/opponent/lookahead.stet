@@ -1,15 +1,14 @@
 // A route takes no account of what the rival will lay next. This plays out both sides' best moves
 // for a few turns, to see the traps and the chances to cut in.
-import ../play/points { bridge_points, is_about_to_go_over, is_at_a_bridge, points_for_winning }
+import ../play/points {
+  Stakes, bridge_points, is_about_to_go_over, is_at_a_bridge, points_for_winning,
+}
 import ../rules/game { Game }
 import ../rules/track { Move, all_moves }
 import ./distances { Distances, unreachable }
 
 // No lead in moves comes near this score, which means that the race is won.
 pub const won = 10 * unreachable
-
-// What a side is playing for. One race only has to be won, but a leg of a match earns points.
-pub type Stakes = race | points
 
 // This is more than either side can gain by bridges in the moves that are played out.
 const most_in_hand = 100

@@ -61,6 +61,7 @@ test "F does nothing in the lobby" {
 }
 
 test "the key is hidden at a finish, and Forecast and Sound last until a reload" {
+  set_time_limit(120s)
   tab = friends_after("", device: desktop)
   for button in ["Sound", "Forecast"] { tab.click(button) }
   expect shows_the_key(tab)

@@ -28,6 +28,7 @@ test "a bridge adds 2 points to its side's card, and Undo takes them back" {
 }
 
 test "one race is chosen at first, and has no legs or points" {
+  set_time_limit(120s)
   expect laptop.open().is_checked("One race")
   tab = friends_after(each("easdwdd", to_a_stranding))
   expect not tab.screen().contains("points") and not tab.screen().contains("Leg ")

@@ -3,7 +3,6 @@ import fields
 import extra/data_table { column }
 import ../play/contest { Leg, total }
 import ../rules/game { Side }
-import ./state
 
 data Line {
   number: Int,
@@ -37,8 +36,8 @@ fn line_for(number: Int, leg: Leg) -> Line {
 }
 
 // This is only drawn at a leg's finish, when every leg so far is finished.
-pub view Scoreboard() {
-  live lines = List.filled_by(state.legs.size, i => line_for(i, state.legs[i]))
+pub view Scoreboard(legs: [Leg]) {
+  live lines = List.filled_by(legs.size, i => line_for(i, legs[i]))
   live table = data_table.table(@lines, line => "{line.number}", columns)
 
   <div class="scoreboard">
@@ -49,7 +48,7 @@ pub view Scoreboard() {
         }
         <tr class="totals">
           <td>"Total"</td>
-          for side in Side.all { <td colspan="2">"{total(state.legs, side)}"</td> }
+          for side in Side.all { <td colspan="2">"{total(legs, side)}"</td> }
         </tr>
       }
     </data_table.Table>

@@ -3,9 +3,8 @@ import random
 import storage
 import ../opponent/distances { Distances }
 import ../opponent/driver { Driver }
-import ../opponent/lookahead { Stakes }
 import ../opponent/routes { find_route }
-import ../play/contest { Contest, Leg, Plan }
+import ../play/contest { Contest, Plan }
 import ../play/playhead { Playhead }
 import ../play/points { is_at_a_bridge }
 import ../play/saving { SavedContest }
@@ -36,7 +35,7 @@ pub var shows_forecast = false
 
 live course = @race.setup.course
 pub live distances = Distances(Gorge(@course.map))
-live stakes: Stakes = if @contest.plan.format.is_for_points() { :points } else { :race }
+pub live stakes = @contest.plan.format.stakes
 live routes = Side.all.map(side => find_route(@race.game, side, @distances))
 
 // The piece under the engine that a person will move next, or else under the one that ended the
@@ -52,9 +51,6 @@ pub live choices: List<(Move, Signal)> = if @race.awaits_person() and not @is_in
 
 pub live highlighted = if @considered is not none { @considered } else { @hint }
 
-// This is empty in one race, which has no points.
-pub live legs: List<Leg> = if @contest.plan.format.is_for_points() { @contest.legs() } else { [] }
-
 pub live can_undo = @race.undone() is not none
 pub live can_hand_over = @contest.can_hand_over()
 
@@ -65,7 +61,7 @@ pub fn signal_for(move: Move) -> Signal? { @choices.first_where(choice => choice
 // Whether the move is open, and would earn points as a bridge.
 pub fn earns_points(move: Move) -> Bool {
   shown = signal_for(move) else return false
-  shown.is_open() and @contest.plan.format.is_for_points() and is_at_a_bridge(@race.game)
+  shown.is_open() and @stakes == :points and is_at_a_bridge(@race.game)
 }
 
 pub fn start(plan: Plan, first: Side) {

@@ -3,16 +3,14 @@ import ../opponent/driver { Driver }
 import ../rules/atlas { Course }
 import ../rules/game { Side, can_play }
 import ../rules/track { Move }
-import ./points { Score, has_earned, score }
+import ./points { Score, Stakes, has_earned, score }
 import ./race { Race, Setup }
 
-pub table Format | title: Str       | legs: Int {
-  one_race       | "One race"       | 1
-  two_legs       | "A match"        | 2
-  cup            | "The Summit Cup" | 6
+pub table Format | title: Str       | legs: Int | stakes: Stakes {
+  one_race       | "One race"       | 1         | :race
+  two_legs       | "A match"        | 2         | :points
+  cup            | "The Summit Cup" | 6         | :points
 }
-
-pub fn Format.is_for_points(self) -> Bool { self != :one_race }
 
 // What was chosen in the lobby, which never changes. The cup visits every gorge, so there `course`
 // is only kept to be saved. To find the gorge that's being raced, ask the race.
@@ -194,7 +192,7 @@ pub fn total(legs: [Leg], side: Side) -> Int {
 
 // In a finished match, each side has moved first exactly once on each of its gorges.
 pub proof fn shares_the_first_move(contest: Contest, course: Course, side: Side) {
-  require contest.plan.format.is_for_points() and contest.is_over()
+  require contest.plan.format.stakes == :points and contest.is_over()
 
   spec setups = contest.earlier.map(leg => leg.race.setup) + [contest.race.setup]
   spec is_raced = contest.plan.format == :cup or course == contest.plan.course

@@ -10,6 +10,9 @@ import ./race { Race }
 pub const bridge_points = 2
 const most_for_a_finish = 10
 
+// What a side is playing for. One race only has to be won, but a leg of a match earns points.
+pub type Stakes = race | points
+
 // Both of these are in points.
 pub data Score { bridges: Int, finish: Int }
 

@@ -87,7 +87,7 @@ fn replay_leg(edit contest: Contest, moves: [Move]) -> Bool {
   for move in moves {
     // A dead end is legal, though the page closes it. In a match it would give the rival points
     // that no real play could. One race has no score to protect, so it isn't dropped for that.
-    if contest.plan.format.is_for_points() and not signal(contest.race.game, move).is_open() {
+    if contest.plan.format.stakes == :points and not signal(contest.race.game, move).is_open() {
       return false
     }
 

@@ -2,7 +2,8 @@
 import ../opponent/distances { Distances, can_arrive, counts_the_fewest_moves, unreachable }
 import ../rules/game { Game, Refusal, Side, has_arrived, is_legal, is_stranded }
 import ../rules/track { Move, Piece }
-import ./contest { Contest, Format }
+import ./contest { Contest }
+import ./points { Stakes }
 import ./race { Race }
 import ./signals { Signal, signal }
 
@@ -19,12 +20,12 @@ pub fn player_name(race: Race, side: Side) -> Text {
   if side == :red { "You" } else { "The {driver.title}" }
 }
 
-pub fn headline(race: Race, format: Format) -> Text {
+pub fn headline(race: Race, stakes: Stakes) -> Text {
   side = race.game.outcome()?.winner else race.game.turn
   is_you = side == :red and race.setup.driver is not none
   name = player_name(race, side)
   if race.is_over() {
-    if format.is_for_points() {
+    if stakes == :points {
       return if is_you { "You win the leg" } else { "{name} wins the leg" }
     }
 

@@ -4,6 +4,7 @@ import ../opponent/routes { find_route }
 import ../rules/gorge { Gorge }
 import ../rules/helpers { keyed, line, move, position }
 import ../rules/track { all_moves }
+import ./contest { Format }
 import ./race { Setup }
 import ./races { blue_to_a_stranding, to_a_stranding }
 import ./signals { open_moves }
@@ -114,5 +115,6 @@ test "in a match the heading says that a leg was won, and in one race it doesn't
   keys = if winner == :red { blue_to_a_stranding } else { to_a_stranding }
   race = Race.replayed(Setup { course: :larch, driver, first: winner.other() }, keyed(keys))
     else panic("a move was refused")
-  expect Format.all.map(format => headline(race, format)) == [in_one_race, in_a_match, in_a_match]
+  expect Format.all.map(format => headline(race, format.stakes))
+    == [in_one_race, in_a_match, in_a_match]
 }
