@@ -5,8 +5,9 @@ import ../play/signals { is_sure_to_strand, leaves_a_move_open, open_moves, sign
 import ../rules/game { Game, Side, can_play }
 import ../rules/track { Move, Piece }
 import ./distances { Distances, unreachable }
-import ./lookahead { can_force_a_win, is_lost, lead, won }
+import ./lookahead { can_force_a_win, is_lost, lead }
 import ./routes { find_route, gets_through }
+import ./scoring { weight_of_a_point, won }
 
 // `foresight` is how many moves a driver plays out in its head. `dawdle` is the chance that it
 // takes any safe move in place of the quickest. One that `cuts_in` also tries to hold up its rival,
@@ -20,6 +21,9 @@ pub table Driver | title: Str | foresight: Int | dawdle: F64 | cuts_in: Bool {
 // The claims below go only as far as a driver's foresight. That's at least the five moves that a
 // person is shown by "!".
 claim every driver: Driver { driver.foresight >= 5 }
+
+// However far a driver looks, a quicker win never outweighs a point of margin.
+claim every driver: Driver { driver.foresight < weight_of_a_point }
 
 // Earlier fields matter more, and larger is better.
 type Rating { fate: Int, has_route: Bool, advantage: Int, haste: Int, flair: Bool }
@@ -158,12 +162,13 @@ fn Driver.rate(
     has_route: route is not none,
     advantage: if @cuts_in { outlook - length } else { 0 },
     haste: if is_dawdling { 0 } else { -length },
-    flair: is_about_to_cross(game),
+    flair: is_heading_for_a_crossing(game),
   }
 }
 
-// Other things being equal, a driver likes to go over a train.
-fn is_about_to_cross(game: Game) -> Bool {
+// Other things being equal, a driver likes its next piece to share a square with a car. That may be
+// over or under either train, so it needn't be a bridge, and it has nothing to do with points.
+fn is_heading_for_a_crossing(game: Game) -> Bool {
   ahead = game.waiter.engine().ahead()
   Side.all.any(side => game.train(side).pieces.any(piece => piece.square == ahead))
 }
