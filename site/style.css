@@ -55,15 +55,11 @@ dialog.confirm { background: var(--paper); color: var(--ink); }
 @media (max-width: 760px) and (orientation: portrait) {
   .corner { inset: 8px; flex-direction: column; align-items: start; }
   main { grid-template: minmax(36dvh, 1fr) auto / 100%; }
-  .panel { position: relative; gap: 8px; padding: 10px 12px; border: 0; border-top: 4px double var(--primary); }
+  .panel { gap: 8px; padding: 10px 12px; border: 0; border-top: 4px double var(--primary); }
   h1 { width: fit-content; font-size: 1.15rem; }
 
   /* Buttons that wrap go to the far edge, because the markers are in the middle. */
   main:not(:has(.scoreboard)) .corner { align-content: space-between; }
-
-  /* All through a race, the board gives up enough height to keep a place for After you. */
-  main:has(.pad) { grid-template-rows: minmax(34dvh, 1fr) auto; }
-  main:has(.pad) .panel > header { flex: none; align-content: center; min-height: 2rem; padding-right: 6rem; }
 
   /* The board gives up some height, so that six legs and the buttons all show at once. */
   main:has(.scoreboard) { grid-template-rows: minmax(24dvh, 1fr) auto; }

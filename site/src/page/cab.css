@@ -38,11 +38,11 @@
 :global(.scoreboard) + .finish { display: flex; flex-wrap: wrap; }
 :global(.scoreboard) + .finish button { flex: auto; height: 44px; padding-inline: 6px; }
 
+/* After you is drawn by its own file, so it takes :global to style it with the other tools. */
 .tools { display: grid; grid-template-columns: 1fr 1fr; gap: 8px; }
-.tools button, .finish button:not(.primary) { background: #fffdf6; box-shadow: inset 0 0 0 1px #0002; }
-.tools button:hover, .finish button:not(.primary):hover { box-shadow: inset 0 0 0 1px var(--primary); }
+.tools :global(button), .finish button:not(.primary) { background: #fffdf6; box-shadow: inset 0 0 0 1px #0002; }
+.tools :global(button):hover, .finish button:not(.primary):hover { box-shadow: inset 0 0 0 1px var(--primary); }
 .tools button[aria-pressed="true"] { background: var(--primary); color: white; }
-.after-you { grid-column: 1 / -1; }
 .key { margin: 0; font-size: 0.82rem; line-height: 1.35; }
 
 @media (max-width: 760px) and (orientation: portrait) {
@@ -52,9 +52,6 @@
   .points { grid-area: 2 / 2; }
   .gauge { display: none; }
   .tools { display: flex; gap: 6px; }
-  .tools button { flex: auto; gap: 4px; padding-inline: 4px; font-size: 0.8rem; }
+  .tools :global(button) { flex: auto; gap: 4px; padding-inline: 4px; font-size: 0.8rem; }
   .report h2 { margin: 0; font-size: 1.1rem; }
-
-  /* style.css keeps room beside the title, where it can come and go without moving anything. */
-  .tools .after-you { position: absolute; inset: 3px 12px auto auto; padding-inline: 12px; }
 }

@@ -5,8 +5,8 @@ import ../play/wording {
   advice, leg_title, headline, levels, player_name, prospects, situation, verdict,
 }
 import ../rules/game { Side }
+import ./after_you { AfterYou }
 import ./pad { Pad }
-import ./presses { TurnButton }
 import ./profile { Profile }
 import ./scoreboard { Scoreboard }
 import ./state
@@ -110,11 +110,7 @@ view Tools() {
     <button on.click={state.go_to_lobby()}>
       <Icon name={icons.flag}/>"New race"
     </button>
-    if state.can_hand_over {
-      <TurnButton class="after-you" on.press={state.hand_over()}>
-        <Icon name={icons.arrow_right_left}/>"After you"
-      </TurnButton>
-    }
+    <AfterYou/>
   </div>
 }
 

@@ -216,6 +216,26 @@ test "After you is in sight in a rematch, though the panel was scrolled to reach
   expect is_in_sight(tab, device, "After you")
 }
 
+test "a race begins at the panel's top in a wide upright window too" {
+  tablet = Device { width: 761, height: 762 }
+  tab = tablet.open(cup_won)
+  for button in ["See the last race", "Forecast"] { tab.press_in(button, "enter") }
+  tab.scroll_by(css(".panel"), 0.0, 1000.0)
+  scrolled = tab.bounding_box(css("h1")).y
+  tab.tap("Rematch, Blue first")
+  expect scrolled < 0.0 and is_in_sight(tab, tablet, css("h1"))
+}
+
+test "the panel stays where it was scrolled to when Undo brings After you back" {
+  tab = upright[0].open(SavedContest { moves: keyed("e") })
+  tab.press("f")
+  tab.scroll_by(css(".panel"), 0.0, 1000.0)
+  before = tab.bounding_box(css("h1")).y
+  expect not is_in_sight(tab, upright[0], css("h1"))
+  tab.press("u")
+  expect tab.is_visible("After you") and tab.bounding_box(css("h1")).y == before
+}
+
 // Start the race is left out, since it stays at the foot of a lobby that scrolls beneath it.
 const parts = "h1, .pitch, legend, label, .standing, .report, .scoreboard, .key, figure, .panel button:not(.panel > .primary)"
 

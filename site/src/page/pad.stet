@@ -12,16 +12,8 @@ pub const move_keys = ["q", "w", "e", "a", "s", "d"]
 
 live bearing = lookout.goal.bearing(state.followed.leaves())
 
-// On an upright phone After you is at the top of the panel, which the last screen may have
-// scrolled.
-fn show_after_you() {
-  if state.can_hand_over and Window.matches_media("(orientation: portrait)") {
-    Window.scroll("panel", 0, 0)
-  }
-}
-
 pub view Pad() {
-  <div class="pad" role="group" aria-label="Lay a piece" on.mount={show_after_you()}>
+  <div class="pad" role="group" aria-label="Lay a piece">
     for i, move in all_moves key i {
       <MoveButton move={move} shortcut={move_keys[i]}/>
     }
