@@ -6,6 +6,9 @@
   --ink: #27303a;
   --brass: #f2b93b;
   --paper: #faf2df;
+  --ivory: #fffdf6;
+  --red-text: #bd3223;
+  --blue-text: #2260b3;
   --radius: 10px;
   --font-heading: "Iowan Old Style", "Palatino Linotype", Georgia, serif;
 }
@@ -35,7 +38,7 @@ canvas.pointing { cursor: pointer; }
 }
 
 .corner > * { pointer-events: auto; }
-.corner > button { border: 0; border-radius: 99px; background: #fffdf6d9; color: var(--ink); }
+.corner > button { border: 0; border-radius: 99px; background: color-mix(in srgb, var(--ivory) 85%, transparent); color: var(--ink); }
 
 .panel {
   display: flex;

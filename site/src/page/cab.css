@@ -11,8 +11,8 @@
   transition: background 0.2s, color 0.2s;
 }
 
-.standing.red { --livery: #bd3223; }
-.standing.blue { --livery: #2260b3; }
+.standing.red { --livery: var(--red-text); }
+.standing.blue { --livery: var(--blue-text); }
 .standing.lit { background: var(--livery); color: white; }
 .standing strong { font-size: 1rem; }
 .points { font-weight: 700; }
@@ -40,7 +40,7 @@
 
 /* After you is drawn by its own file, so it takes :global to style it with the other tools. */
 .tools { display: grid; grid-template-columns: 1fr 1fr; gap: 8px; }
-.tools :global(button), .finish button:not(.primary) { background: #fffdf6; box-shadow: inset 0 0 0 1px #0002; }
+.tools :global(button), .finish button:not(.primary) { background: var(--ivory); box-shadow: inset 0 0 0 1px #0002; }
 .tools :global(button):hover, .finish button:not(.primary):hover { box-shadow: inset 0 0 0 1px var(--primary); }
 .tools button[aria-pressed="true"] { background: var(--primary); color: white; }
 .key { margin: 0; font-size: 0.82rem; line-height: 1.35; }

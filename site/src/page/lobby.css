@@ -22,7 +22,7 @@ label {
   min-width: min-content;
   padding: 12px 5px;
   border-radius: 9px;
-  background: #fffdf6;
+  background: var(--ivory);
   box-shadow: inset 0 0 0 1px #0002;
   font-size: 0.8rem;
   line-height: 1.2;

@@ -8,7 +8,7 @@ button {
   gap: 2px;
   height: clamp(56px, 9dvh, 76px);
   border-radius: 10px;
-  background: #fffdf6;
+  background: var(--ivory);
   box-shadow: inset 0 -3px #0002, inset 0 0 0 1px #0003;
   color: var(--ink);
   font-size: 0.78rem;

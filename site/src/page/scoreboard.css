@@ -4,7 +4,7 @@
 .scoreboard :global(:is(th, td)) {
   height: auto;
   padding: 2px 0;
-  background: #fffdf6;
+  background: var(--ivory);
   font-size: inherit;
   line-height: 1.2;
   text-align: center;
@@ -12,8 +12,8 @@
 }
 
 .scoreboard :global(:is(th, td):first-child) { width: 33%; padding-left: 8px; text-align: start; }
-.scoreboard :global(:is(th, td):is(:nth-child(2), :nth-child(3))) { color: #bd3223; }
-.scoreboard :global(:is(th, td):nth-child(n + 4)) { color: #2260b3; }
+.scoreboard :global(:is(th, td):is(:nth-child(2), :nth-child(3))) { color: var(--red-text); }
+.scoreboard :global(:is(th, td):nth-child(n + 4)) { color: var(--blue-text); }
 
 .scoreboard .totals td { font-weight: 700; }
-.scoreboard .totals td:last-child { color: #2260b3; }
+.scoreboard .totals td:last-child { color: var(--blue-text); }
