@@ -69,6 +69,12 @@ pub fn SavedContest.replayed(self) -> Contest? {
 
   var contest = @afresh()
   for number, moves in @earlier_legs {
+    invariant contest.earlier.size == number and contest.race.moves.is_empty()
+    invariant contest.first() == @first
+    invariant every i in 0..number { contest.earlier[i].race.moves == @earlier_legs[i] }
+    invariant every i in 1..number { contest.earlier[i].race.setup.first == starters[i - 1] }
+    invariant if number > 0 { contest.race.setup.first == starters[number - 1] }
+
     if not replay_leg(edit contest, moves) { return none }
     if not begin_next_leg(edit contest, starters[number]) { return none }
   }
@@ -84,6 +90,10 @@ fn begin_next_leg(edit contest: Contest, starter: Side) -> Bool {
 
 // Returns false unless every move could have been made.
 fn replay_leg(edit contest: Contest, moves: [Move]) -> Bool {
+  claim contest.plan == old contest.plan and identical(contest.earlier, old contest.earlier)
+  claim contest.race.setup == old contest.race.setup
+  claim if result { contest.race.moves == old contest.race.moves + moves }
+
   for move in moves {
     // A dead end is legal, though the page closes it. In a match it would give the rival points
     // that no real play could. One race has no score to protect, so it isn't dropped for that.
