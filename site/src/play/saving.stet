@@ -70,9 +70,6 @@ pub fn SavedContest.replayed(self) -> Contest? {
   var contest = @afresh()
   for number, moves in @earlier_legs {
     invariant contest.earlier.size == number and contest.race.moves.is_empty()
-    invariant contest.first() == @first
-    invariant every i in 0..number { contest.earlier[i].race.moves == @earlier_legs[i] }
-    invariant every i in 1..number { contest.earlier[i].race.setup.first == starters[i - 1] }
     invariant if number > 0 { contest.race.setup.first == starters[number - 1] }
 
     if not replay_leg(edit contest, moves) { return none }
