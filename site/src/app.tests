@@ -1,12 +1,27 @@
 // Whole races on the page. Each rule's own tests are in page/, in a file that's named for it.
 import test_tabs { css, wait }
 import ./page/steps {
-  heights, play_round, press_keys, red_route, shown_headline, shown_message, shown_prospects,
-  start_race,
+  heights, laptop, play_round, press_keys, red_route, shown_headline, shown_message,
+  shown_prospects, start_race,
 }
 import ./play/races { to_a_stranding }
 
 with test_tabs
+
+test "the example in README.md runs as shown" {
+  set_time_limit(120s)
+  tab = laptop.open()
+  for choice in ["Larch Gully", "A friend", "One race", "Start the race"] { tab.click(choice) }
+  expect shown_headline(tab) == "Red’s move"
+  expect shown_prospects(tab) == ["25 moves to go", "25 moves to go"]
+  tab.press("e")
+  expect heights(tab)[0] == "Level ½ of 6"
+  press_keys(tab, "aw")
+  expect shown_message(tab) == "Not allowed: a climb has to follow a level piece."
+  press_keys(tab, "uu" + to_a_stranding)
+  expect shown_headline(tab) == "Blue wins"
+  expect shown_message(tab) == "Red is stranded, with nowhere to lay track."
+}
 
 test "whoever reaches the station first wins, and the other side starts the rematch" {
   set_time_limit(120s)
