@@ -3,7 +3,8 @@
 // so this drives Chromium itself, over the built site.
 import { spawn } from "node:child_process"
 import { once } from "node:events"
-import { existsSync, mkdtempSync, readFileSync, rmSync } from "node:fs"
+import { existsSync, mkdtempSync, readFileSync } from "node:fs"
+import { rm } from "node:fs/promises"
 import { createServer } from "node:http"
 import { tmpdir } from "node:os"
 import { extname, join } from "node:path"
@@ -145,5 +146,7 @@ for (const [words, race, buttons] of screens) {
 
 chromium.kill()
 await once(chromium, "exit")
-rmSync(profile, { recursive: true, force: true, maxRetries: 5 })
+
+// Chromium's helpers may still be writing there. Unlike rmSync, rm looks again when it retries.
+await rm(profile, { recursive: true, force: true, maxRetries: 5 })
 server.close()
